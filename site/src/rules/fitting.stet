@@ -1,0 +1,31 @@
+// A fitting is an entry in the book, and a piece is a fitting that's held one way round.
+import ./ends { End }
+import ./patterns { Pattern }
+
+// `body` is what's left of its length once both joints are made, in sixteenths of an inch. An
+// elbow's is measured along its center lines, to the corner where they cross.
+pub data Fitting { key number: Int, pattern: Pattern, first: End, second: End, body: Int }
+
+pub fn Fitting.length(self) -> Int { @first.depth() + @body + @second.depth() }
+
+pub fn Fitting.has_end(self, end: End) -> Bool { @first == end or @second == end }
+
+// A piece's inlet faces the wall. That's the fitting's first end, unless it's flipped.
+pub data Piece { fitting: Fitting, is_flipped: Bool = false }
+
+pub fn Piece.inlet(self) -> End {
+  if @is_flipped { @fitting.second } else { @fitting.first }
+}
+
+pub fn Piece.outlet(self) -> End {
+  if @is_flipped { @fitting.first } else { @fitting.second }
+}
+
+pub fn Piece.flipped(self) -> Piece {
+  claim result.inlet() == @outlet() and result.outlet() == @inlet()
+  claim result.fitting == @fitting
+
+  Piece { fitting: @fitting, is_flipped: not @is_flipped }
+}
+
+pub fn Piece.is_elbow(self) -> Bool { @fitting.pattern.shape == :elbow }
