@@ -1,0 +1,78 @@
+// A chain is one piece, or a few that are joined end to end, in order from the wall.
+import ./ends { End }
+import ./fitting { Fitting, Piece }
+
+// Only this file can make a Chain, so no other code can show one that has a bad joint.
+pub type Chain { pub readonly pieces: List<Piece> }
+  claim @pieces.size >= 1
+  claim every i in 1..@pieces.size { @pieces[i - 1].outlet().mates(@pieces[i].inlet()) }
+
+// Returns none unless there's a piece, and every joint mates.
+pub fn Chain.of(pieces: [Piece]) -> Chain? {
+  spec joints_mate = every i in 1..pieces.size { pieces[i - 1].outlet().mates(pieces[i].inlet()) }
+  claim (result is not none) == (pieces.size >= 1 and joints_mate)
+  claim if result is some(chain) { chain.pieces == pieces }
+
+  if pieces.is_empty() { return none }
+  for i in 1..pieces.size {
+    if not pieces[i - 1].outlet().mates(pieces[i].inlet()) { return none }
+  }
+
+  Chain { pieces }
+}
+
+// This spells the rule out, so that it doesn't rest on `mates` being right.
+pub proof fn every_joint_mates(chain: Chain) {
+  claim every i in 1..chain.pieces.size {
+    (before, after) = (chain.pieces[i - 1].outlet(), chain.pieces[i].inlet())
+    before.kind == after.kind and before.size == after.size and before.gender != after.gender
+  }
+}
+
+pub fn Chain.inlet(self) -> End { @pieces[0].inlet() }
+
+pub fn Chain.outlet(self) -> End { @pieces[@pieces.size - 1].outlet() }
+
+// The same assembly, turned end for end.
+pub fn Chain.reversed(self) -> Chain {
+  claim result.pieces.size == @pieces.size
+  claim every i in 0..@pieces.size { result.pieces[i] == @pieces[@pieces.size - 1 - i].flipped() }
+  claim result.inlet() == @outlet() and result.outlet() == @inlet()
+
+  Chain { pieces: @pieces.reversed().map(piece => piece.flipped()) }
+}
+
+pub proof fn reversing_twice_changes_nothing(chain: Chain) {
+  claim chain.reversed().reversed() == chain
+}
+
+// How far apart the two pipes have to end, in sixteenths of an inch along the center line.
+pub fn Chain.gap(self) -> Int { @length() - @inlet().depth() - @outlet().depth() }
+
+// The length from tip to tip, in sixteenths of an inch along the center line. At each joint one
+// end is inside the other, so that depth counts only once.
+pub fn Chain.length(self) -> Int {
+  @pieces.sum(piece => piece.fitting.length()) - @pieces[1..].sum(piece => piece.inlet().depth())
+}
+
+pub fn Chain.elbows(self) -> Int { @pieces.count(piece => piece.is_elbow()) }
+
+pub fn Chain.quantity_of(self, fitting: Fitting) -> Int {
+  @pieces.count(piece => piece.fitting == fitting)
+}
+
+// Whether some joint is of a smaller size than both pipes, which costs flow.
+pub fn Chain.is_choked(self) -> Bool {
+  smaller = min(@inlet().size.eighths, @outlet().size.eighths)
+  @pieces.any(piece => piece.inlet().size.eighths < smaller)
+}
+
+// Whether copper is screwed straight to galvanized iron, which then corrodes.
+pub fn Chain.has_copper_on_iron(self) -> Bool {
+  metals = @pieces.map(piece => piece.fitting.pattern.material)
+  for i in 1..metals.size {
+    if (metals[i - 1], metals[i]) is (:copper, :galvanized) | (:galvanized, :copper) { return true }
+  }
+
+  false
+}

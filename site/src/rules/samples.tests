@@ -1,0 +1,23 @@
+// Short ways for tests to name the book's fittings.
+import ./catalog
+import ./chain { Chain }
+import ./fitting { Fitting, Piece }
+
+pub fn entry(number: Int) -> Fitting { catalog.find(number) else panic("there's no such entry") }
+
+// A negative number stands for that entry, flipped.
+pub fn pieces_of(numbers: [Int]) -> List<Piece> {
+  numbers.map(number => Piece { fitting: entry(number.abs()), is_flipped: number < 0 })
+}
+
+pub fn chain_of(numbers: [Int]) -> Chain {
+  Chain.of(pieces_of(numbers)) else panic("these pieces don't mate")
+}
+
+pub fn numbers_of(chain: Chain) -> List<Int> {
+  chain.pieces.map(piece => if piece.is_flipped {
+    -piece.fitting.number
+  } else {
+    piece.fitting.number
+  })
+}
