@@ -1,7 +1,10 @@
 // Short ways for tests to name the book's fittings.
 import ./catalog
 import ./chain { Chain }
+import ./ends { Gender, Kind, Nominal }
 import ./fitting { Fitting, Piece }
+import ./query { Pipe }
+import ./van { Van }
 
 pub fn entry(number: Int) -> Fitting { catalog.find(number) else panic("there's no such entry") }
 
@@ -21,3 +24,11 @@ pub fn numbers_of(chain: Chain) -> List<Int> {
     piece.fitting.number
   })
 }
+
+pub fn van_of(numbers: [Int]) -> Van {
+  var loaded = Van()
+  for number in numbers { loaded.load(entry(number)) }
+  loaded
+}
+
+pub fn pipe(kind: Kind, size: Nominal, gender: Gender) -> Pipe { Pipe { kind, size, gender } }

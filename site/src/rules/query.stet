@@ -1,0 +1,79 @@
+// What the plumber has asked for: the two pipes, and how he has narrowed the book.
+import ./chain { Chain }
+import ./ends { End, Gender, Kind, Nominal }
+import ./fitting { Piece }
+import ./patterns { Material, Shape }
+import ./van { Van }
+
+// As much as is known of a pipe's own end. A fitting needs the opposite gender to go on it.
+pub data Pipe { kind: Kind? = none, size: Nominal? = none, gender: Gender? = none }
+
+// This is none until the pipe is fully described.
+pub fn Pipe.end(self) -> End? {
+  End { kind: try @kind, size: try @size, gender: try @gender }
+}
+
+// Whether a fitting's end would go on a pipe of this description.
+pub fn Pipe.takes(self, end: End) -> Bool {
+  claim if @end() is some(own) { result == own.mates(end) }
+
+  (@kind is none or @kind == end.kind)
+    and (@size is none or @size == end.size)
+    and @gender != end.gender
+}
+
+// Each description has its own rank, so that any two can be put in a fixed order.
+fn Pipe.rank(self) -> Int {
+  kind = if @kind is some(known) { Int(known) + 1 } else { 0 }
+  size = if @size is some(known) { Int(known) + 1 } else { 0 }
+  gender = if @gender is some(known) { Int(known) + 1 } else { 0 }
+  kind * 100 + size * 10 + gender
+}
+
+// When both pipes are described alike, only `is_turned` can record that they've been swapped.
+pub data Query {
+  wall: Pipe = Pipe {},
+  reach: Pipe = Pipe {},
+  material: Material? = none,
+  shape: Shape? = none,
+  is_van_only: Bool = false,
+  is_turned: Bool = false,
+}
+
+pub fn Query.swapped(self) -> Query {
+  claim result.wall == @reach and result.reach == @wall
+  claim result.material == @material and result.shape == @shape
+  claim result.is_van_only == @is_van_only
+  claim result.is_backward() != @is_backward()
+
+  if @wall == @reach { return Query { ..self, is_turned: not @is_turned } }
+  Query { ..self, wall: @reach, reach: @wall }
+}
+
+// Of a query and its swap, exactly one is backward.
+pub fn Query.is_backward(self) -> Bool {
+  if @wall == @reach { @is_turned } else { @wall.rank() < @reach.rank() }
+}
+
+// With less than one whole pipe and the other's kind, there would be thousands of chains.
+pub fn Query.wants_chains(self) -> Bool {
+  (@wall.end() is not none and @reach.kind is not none)
+    or (@reach.end() is not none and @wall.kind is not none)
+}
+
+pub fn Query.is_joined_by(self, chain: Chain) -> Bool {
+  @wall.takes(chain.inlet()) and @reach.takes(chain.outlet())
+}
+
+// A shape is asked of one piece, since nobody wants a chain that's all elbows.
+pub fn Query.finds_shape_in(self, pieces: [Piece]) -> Bool {
+  @shape is none or pieces.any(piece => piece.fitting.pattern.shape == @shape)
+}
+
+pub fn Query.accepts(self, chain: Chain, van: Van) -> Bool {
+  @is_joined_by(chain)
+    and @finds_shape_in(chain.pieces)
+    and (@material is none
+      or chain.pieces.all(piece => piece.fitting.pattern.material == @material))
+    and (not @is_van_only or van.can_build(chain))
+}

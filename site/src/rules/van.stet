@@ -1,0 +1,24 @@
+// What the plumber carries: how many he has of each entry.
+import json { Json }
+import ./chain { Chain }
+import ./fitting { Fitting }
+
+pub type Van { stock: Map<Int, Size> = Map() }
+pub Van is Json
+
+pub fn Van.new() -> Van { Van {} }
+
+pub fn Van.quantity_of(self, fitting: Fitting) -> Int { @stock.get(fitting.number) else 0 }
+
+pub fn Van.load(edit self, fitting: Fitting) { @stock.get_or_insert(fitting.number, 0) += 1 }
+
+// Another tab may have taken the last one already, and then this does nothing.
+pub fn Van.unload(edit self, fitting: Fitting) {
+  left = @quantity_of(fitting) - 1
+  if left > 0 { @stock[fitting.number] = left } else { _ = @stock.swap_remove(fitting.number) }
+}
+
+// A chain may need two of one entry, and then carrying one isn't enough.
+pub fn Van.can_build(self, chain: Chain) -> Bool {
+  chain.pieces.all(piece => @quantity_of(piece.fitting) >= chain.quantity_of(piece.fitting))
+}
