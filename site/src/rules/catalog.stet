@@ -74,6 +74,7 @@ table design_of(pattern: Pattern) -> Design {
   :pex_reducer                       => reducer(:pex, :male, :male)
   :pex_male                          => to_iron((:pex, :male), :male)
   :pex_female                        => design((:pex, :male), (:iron, :female))
+  :pex_tail                          => design((:pex, :female), (:iron, :male))
   :pex_sweat                         => design((:pex, :male), (:copper, :female))
 }
 

@@ -78,4 +78,5 @@ pub table Pattern      | series: Int | label: Str               | material: Mate
   pex_male             | 940         | "PEX male adapter"       | :brass             | :adapter     | 5
   pex_female           | 950         | "PEX female adapter"     | :brass             | :adapter     | 4
   pex_sweat            | 960         | "PEX sweat adapter"      | :brass             | :adapter     | 3
+  pex_tail             | 970         | "PEX tailpiece"          | :poly              | :adapter     | 8
 }

@@ -1,0 +1,126 @@
+// Finds the single pieces and the short chains that answer a query.
+import ./chain { Chain }
+import ./fitting { Fitting, Piece }
+import ./query { Query }
+import ./van { Van }
+
+// The chains have two pieces each or, if no two will do, three.
+pub data Answers { singles: List<Chain>, chains: List<Chain> }
+
+pub fn Answers.count(self) -> Int { @singles.size + @chains.size }
+
+pub fn Answers.reversed(self) -> Answers {
+  Answers {
+    singles: @singles.map(chain => chain.reversed()),
+    chains: @chains.map(chain => chain.reversed()),
+  }
+}
+
+// The search always starts from the same one of the two pipes, whichever of them is in the wall.
+// So no tie that it breaks along the way can make a swap change the answers.
+pub fn answers(query: Query, catalog: [Fitting], van: Van) -> Answers {
+  claim every chain in result.singles { query.accepts(chain, van) and chain.pieces.size == 1 }
+  claim every chain in result.chains { query.accepts(chain, van) and 2 <= chain.pieces.size <= 3 }
+
+  if query.is_backward() {
+    search(query.swapped(), catalog, van).reversed()
+  } else {
+    search(query, catalog, van)
+  }
+}
+
+pub proof fn swapping_reverses_the_answers(query: Query, catalog: [Fitting], van: Van) {
+  claim answers(query.swapped(), catalog, van) == answers(query, catalog, van).reversed()
+}
+
+fn search(query: Query, catalog: [Fitting], van: Van) -> Answers {
+  claim every chain in result.singles { query.accepts(chain, van) and chain.pieces.size == 1 }
+  claim every chain in result.chains { query.accepts(chain, van) and 2 <= chain.pieces.size <= 3 }
+
+  pieces = both_ways_round(catalog)
+  firsts = pieces.filter(piece => query.wall.takes(piece.inlet()))
+  singles = firsts.filter_map(piece => listing([piece], query, van))
+  if not query.wants_chains() { return Answers { singles, chains: [] } }
+
+  lasts = pieces.filter(piece => query.reach.takes(piece.outlet()))
+  var chains = pairs(firsts, lasts).filter_map(row => listing(row, query, van))
+  if chains.is_empty() {
+    chains = triples(firsts, pieces, lasts).filter_map(row => listing(row, query, van))
+  }
+
+  chains.sort_by(merit)
+  Answers { singles, chains }
+}
+
+// Chains that need no caution come first, then straight before bent, and then short before long.
+fn merit(chain: Chain) -> (Bool, Int, Int) {
+  (chain.is_choked() or chain.has_copper_on_iron(), chain.elbows(), chain.length())
+}
+
+// A fitting whose ends are alike is the same either way round, so it's tried only once.
+fn both_ways_round(catalog: [Fitting]) -> List<Piece> {
+  var pieces = List<Piece>()
+  for fitting in catalog {
+    pieces.push(Piece { fitting })
+    if fitting.first != fitting.second { pieces.push(Piece { fitting, is_flipped: true }) }
+  }
+
+  pieces
+}
+
+fn pairs(firsts: [Piece], lasts: [Piece]) -> List<[Piece; 2]> {
+  var rows = List<[Piece; 2]>()
+  for first in firsts {
+    for last in lasts {
+      if first.outlet().mates(last.inlet()) { rows.push([first, last]) }
+    }
+  }
+
+  rows
+}
+
+fn triples(firsts: [Piece], middles: [Piece], lasts: [Piece]) -> List<[Piece; 3]> {
+  var rows = List<[Piece; 3]>()
+  for start in pairs(firsts, middles) {
+    for last in lasts {
+      if start[1].outlet().mates(last.inlet()) { rows.push([start[0], start[1], last]) }
+    }
+  }
+
+  rows
+}
+
+// The chain that these pieces make, if it answers the query and is worth listing.
+fn listing(pieces: [Piece], query: Query, van: Van) -> Chain? {
+  claim if result is some(chain) { query.accepts(chain, van) and chain.pieces == pieces }
+
+  chain = try Chain.of(pieces)
+  if not query.accepts(chain, van) or chain.elbows() > 1 { return none }
+  if has_detour(pieces, query) or is_listed_reversed(chain, query) { return none }
+  chain
+}
+
+// A detour is a stretch of a chain that could be left out, since its neighbors would mate with each
+// other. It's let off if the shape that was asked for is nowhere else, as a street elbow may be.
+fn has_detour(pieces: [Piece], query: Query) -> Bool {
+  if pieces.size == 1 { return false }
+  for from in 0..pieces.size {
+    for to in from..pieces.size {
+      if not pieces[from].inlet().mates(pieces[to].outlet()) { continue }
+      if query.finds_shape_in(pieces[..from]) or query.finds_shape_in(pieces[to + 1..]) {
+        return true
+      }
+    }
+  }
+
+  false
+}
+
+// An assembly that fits either way round is one answer, and is listed the way that sorts first.
+fn is_listed_reversed(chain: Chain, query: Query) -> Bool {
+  query.swapped().is_joined_by(chain) and spelling(chain.reversed()) < spelling(chain)
+}
+
+fn spelling(chain: Chain) -> List<(Int, Bool)> {
+  chain.pieces.map(piece => (piece.fitting.number, piece.inlet() != piece.fitting.first))
+}

@@ -1,0 +1,115 @@
+import ./catalog { fittings }
+import ./ends { End, all_ends }
+import ./query { Pipe }
+import ./samples { numbers_of, pipe, van_of }
+
+fn singles(query: Query, van: Van = Van()) -> List<Int> {
+  answers(query, fittings, van).singles.flat_map(numbers_of)
+}
+
+fn chains(query: Query, van: Van = Van()) -> List<List<Int>> {
+  answers(query, fittings, van).chains.map(numbers_of)
+}
+
+fn between(wall: End, reach: End) -> Query {
+  Query {
+    wall: pipe(wall.kind, wall.size, wall.gender),
+    reach: pipe(reach.kind, reach.size, reach.gender),
+  }
+}
+
+const lead_to_pex = Query { wall: pipe(:lead, :half, :male), reach: pipe(:pex, :half, :female) }
+
+test "with nothing asked, each entry is listed once, as it's printed" {
+  expect singles(Query {}) == fittings.map(fitting => fitting.number)
+  expect chains(Query {}).is_empty()
+}
+
+test "a pipe finds a fitting by either of its ends, and turns it to suit" {
+  expect singles(Query { wall: pipe(:hose, :three_quarters, :male) }) == [651, 652]
+  expect singles(Query { reach: pipe(:hose, :three_quarters, :male) }) == [-651, -652]
+}
+
+test "lead reaches PEX by two pieces, and so no chain of three is listed" {
+  expect singles(lead_to_pex).is_empty()
+  expect chains(lead_to_pex) == [[711, -951]]
+  expect chains(lead_to_pex.swapped()) == [[951, -711]]
+}
+
+test "three pieces are tried when the van has no two that will do" {
+  van = van_of([711, 102, 202, 132, 941])
+
+  // The hex coupling is shorter than the banded one, and the elbow comes last.
+  expect chains(Query { ..lead_to_pex, is_van_only: true }, van: van)
+    == [[711, -202, -941], [711, -102, -941], [711, -132, -941]]
+}
+
+test "a street elbow is a detour, unless an elbow was asked for" {
+  query = Query { wall: pipe(:lead, :half, :male), reach: pipe(:iron, :half, :female) }
+  expect not chains(query).has([711, 142])
+  expect chains(Query { ..query, shape: :elbow }) == [[711, 142]]
+}
+
+test "pipes that already mate get no chains, unless a shape is wanted between them" {
+  query = Query { wall: pipe(:iron, :half, :female), reach: pipe(:iron, :half, :male) }
+  expect singles(query) == [-142, -222] and chains(query).is_empty()
+  expect chains(Query { ..query, shape: :union }) == [[212, 152], [112, 152]]
+}
+
+test "a chain that needs a caution comes after those that don't, even if it's shorter" {
+  query = Query {
+    wall: pipe(:copper, :half, :male),
+    reach: pipe(:iron, :half, :female),
+    is_van_only: true,
+  }
+
+  expect chains(query, van: van_of([372, 402, 112])) == [[402, 112], [372, 112]]
+}
+
+test "any two ends in the book that don't mate can be joined in a straight line" {
+  wall = all_ends[each(0..48)]
+  for reach in all_ends {
+    if wall.mates(reach) { continue }
+    found = answers(between(wall, reach), fittings, Van())
+    expect (found.singles + found.chains).any(chain => chain.elbows() == 0)
+  }
+}
+
+// A plain model of the search. It walks out from the wall, and a chain never comes back to an end
+// that it has had open before. Each walk is given as the numbers of its entries.
+fn walks(open: [End], goal: End, steps: Int, stock: [Fitting], may_bend: Bool) -> List<List<Int>> {
+  fits = open[open.size - 1].partner()
+  if steps == 0 {
+    return if fits == goal { [[]] } else { [] }
+  }
+
+  var found = List<List<Int>>()
+  for fitting in stock {
+    bends = fitting.pattern.shape == :elbow
+    if not fitting.has_end(fits) or (bends and not may_bend) { continue }
+    next = if fitting.first == fits { fitting.second } else { fitting.first }
+    is_single = open.size == 1 and steps == 1
+    if open.has(next) and not is_single { continue }
+    for rest in walks(open + [next], goal, steps - 1, stock, may_bend and not bends) {
+      found.push([fitting.number] + rest)
+    }
+  }
+
+  found
+}
+
+test "the search finds just what a plain walk does" (from: u8, to: u8, thinning: u8) {
+  (wall, reach) = (all_ends[from % 48], all_ends[to % 48])
+  stock = fittings.filter(fitting => fitting.number % (Int(thinning) + 3) != 0)
+  var expected = walks([wall], reach, 2, stock, true)
+  if expected.is_empty() { expected = walks([wall], reach, 3, stock, true) }
+  expected += walks([wall], reach, 1, stock, true)
+
+  found = answers(between(wall, reach), stock, Van())
+  listed =
+    (found.singles + found.chains).map(chain => chain.pieces.map(piece => piece.fitting.number))
+
+  // Between two pipes that are alike, a walk and its reverse are the same assembly.
+  if wall == reach { expected.retain(walk => walk <= walk.reversed()) }
+  expect listed.sorted() == expected.sorted()
+}
