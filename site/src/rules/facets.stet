@@ -1,0 +1,84 @@
+// The choices that narrow the book, and how many answers each would leave.
+import ./ends { Gender, Kind, Nominal, gauge }
+import ./fitting { Fitting }
+import ./patterns { Material, Shape }
+import ./query { Pipe, Query }
+import ./search { answers }
+import ./van { Van }
+
+pub type Side = wall | reach
+
+pub type Facet = kind(Side) | size(Side) | gender(Side) | material | shape | stock
+
+// A choice of none is the facet's "Any".
+pub type Choice =
+  | kind(Side, Kind?)
+  | size(Side, Nominal?)
+  | gender(Side, Gender?)
+  | material(Material?)
+  | shape(Shape?)
+  | stock(is_van_only: Bool)
+
+// An option carries the query that it counted, and the page goes to that very query.
+pub data Option { choice: Choice, leads_to: Query, count: Int, is_chosen: Bool }
+
+pub fn options(facet: Facet, query: Query, catalog: [Fitting], van: Van) -> List<Option> {
+  claim every option in result {
+    shown = answers(option.leads_to, catalog, van)
+    option.count == shown.singles.size + shown.chains.size
+  }
+
+  claim every option in result { option.leads_to == choose(query, option.choice) }
+
+  choices(facet).map(choice => {
+    leads_to = choose(query, choice)
+    count = answers(leads_to, catalog, van).count()
+    Option { choice, leads_to, count, is_chosen: leads_to == query }
+  })
+}
+
+fn choices(facet: Facet) -> List<Choice> {
+  match facet {
+    :kind(side) => any_or(Kind.all).map(kind => Choice.kind(side, kind))
+    :size(side) => any_or(Nominal.all).map(size => Choice.size(side, size))
+    :gender(side) => any_or(Gender.all).map(gender => Choice.gender(side, gender))
+    :material => any_or(Material.all).map(material => Choice.material(material))
+    :shape => any_or(Shape.all).map(shape => Choice.shape(shape))
+    :stock => [:stock(false), :stock(true)]
+  }
+}
+
+fn any_or<T: Copy>(values: [T]) -> List<T?> {
+  var all: List<T?> = [none]
+  for value in values { all.push(value) }
+  all
+}
+
+pub fn Side.pipe_in(self, query: Query) -> Pipe {
+  if self == :wall { query.wall } else { query.reach }
+}
+
+fn choose(query: Query, choice: Choice) -> Query {
+  match choice {
+    :kind(side, kind) => with_pipe(query, side, with_kind(side.pipe_in(query), kind))
+    :size(side, size) => with_pipe(query, side, Pipe { ..side.pipe_in(query), size })
+    :gender(side, gender) => with_pipe(query, side, Pipe { ..side.pipe_in(query), gender })
+    :material(material) => Query { ..query, material }
+    :shape(shape) => Query { ..query, shape }
+    :stock(is_van_only) => Query { ..query, is_van_only }
+  }
+}
+
+fn with_pipe(query: Query, side: Side, pipe: Pipe) -> Query {
+  if side == :wall { Query { ..query, wall: pipe } } else { Query { ..query, reach: pipe } }
+}
+
+// A size that the new kind isn't made in is dropped, since it could only lead nowhere.
+fn with_kind(pipe: Pipe, kind: Kind?) -> Pipe {
+  if kind == pipe.kind { return pipe }
+  if kind is some(chosen) and pipe.size is some(size) and gauge(chosen, size) is none {
+    return Pipe { ..pipe, kind, size: none }
+  }
+
+  Pipe { ..pipe, kind }
+}
