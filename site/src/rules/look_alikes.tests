@@ -1,0 +1,34 @@
+import ./catalog { fittings }
+import ./samples { entry }
+
+fn mistakes(fitting: Fitting, end: End) -> List<(Text, Likeness)> {
+  look_alikes(fitting, end, fittings).map(alike => (alike.piece.inlet().label(), alike.likeness))
+}
+
+test "a ¾ in iron thread is mistaken for British and hose threads first" {
+  expect mistakes(entry(113), entry(113).first) == [
+    ("¾ in British female thread", :same_girth),
+    ("¾ in hose swivel", :same_girth),
+    ("½ in iron female thread", :next_size),
+  ]
+}
+
+test "a shared name alone makes a look-alike" {
+  expect mistakes(entry(112), entry(112).first).has(("½ in compression nut", :same_name))
+}
+
+test "a fitting whose other end mates is passed over" {
+  // Both hose swivels have the deceiving end, but their iron threads would go on entry 253.
+  numbers =
+    look_alikes(entry(253), entry(253).first, fittings).map(alike => alike.piece.fitting.number)
+  expect not numbers.has(651) and not numbers.has(652)
+  expect look_alikes(entry(113), entry(113).first, fittings)[1].piece.fitting.number == 651
+}
+
+test "every entry has a look-alike" {
+  for fitting in fittings { expect not mistakes(fitting, fitting.second).is_empty() }
+
+  // The only near miss for a 1 in thread is ¾ in, which goes on these two reducers' other ends.
+  without = fittings.filter(fitting => mistakes(fitting, fitting.first).is_empty())
+  expect without.map(fitting => fitting.number) == [126, 256]
+}
