@@ -1,0 +1,53 @@
+// Lays out whole drawings, in sixteenths of an inch.
+import ../rules/fitting { Piece }
+import ../rules/patterns { Material }
+import ./cutaway { Cutaway, engrave }
+import ./profile
+import ./route { Route, spot }
+
+const margin = 3.0
+
+pub data Frame { left: F64, top: F64, width: F64, height: F64 }
+
+// A pipe has no material, since the plumber doesn't say what it's made of.
+pub data Part { material: Material?, cutaway: Cutaway }
+
+pub data Figure { frame: Frame, parts: List<Part>, center_line: Text }
+
+pub fn of_piece(piece: Piece) -> Figure {
+  route = route_through([piece])
+  bands = profile.of_piece(piece, false)
+  length = F64(piece.fitting.length())
+  Figure {
+    frame: frame_round(route, 0.0, length, profile.widest(bands)),
+    parts: [Part { material: piece.fitting.pattern.material, cutaway: engrave(bands, 0.0, route) }],
+    center_line: center_line(route, 0.0, length),
+  }
+}
+
+// How far along a row of pieces one of them starts. Each starts inside the one before.
+fn start_of(pieces: [Piece], index: Int) -> Int {
+  pieces[..index].sum(piece => piece.inlet().depth() + piece.fitting.body)
+}
+
+fn route_through(pieces: [Piece]) -> Route {
+  index = pieces.find_where(piece => piece.is_elbow()) else return :straight
+  radius = pieces[index].fitting.body / 2
+  corner = start_of(pieces, index) + pieces[index].inlet().depth() + radius
+  :bent(corner: F64(corner), radius: F64(radius))
+}
+
+fn center_line(route: Route, from: F64, to: F64) -> Text {
+  route.line([spot(from - margin, 0.0), spot(to + margin, 0.0)])
+}
+
+// The frame for a stretch of the route, and for all that's within `reach` of it.
+fn frame_round(route: Route, from: F64, to: F64, reach: F64) -> Frame {
+  (right, bottom) = match route {
+    :straight => (to, reach)
+    :bent(corner, _) => (corner + reach, to - corner)
+  }
+
+  (left, top) = (from - margin, -reach - margin)
+  Frame { left, top, width: right + margin - left, height: bottom + margin - top }
+}
