@@ -11,6 +11,7 @@
   --ink: #2a2419;
   --faint-ink: #675d49;
   --rule: #d3c7a8;
+  --tint: #e9dfc2;
   --red: #9c2f20;
   --radius: 2px;
   --font-size: 1rem;
@@ -31,9 +32,42 @@ body {
 h1, h2, h3, h4, p, ul, ol, dl, dd, figure { margin: 0; }
 ul, ol { padding: 0; list-style: none; }
 
-.cover { padding: 1.1rem 1.5rem 0.8rem; color: var(--gilt); }
+.book { display: flex; flex-direction: column; max-width: 100rem; height: 100dvh; margin: auto; padding: 0 1.6rem 1.1rem; color: var(--ink); background: none; }
+
+.cover { padding: 0.8rem 1.5rem 0.6rem; color: var(--gilt); }
 .cover h1 { color: inherit; font-size: 1.7rem; font-weight: 600; letter-spacing: 0.14em; text-transform: uppercase; text-shadow: 0 -1px 0 #000a; }
 
-.leaf { padding: 1.5rem 2rem; background: var(--paper); }
+/* The shadows on either side are the edges of the pages beneath. */
+.spread {
+  display: flex;
+  flex: 1;
+  min-height: 0;
+  box-shadow:
+    -2px 1px 0 #cfc3a3, -4px 2px 0 #efe6cd, -6px 3px 0 #c4b795, -8px 4px 0 #e6dcc0,
+    2px 1px 0 #cfc3a3, 4px 2px 0 #efe6cd, 6px 3px 0 #c4b795, 8px 4px 0 #e6dcc0,
+    0 6px 18px 6px #0007;
+}
+
+.leaf { position: relative; flex: 1; min-width: 0; padding: 1rem 2.4rem 1.2rem; overflow-y: auto; background: var(--paper); scrollbar-width: thin; scrollbar-color: var(--rule) transparent; }
+.verso { flex: 0 0 31.5rem; padding-left: 1.8rem; background: linear-gradient(to left, #5a47204d, #5a472012 0.9rem, transparent 2.6rem), var(--paper); }
+.recto { background: linear-gradient(to right, #5a472066, #5a472017 0.7rem, transparent 2.4rem), var(--paper); }
+
+.running-head { display: flex; flex-wrap: wrap; align-items: center; gap: 0.4rem; min-height: 2.4rem; margin-bottom: 0.6rem; padding-bottom: 0.3rem; border-bottom: 3px double var(--ink); }
+.running-head h2 { margin-right: auto; font-size: 0.95rem; letter-spacing: 0.15em; text-transform: uppercase; }
+.running-head p { font-style: italic; }
+.aside { color: var(--faint-ink); font-style: italic; }
+
+button.small { border: 1px solid var(--faint-ink); color: var(--ink); background: none; box-shadow: none; }
+button.small:hover:enabled { background: var(--tint); }
+
 .gallery { display: grid; grid-template-columns: repeat(auto-fill, minmax(11.5rem, 1fr)); }
 .entry-number { color: var(--red); }
+
+/* On a narrow screen the two pages follow one another, and the window scrolls. */
+@media (max-width: 60rem), print {
+  .book { height: auto; padding: 0 0.5rem 1rem; }
+  .cover { padding-inline: 0.5rem; }
+  .cover h1 { font-size: 1.25rem; }
+  .spread { display: block; box-shadow: none; }
+  .leaf { padding: 0.8rem 1rem 1.2rem; overflow: visible; background: var(--paper); }
+}

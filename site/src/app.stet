@@ -1,15 +1,18 @@
 // The Book of Fittings: a plumbing catalog that's browsed by the two ends that need joining.
-import ./rules/catalog
-import ./rules/fitting { Piece }
-import ./views/cards { Card }
+import site
+import ./views/answers { AnswerList }
 import ./views/plate { Hatching }
+import ./views/questions { Questions }
+
+const config = site.Config { base: "./" }
 
 view Page() {
-  <Hatching/>
-  <header class="cover"><h1>"The Book of Fittings"</h1></header>
-  <main class="leaf">
-    <ul class="gallery">
-      for fitting in catalog.fittings { <Card piece={Piece { fitting }}/> }
-    </ul>
-  </main>
+  <div class="book light">
+    <Hatching/>
+    <header class="cover"><h1>"The Book of Fittings"</h1></header>
+    <main class="spread">
+      <div class="leaf verso"><Questions/></div>
+      <div class="leaf recto" id="answers"><AnswerList/></div>
+    </main>
+  </div>
 }

@@ -45,7 +45,14 @@ fn outlines(shapes: [List<Spot>], route: Route) -> Text {
 fn spans(bands: [Band], start: F64, face_of: fn(Band) -> Face) -> List<Span> {
   var placed = List<Span>(), from = start
   for band in bands {
-    placed.push(Span { from, to: from + band.length, face: face_of(band) })
+    var span = Span { from, to: from + band.length, face: face_of(band) }
+
+    // Flats of one width are a single hexagon, though they run over two bands.
+    if span.face.surface == :flats and placed.last()?.face == span.face {
+      span.from = placed.remove(placed.size - 1).from
+    }
+
+    placed.push(span)
     from += band.length
   }
 

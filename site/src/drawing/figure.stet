@@ -1,4 +1,6 @@
 // Lays out whole drawings, in sixteenths of an inch.
+import ../rules/ends { End }
+import ../rules/facets { Side }
 import ../rules/fitting { Piece }
 import ../rules/patterns { Material }
 import ./cutaway { Cutaway, engrave }
@@ -22,6 +24,18 @@ pub fn of_piece(piece: Piece) -> Figure {
     frame: frame_round(route, 0.0, length, profile.widest(bands)),
     parts: [Part { material: piece.fitting.pattern.material, cutaway: engrave(bands, 0.0, route) }],
     center_line: center_line(route, 0.0, length),
+  }
+}
+
+// A pipe by itself, with its open end toward the other pipe.
+pub fn of_pipe(end: End, side: Side) -> Figure {
+  var bands = profile.of_pipe(end, false)
+  if side == :wall { bands = profile.flipped(bands) }
+  length = bands.sum(band => band.length)
+  Figure {
+    frame: frame_round(:straight, 0.0, length, profile.widest(bands)),
+    parts: [Part { material: none, cutaway: engrave(bands, 0.0, :straight) }],
+    center_line: center_line(:straight, 0.0, length),
   }
 }
 

@@ -4,7 +4,7 @@ import ../rules/fitting { Fitting, Piece }
 import ./joints { Stretch, Surface, bore, radius, stretches }
 
 // How much pipe is drawn beyond its joint.
-pub const pipe_shank = 15.0
+pub const pipe_shank = 14.0
 
 // One face of a band, with its radius where the band starts and where it finishes.
 pub data Face { start: F64, finish: F64, surface: Surface = :smooth, is_hidden: Bool = false }

@@ -1,0 +1,16 @@
+// What page tests do with the book.
+import test_tabs { BrowserTab, css }
+
+// Picks an option of the facet that has this id, such as "kind-wall".
+pub fn choose(tab: BrowserTab, facet: Str, option: Str) {
+  at = tab.texts(css("#{facet} .choice")).find(option) else panic("there's no such option")
+  tab.click(css("#{facet} label:nth-of-type({at + 1}) input"))
+}
+
+pub fn describe(tab: BrowserTab, side: Str, kind: Str, size: Str, gender: Str) {
+  choose(tab, "kind-{side}", kind)
+  choose(tab, "size-{side}", size)
+  choose(tab, "gender-{side}", gender)
+}
+
+pub fn singles(tab: BrowserTab) -> List<Text> { tab.texts(css("#answers .fitting .entry-number")) }

@@ -1,0 +1,106 @@
+// The left-hand page, where the plumber describes his two pipes and narrows the book.
+import icons { Icon }
+import ../book
+import ../drawing/figure
+import ../rules/catalog
+import ../rules/ends { End, gauge }
+import ../rules/facets { Choice, Facet, Side }
+import ../rules/query { Pipe, Query }
+import ../rules/van { Van }
+import ./plate { Plate }
+
+pub view Questions() {
+  <header class="running-head">
+    <h2>"The two ends"</h2>
+    <button class="small" on.click={book.ask(book.query.swapped())}>
+      <Icon name={icons.arrow_left_right}/>"Swap the pipes"
+    </button>
+    <button class="small" disabled={book.query == Query {}} on.click={book.ask(Query {})}>
+      "Start over"
+    </button>
+  </header>
+  <div class="pipes">
+    <PipeQuestions side={:wall} title="Out of the wall"/>
+    <PipeQuestions side={:reach} title="To be reached"/>
+  </div>
+  <div class="narrowing">
+    <Options id="material" title="Material" facet={:material}/>
+    <Options id="shape" title="Shape" facet={:shape}/>
+    <div>
+      <Options id="stock" title="Stock" facet={:stock}/>
+      <p class="aside">
+        "A chain is all of the chosen material, and has a piece of the chosen shape."
+      </p>
+    </div>
+  </div>
+}
+
+view PipeQuestions(side: Side, title: Str) {
+  pipe = side.pipe_in(book.query)
+
+  <section id={side.name} aria-label={title}>
+    <h3>{title}</h3>
+    <div class="stub" class.vague={made_end(pipe) is none}>
+      <Plate figure={figure.of_pipe(likely_end(pipe), side)} label={caption(pipe)}/>
+    </div>
+    <p class="caption" aria-hidden="true">{caption(pipe)}</p>
+    <Options id="kind-{side.name}" title="Kind of end" facet={:kind(side)}/>
+    <Options id="size-{side.name}" title="Nominal size" facet={:size(side)}/>
+    <Options id="gender-{side.name}" title="The pipe’s gender" facet={:gender(side)}/>
+  </section>
+}
+
+view Options(id: HtmlName, title: Str, facet: Facet) {
+  live options = facets.options(facet, book.query, catalog.fittings, Van())
+
+  <fieldset id={id} class.across={facet is :size(_)}>
+    <legend>{title}</legend>
+    for i, option in @options key i {
+      <label class.chosen={option.is_chosen} class.barren={option.count == 0}>
+        <input
+          type="radio"
+          name={id}
+          checked={option.is_chosen}
+          on.change={book.ask(option.leads_to)}
+        />
+        <span class="choice">{label(option.choice, book.query)}</span>" "
+        <span class="count">"{option.count}"</span>
+      </label>
+    }
+  </fieldset>
+}
+
+fn label(choice: Choice, query: Query) -> Text {
+  match choice {
+    :kind(_, kind) => kind?.label else "Any"
+    :size(_, size) => size?.label else "Any"
+    :gender(_, none) => "Any"
+    :gender(side, some(gender)) => match side.pipe_in(query).kind {
+      none | some(:iron | :british | :hose) => gender.label
+      some(kind) => "{gender.label} ({kind.part(gender)})"
+    }
+    :material(material) => material?.label else "Any"
+    :shape(shape) => shape?.label else "Any"
+    :stock(is_van_only) => if is_van_only { "In the van" } else { "Whole book" }
+  }
+}
+
+// The pipe's end, if it's fully described and there is such a thing.
+fn made_end(pipe: Pipe) -> End? {
+  end = try pipe.end()
+  if gauge(end.kind, end.size) is none { none } else { end }
+}
+
+// Something to draw, faintly, while the description is unfinished.
+fn likely_end(pipe: Pipe) -> End {
+  kind = pipe.kind else :iron
+  size = kind.sizes().first_where(made => made == (pipe.size else :half)) else kind.sizes()[0]
+  End { kind, size, gender: pipe.gender else :male }
+}
+
+fn caption(pipe: Pipe) -> Text {
+  kind = pipe.kind else return "What kind of end?"
+  size = pipe.size else return "What size?"
+  if gauge(kind, size) is none { return "Not made in {size.label}" }
+  pipe.end()?.label() else "Male or female?"
+}
