@@ -55,6 +55,10 @@ ul, ol { padding: 0; list-style: none; }
 .running-head { display: flex; flex-wrap: wrap; align-items: center; gap: 0.4rem; min-height: 2.4rem; margin-bottom: 0.6rem; padding-bottom: 0.3rem; border-bottom: 3px double var(--ink); }
 .running-head h2 { margin-right: auto; font-size: 0.95rem; letter-spacing: 0.15em; text-transform: uppercase; }
 .running-head p { font-style: italic; }
+.subhead { display: flex; justify-content: space-between; margin-top: 1rem; border-bottom: 1px solid var(--ink); font-size: 1.15rem; font-style: italic; }
+.preface { max-width: 44rem; margin-bottom: 0.5rem; line-height: 1.4; }
+.preface .row { --gap: 0.5rem; margin-top: 0.5rem; }
+.nothing { padding: 0.8rem 0; }
 .aside { color: var(--faint-ink); font-style: italic; }
 
 button.small { border: 1px solid var(--faint-ink); color: var(--ink); background: none; box-shadow: none; }

@@ -13,4 +13,11 @@ pub fn describe(tab: BrowserTab, side: Str, kind: Str, size: Str, gender: Str) {
   choose(tab, "gender-{side}", gender)
 }
 
-pub fn singles(tab: BrowserTab) -> List<Text> { tab.texts(css("#answers .fitting .entry-number")) }
+pub fn singles(tab: BrowserTab) -> List<Text> { tab.texts(css("#singles .entry-number")) }
+
+// Each chain's entry numbers, such as "711 951".
+pub fn chains(tab: BrowserTab) -> List<Text> {
+  List.filled_by(tab.count(css("#chains > li")), i => {
+    tab.texts(css("#chains > li:nth-of-type({i + 1}) .entry-number")).join(" ")
+  })
+}

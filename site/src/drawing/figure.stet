@@ -4,8 +4,9 @@ import ../rules/facets { Side }
 import ../rules/fitting { Piece }
 import ../rules/patterns { Material }
 import ./cutaway { Cutaway, engrave }
+import ./dimensions { Dimension }
 import ./profile
-import ./route { Route, spot }
+import ./route { Point, Route, spot }
 
 const margin = 3.0
 
@@ -14,7 +15,14 @@ pub data Frame { left: F64, top: F64, width: F64, height: F64 }
 // A pipe has no material, since the plumber doesn't say what it's made of.
 pub data Part { material: Material?, cutaway: Cutaway }
 
-pub data Figure { frame: Frame, parts: List<Part>, center_line: Text }
+// A balloon is a circled number, which ties a piece to its line in the list of parts.
+pub data Figure {
+  frame: Frame,
+  parts: List<Part>,
+  axis: Text,
+  dimensions: List<Dimension> = [],
+  balloons: List<Point> = [],
+}
 
 pub fn of_piece(piece: Piece) -> Figure {
   route = route_through([piece])
@@ -23,7 +31,7 @@ pub fn of_piece(piece: Piece) -> Figure {
   Figure {
     frame: frame_round(route, 0.0, length, profile.widest(bands)),
     parts: [Part { material: piece.fitting.pattern.material, cutaway: engrave(bands, 0.0, route) }],
-    center_line: center_line(route, 0.0, length),
+    axis: center_line(route, 0.0, length),
   }
 }
 
@@ -35,28 +43,28 @@ pub fn of_pipe(end: End, side: Side) -> Figure {
   Figure {
     frame: frame_round(:straight, 0.0, length, profile.widest(bands)),
     parts: [Part { material: none, cutaway: engrave(bands, 0.0, :straight) }],
-    center_line: center_line(:straight, 0.0, length),
+    axis: center_line(:straight, 0.0, length),
   }
 }
 
 // How far along a row of pieces one of them starts. Each starts inside the one before.
-fn start_of(pieces: [Piece], index: Int) -> Int {
+pub fn start_of(pieces: [Piece], index: Int) -> Int {
   pieces[..index].sum(piece => piece.inlet().depth() + piece.fitting.body)
 }
 
-fn route_through(pieces: [Piece]) -> Route {
+pub fn route_through(pieces: [Piece]) -> Route {
   index = pieces.find_where(piece => piece.is_elbow()) else return :straight
   radius = pieces[index].fitting.body / 2
   corner = start_of(pieces, index) + pieces[index].inlet().depth() + radius
   :bent(corner: F64(corner), radius: F64(radius))
 }
 
-fn center_line(route: Route, from: F64, to: F64) -> Text {
+pub fn center_line(route: Route, from: F64, to: F64) -> Text {
   route.line([spot(from - margin, 0.0), spot(to + margin, 0.0)])
 }
 
 // The frame for a stretch of the route, and for all that's within `reach` of it.
-fn frame_round(route: Route, from: F64, to: F64, reach: F64) -> Frame {
+pub fn frame_round(route: Route, from: F64, to: F64, reach: F64) -> Frame {
   (right, bottom) = match route {
     :straight => (to, reach)
     :bent(corner, _) => (corner + reach, to - corner)

@@ -61,6 +61,10 @@ pub fn Query.wants_chains(self) -> Bool {
     or (@reach.end() is not none and @wall.kind is not none)
 }
 
+pub fn Query.pipes_mate(self) -> Bool {
+  @wall.end() is some(wall) and @reach.end() is some(reach) and wall.mates(reach)
+}
+
 pub fn Query.is_joined_by(self, chain: Chain) -> Bool {
   @wall.takes(chain.inlet()) and @reach.takes(chain.outlet())
 }

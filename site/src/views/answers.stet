@@ -1,15 +1,88 @@
 // The right-hand page, which shows what answers the query.
 import ../book
+import ../rules/chain { Chain }
+import ../rules/ends { Gender, Kind, Nominal }
+import ../rules/query { Pipe, Query }
+import ./assemblies { Assembly }
 import ./cards { Card }
 
-pub view AnswerList() {
-  singles = book.answers.singles
+// A few jobs to try, which are offered while nothing has been asked.
+table Job | title: Str               | wall: Pipe                            | reach: Pipe {
+  riser   | "Old iron to new copper" | pipe(:iron, :three_quarters, :female) | pipe(:copper, :three_quarters, :male)
+  service | "A lead main to PEX"     | pipe(:lead, :three_quarters, :male)   | pipe(:pex, :half, :female)
+  mixer   | "PVC to a British tap"   | pipe(:pvc, :half, :male)              | pipe(:british, :half, :male)
+}
 
+fn pipe(kind: Kind, size: Nominal, gender: Gender) -> Pipe { Pipe { kind, size, gender } }
+
+pub view AnswerList() {
   <header class="running-head">
-    <h2>"Single pieces"</h2>
-    <p role="status">{singles.size.with_noun("answer", "answers")}</p>
+    <h2>
+      if book.query.wants_chains() { "What joins them" } else { "The fittings" }
+    </h2>
+    <p id="total" role="status">{book.answers.count().with_noun("answer", "answers")}</p>
   </header>
-  <ul class="gallery">
-    for single in singles key single.pieces[0].fitting.number { <Card piece={single.pieces[0]}/> }
+  if book.query.wants_chains() { <Joins/> } else { <Gallery/> }
+  if book.answers.count() == 0 { <WayOut/> }
+}
+
+view Gallery() {
+  <div class="preface">
+    if book.query.wall == Pipe {} and book.query.reach == Pipe {} {
+      <p>
+        "Describe the pipe that comes out of the wall and the one you must reach, and the book will find the piece, or the short chain of pieces, that joins them. Or try a job:"
+      </p>
+      <div class="row">
+        for job in Job.all {
+          <button class="small" on.click={book.ask(Query { wall: job.wall, reach: job.reach })}>
+            {job.title}
+          </button>
+        }
+      </div>
+    } else {
+      <p>
+        "These are single pieces only. For chains, give the kind of both pipes, and the size and gender of at least one."
+      </p>
+    }
+  </div>
+  <ul id="singles" class="gallery">
+    for single in book.answers.singles key single.pieces[0].fitting.number {
+      <Card piece={single.pieces[0]}/>
+    }
   </ul>
+  if book.answers.singles.is_empty() {
+    <p class="nothing aside">"No single piece fits that description."</p>
+  }
+}
+
+view Joins() {
+  (singles, chains) = (book.answers.singles, book.answers.chains)
+
+  if book.query.pipes_mate() {
+    <p class="preface">"These two pipes mate as they are, and need no fitting."</p>
+  }
+  <h2 class="subhead">"Single pieces " <span>"{singles.size}"</span></h2>
+  <Assemblies id="singles" chains={singles}/>
+  if singles.is_empty() { <p class="nothing aside">"No single piece joins them."</p> }
+  <h2 class="subhead">"Short chains " <span>"{chains.size}"</span></h2>
+  <Assemblies id="chains" chains={chains}/>
+  if chains.is_empty() {
+    <p class="nothing aside">"There’s no chain of two or three worth making."</p>
+  }
+}
+
+view Assemblies(id: HtmlName, chains: [Chain]) {
+  <ul id={id}>
+    for i, chain in chains key i { <Assembly chain={chain}/> }
+  </ul>
+}
+
+view WayOut() {
+  widened = Query { ..book.query, material: none, shape: none, is_van_only: false }
+
+  if widened != book.query {
+    <button class="small" on.click={book.ask(widened)}>
+      "Allow any material, shape and stock"
+    </button>
+  }
 }

@@ -1,6 +1,6 @@
 // A fitting as it's shown in a list.
 import ../drawing/figure
-import ../rules/fitting { Piece }
+import ../rules/fitting { Fitting, Piece }
 import ../rules/inches
 import ./plate { Plate }
 
@@ -11,10 +11,14 @@ pub view Card(piece: Piece) {
     <div class="picture">
       <Plate figure={figure.of_piece(piece)} label="Cutaway of No. {fitting.number}"/>
     </div>
-    <h3><span class="entry-number">"{fitting.number}"</span>" {fitting.pattern.label}"</h3>
+    <h3><EntryName fitting={fitting}/></h3>
     <p class="ends">{piece.inlet().label()}<br/>" × {piece.outlet().label()}"</p>
     <p class="particulars">
       "{fitting.pattern.material.label}, {inches.from_sixteenths(fitting.length())} overall"
     </p>
   </li>
+}
+
+pub view EntryName(fitting: Fitting) {
+  <b><span class="entry-number">"{fitting.number}"</span>" {fitting.pattern.label}"</b>
 }

@@ -26,3 +26,7 @@ g:nth-of-type(even) .hatch { fill: url(#hatch-falling); }
 g:not([data-material]) .hatch { fill-opacity: 0.45; }
 
 .center-line { stroke: var(--red); stroke-width: 0.16; stroke-dasharray: 4 0.9 0.7 0.9; }
+.dimension { fill: var(--red); stroke: var(--red); stroke-width: 0.18; }
+circle { stroke: var(--ink); stroke-width: 0.2; }
+text { fill: var(--ink); font-size: 3.3px; text-anchor: middle; }
+.measure { fill: var(--red); font-size: var(--measure-size, 3.6px); font-weight: 600; }

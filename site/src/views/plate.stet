@@ -14,7 +14,18 @@ pub view Plate(figure: Figure, label: Str) {
     style.width="{frame.width / sixteenths_in_an_em}em"
   >
     for i, part in figure.parts key i { <Section part={part}/> }
-    <path class="center-line" d={figure.center_line}/>
+    <path class="center-line" d={figure.axis}/>
+    for i, dimension in figure.dimensions key i {
+      (at, turn) = (dimension.label_at, if dimension.is_upright { 90 } else { 0 })
+      <path class="dimension" d={dimension.lines}/>
+      <text class="measure" transform="translate({at.x} {at.y}) rotate({turn})">
+        {dimension.label}
+      </text>
+    }
+    for i, balloon in figure.balloons key i {
+      <circle cx={balloon.x} cy={balloon.y} r="2.4"/>
+      <text x={balloon.x} y={balloon.y + 1.1}>"{i + 1}"</text>
+    }
   </svg>
 }
 

@@ -1,0 +1,37 @@
+import ../rules/samples { chain_of }
+
+// The least and the greatest of a path's x coordinates (axis 0) or its y coordinates (axis 1).
+fn extent(outline: Str, axis: Int) -> (F64, F64) {
+  var least = 999.0, most = -999.0
+  for point in outline[1..outline.size - 1].split('L') {
+    value = point.split(' ').list()[axis].to_float() else panic("a path is made of numbers")
+    (least, most) = (min(least, value), max(most, value))
+  }
+
+  (least, most)
+}
+
+test "each piece is drawn seated in the one before, and the pipes in the two ends" {
+  figure = of_chain(chain_of([711, -123, -943]))
+
+  // The four joints are 18, 9, 11 and 13 sixteenths deep.
+  expect figure.parts.map(part => extent(part.cutaway.wall, 0))
+    == [(-14.0, 18.0), (0.0, 33.0), (24.0, 52.0), (41.0, 70.0), (57.0, 84.0)]
+  expect figure.parts.map(part => part.material) == [none, :brass, :galvanized, :brass, none]
+  expect figure.dimensions.map(dimension => dimension.label) == ["4 3/8 in"]
+  expect figure.balloons.map(balloon => balloon.x) == [21.0, 37.0, 54.5]
+}
+
+test "a male end is hidden inside its female, whichever way its piece is turned" {
+  // Entry 711 has an 18-deep clamp, a 6-long body and a 9-deep male thread.
+  expect extent(of_chain(chain_of([711])).parts[1].cutaway.skin, 0) == (0.0, 24.0)
+  expect extent(of_chain(chain_of([-711])).parts[1].cutaway.skin, 0) == (9.0, 33.0)
+}
+
+test "the pieces after an elbow hang down from its corner" {
+  figure = of_chain(chain_of([711, 132, -941]))
+
+  // The legs are 18 + 6 + 9 + 12, and 12 + 9 + 5 + 11.
+  expect figure.dimensions.map(dimension => dimension.label) == ["2 13/16 in", "2 5/16 in"]
+  expect extent(figure.parts[3].cutaway.wall, 1) == (12.0, 37.0)
+}

@@ -1,0 +1,100 @@
+import test_tabs { BrowserTab, css, open_tab }
+import ../reader { chains, choose, describe, singles }
+
+with test_tabs
+
+test "a chain is shown with its parts, its lengths and its drawing" {
+  tab = open_tab("/")
+  describe(tab, "wall", "Lead", "½ in", "Male (pipe)")
+  describe(tab, "reach", "PEX crimp", "½ in", "Female (tube)")
+  expect tab.is_visible("No single piece joins them.")
+  expect tab.texts(css(".subhead")) == ["Single pieces 0", "Short chains 1"]
+  expect chains(tab) == ["711 951"]
+  expect tab.texts(css("#chains .ends"))
+    == ["½ in lead clamp × ½ in iron male thread", "½ in iron female thread × ½ in PEX barb"]
+
+  // That's 18 + 6 + 9 + 4 + 11 sixteenths, of which the pipes take the first and the last.
+  expect tab.texts(css(".overall")) == ["3 in overall"]
+  expect tab.texts(css(".gap")) == ["1 3/16 in between the pipes’ ends"]
+  expect tab.texts(css("#chains .measure")) == ["3 in"]
+  expect tab.count(css("#chains g[data-material=brass]")) == 2
+}
+
+test "swapping the pipes shows the same answers reversed" {
+  tab = open_tab("/")
+  tab.click(each("Old iron to new copper", "A lead main to PEX", "PVC to a British tap"))
+  (pieces, rows, lengths) = (singles(tab), chains(tab), tab.texts(css(".overall")))
+  captions = tab.texts(css(".caption"))
+  expect rows.size > 1
+
+  tab.click("Swap the pipes")
+  expect tab.texts(css(".caption")) == captions.reversed()
+  expect chains(tab) == rows.map(row => row.split(' ').list().reversed().join(" "))
+  expect singles(tab) == pieces and tab.texts(css(".overall")) == lengths
+  tab.click("Swap the pipes")
+  expect chains(tab) == rows
+}
+
+test "swapping two pipes that are alike reverses the answers too" {
+  tab = open_tab("/?wall=pex-half-female&reach=pex-half-female")
+  expect singles(tab) == ["901", "931"] and chains(tab) == ["941 951"]
+  tab.click("Swap the pipes")
+  expect singles(tab) == ["901", "931"] and chains(tab) == ["951 941"]
+}
+
+fn shown(tab: BrowserTab) -> Int {
+  tab.count(css("#singles > li")) + tab.count(css("#chains > li"))
+}
+
+test "every option's count is what choosing it shows" {
+  set_time_limit(120s)
+  tab = open_tab(
+    each(
+      "/?wall=lead-half-male",
+      "/?wall=copper-one-male&reach=pex-half-female",
+      "/?wall=iron-half&reach=iron-half-male&only=brass",
+    )
+  )
+  for facet in [
+    "kind-wall", "size-wall", "gender-wall", "kind-reach", "size-reach", "gender-reach", "material",
+    "shape", "stock",
+  ] {
+    for i, count in tab.texts(css("#{facet} .count")) {
+      option = css("#{facet} label:nth-of-type({i + 1}) input")
+      was_chosen = tab.is_checked(option)
+      tab.click(option)
+      expect "{shown(tab)}" == count and tab.texts(css("#total"))[0].starts_with("{count} answer")
+      if not was_chosen { tab.back() }
+    }
+  }
+}
+
+test "pipes that mate as they are say so" {
+  tab = open_tab("/?wall=iron-half-male&reach=iron-half-female")
+  expect tab.is_visible("These two pipes mate as they are, and need no fitting.")
+  choose(tab, "kind-reach", "British pipe")
+  expect not tab.is_visible("These two pipes mate as they are, and need no fitting.")
+  expect singles(tab) == ["631"]
+}
+
+test "a dead end offers a way out, which keeps the pipes" {
+  tab = open_tab("/?wall=lead-half-male&reach=pex-half-female&only=pvc-union")
+  expect shown(tab) == 0
+  tab.click("Allow any material, shape and stock")
+  expect chains(tab) == ["711 951"]
+}
+
+test "a chain that will corrode or choke carries a caution" {
+  tab = open_tab("/?wall=copper-half-male&reach=iron-half-female")
+  for (row, cautions) in [
+    ("372 212", ""),
+    ("372 112", "Copper meets galvanized iron, which will corrode."),
+  ] {
+    at = chains(tab).find(row) else panic("that chain joins them")
+    expect tab.texts(css("#chains > li:nth-of-type({at + 1}) .caution")).join("") == cautions
+  }
+
+  tab.visit("/?wall=iron-half-male&reach=iron-half-male")
+  expect chains(tab).last() == "121 241"
+  expect tab.texts(css(".caution")) == ["Steps down below both pipes, which costs flow."]
+}

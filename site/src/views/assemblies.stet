@@ -1,0 +1,40 @@
+// An answer as it's drawn between the two pipes, with its list of parts.
+import ../drawing/assembly
+import ../rules/chain { Chain }
+import ../rules/fitting { Piece }
+import ../rules/inches
+import ./cards { EntryName }
+import ./plate { Plate }
+
+pub view Assembly(chain: Chain) {
+  numbers = chain.pieces.map(piece => "No. {piece.fitting.number}").join(", then ")
+
+  <li class="assembly">
+    <div class="picture">
+      <Plate figure={assembly.of_chain(chain)} label="{numbers}, between the two pipes"/>
+    </div>
+    <div class="bill">
+      <h3 class="overall">"{inches.from_sixteenths(chain.length())} overall"</h3>
+      <p class="gap aside">
+        "{inches.from_sixteenths(chain.gap())} between the pipes’ ends"
+        if chain.elbows() > 0 { ", both measured by way of the corner" }
+      </p>
+      <ol class.numbered={chain.pieces.size > 1}>
+        for i, piece in chain.pieces key i { <Line piece={piece}/> }
+      </ol>
+      if chain.is_choked() {
+        <p class="caution">"Steps down below both pipes, which costs flow."</p>
+      }
+      if chain.has_copper_on_iron() {
+        <p class="caution">"Copper meets galvanized iron, which will corrode."</p>
+      }
+    </div>
+  </li>
+}
+
+view Line(piece: Piece) {
+  <li>
+    <EntryName fitting={piece.fitting}/>
+    <p class="ends">"{piece.inlet().label()} × {piece.outlet().label()}"</p>
+  </li>
+}
