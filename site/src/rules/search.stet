@@ -1,10 +1,11 @@
 // Finds the single pieces and the short chains that answer a query.
 import ./chain { Chain }
+import ./ends { End }
 import ./fitting { Fitting, Piece }
 import ./query { Query }
 import ./van { Van }
 
-// The chains have two pieces each or, if no two will do, three.
+// A chain has two pieces, or three if no listed pair joins the same two ends.
 pub data Answers { singles: List<Chain>, chains: List<Chain> }
 
 pub fn Answers.count(self) -> Int { @singles.size + @chains.size }
@@ -44,10 +45,9 @@ fn search(query: Query, catalog: [Fitting], van: Van) -> Answers {
 
   lasts = pieces.filter(piece => query.reach.takes(piece.outlet()))
   var chains = pairs(firsts, lasts).filter_map(row => listing(row, query, van))
-  if chains.is_empty() {
-    chains = triples(firsts, pieces, lasts).filter_map(row => listing(row, query, van))
-  }
-
+  joined = ends_joined_by(chains)
+  longer = triples(firsts, pieces, lasts, joined)
+  chains.append(longer.filter_map(row => listing(row, query, van)))
   chains.sort_by(merit)
   Answers { singles, chains }
 }
@@ -79,12 +79,29 @@ fn pairs(firsts: [Piece], lasts: [Piece]) -> List<[Piece; 2]> {
   rows
 }
 
-fn triples(firsts: [Piece], middles: [Piece], lasts: [Piece]) -> List<[Piece; 3]> {
+fn ends_joined_by(chains: [Chain]) -> Set<(End, End)> {
+  var joined = Set<(End, End)>()
+  for chain in chains {
+    joined.add((chain.inlet(), chain.outlet()))
+    joined.add((chain.outlet(), chain.inlet()))
+  }
+
+  joined
+}
+
+// The rows of three whose outer ends aren't `joined` already.
+fn triples(
+  firsts: [Piece],
+  middles: [Piece],
+  lasts: [Piece],
+  joined: Set<(End, End)>,
+) -> List<[Piece; 3]> {
   var rows = List<[Piece; 3]>()
-  for start in pairs(firsts, middles) {
-    for last in lasts {
-      if start[1].outlet().mates(last.inlet()) { rows.push([start[0], start[1], last]) }
-    }
+  for first in firsts {
+    unreached = lasts.filter(last => not joined.has((first.inlet(), last.outlet())))
+    if unreached.is_empty() { continue }
+    seconds = middles.filter(middle => first.outlet().mates(middle.inlet()))
+    for rest in pairs(seconds, unreached) { rows.push([first, rest[0], rest[1]]) }
   }
 
   rows

@@ -44,6 +44,12 @@ test "three pieces are tried when the van has no two that will do" {
     == [[711, -202, -941], [711, -102, -941], [711, -132, -941]]
 }
 
+test "leaving a size open lists the chains for every size" {
+  // Two pieces reach this PEX from ½ in lead, but it takes three from ¾ in.
+  query = Query { ..lead_to_pex, wall: Pipe { kind: :lead, gender: :male } }
+  expect chains(query) == [[711, -951], [712, 243, -951], [712, 123, -941]]
+}
+
 test "a street elbow is a detour, unless an elbow was asked for" {
   query = Query { wall: pipe(:lead, :half, :male), reach: pipe(:iron, :half, :female) }
   expect not chains(query).has([711, 142])
