@@ -1,18 +1,43 @@
 // The Book of Fittings: a plumbing catalog that's browsed by the two ends that need joining.
 import site
+import widgets/dialog
+import widgets/tabs
+import ./book { Chapter }
 import ./views/answers { AnswerList }
+import ./views/entry { Entry }
 import ./views/plate { Hatching }
 import ./views/questions { Questions }
+import ./views/van_list { VanList }
 
 const config = site.Config { base: "./" }
 
 view Page() {
-  <div class="book light">
+  <div class="book light" data-chapter={book.chapter}>
     <Hatching/>
-    <header class="cover"><h1>"The Book of Fittings"</h1></header>
+    <header class="cover">
+      <h1>"The Book of Fittings"</h1>
+      <tabs.Tabs
+        id="chapters"
+        aria-label="Chapters"
+        items={Chapter.all}
+        selected={book.chapter}
+        on.select={book.turn_to(value)}
+      >
+        view label(chapter) { {chapter.title} }
+      </tabs.Tabs>
+    </header>
     <main class="spread">
       <div class="leaf verso"><Questions/></div>
-      <div class="leaf recto" id="answers"><AnswerList/></div>
+      <div class="leaf recto" id="answers">
+        <tabs.Panel id="chapters">
+          match book.chapter {
+            :fittings => <AnswerList/>
+            :van => <VanList/>
+          }
+        </tabs.Panel>
+      </div>
     </main>
+    if book.entry is some(fitting) { <Entry fitting={fitting}/> }
+    <dialog.ConfirmDialog/>
   </div>
 }

@@ -2,9 +2,16 @@
 import router
 import ./rules/address { Address }
 import ./rules/catalog
+import ./rules/fitting { Fitting }
 import ./rules/query { Query }
 import ./rules/search
-import ./rules/van { Van }
+import ./stock
+
+// What the right-hand page shows.
+pub table Chapter | title: Str {
+  fittings        | "Fittings"
+  van             | "The van"
+}
 
 pub live query = address.read(Address {
   wall: router.query("wall") else "",
@@ -12,10 +19,31 @@ pub live query = address.read(Address {
   only: router.query("only") else "",
 })
 
-pub live answers = search.answers(@query, catalog.fittings, Van())
+pub live answers = search.answers(@query, catalog.fittings, stock.van)
 
+pub live chapter = Chapter.from_name(router.query("chapter") else "") else Chapter.fittings
+
+pub live entry = find_entry(router.query("entry"))
+
+// Asking anything closes the entry, and turns back to the answers.
 pub fn ask(next: Query) {
   to = address.write(next)
   router.step("?wall={to.wall}&reach={to.reach}&only={to.only}")
   Window.scroll("answers", 0, 0)
 }
+
+pub fn turn_to(next: Chapter) {
+  router.step(router.with_current_query("?chapter={next.name}"))
+  Window.scroll("answers", 0, 0)
+}
+
+// One entry can be opened from the foot of another, so this goes back to the top.
+pub fn open_entry(fitting: Fitting) {
+  router.step(router.with_current_query("?entry={fitting.number}"))
+  Window.focus("entry-title")
+  Window.scroll("entry", 0, 0)
+}
+
+pub fn close_entry() { router.step(router.with_current_query("?entry=")) }
+
+fn find_entry(number: Text?) -> Fitting? { catalog.find(try number?.to_int()) }

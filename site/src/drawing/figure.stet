@@ -1,7 +1,7 @@
 // Lays out whole drawings, in sixteenths of an inch.
 import ../rules/ends { End }
 import ../rules/facets { Side }
-import ../rules/fitting { Piece }
+import ../rules/fitting { Fitting, Piece }
 import ../rules/patterns { Material }
 import ./cutaway { Cutaway, engrave }
 import ./dimensions { Dimension }
@@ -33,6 +33,18 @@ pub fn of_piece(piece: Piece) -> Figure {
     parts: [Part { material: piece.fitting.pattern.material, cutaway: engrave(bands, 0.0, route) }],
     axis: center_line(route, 0.0, length),
   }
+}
+
+// A fitting as its entry shows it, with its dimensions.
+pub fn measured(fitting: Fitting) -> Figure {
+  piece = Piece { fitting }
+  (route, reach) = (route_through([piece]), profile.widest(profile.of_piece(piece, false)))
+  var figure = of_piece(piece)
+  figure.dimensions = dimensions.measure(route, fitting.length(), reach)
+  figure.frame.top -= dimensions.room
+  figure.frame.height += dimensions.room
+  if piece.is_elbow() { figure.frame.width += dimensions.room }
+  figure
 }
 
 // A pipe by itself, with its open end toward the other pipe.

@@ -62,6 +62,7 @@ table design_of(pattern: Pattern) -> Design {
   :lead_male                         => design((:lead, :female), (:iron, :male))
   :lead_sweat                        => design((:lead, :female), (:copper, :female))
   :lead_tail                         => design((:lead, :male), (:iron, :female))
+  :pvc_stub                          => twin(:pvc, :male)
   :pvc_coupling or :pvc_elbow        => twin(:pvc, :female)
   :pvc_bushing                       => reducer(:pvc, :male, :female)
   :pvc_male                          => design((:pvc, :female), (:iron, :male))
@@ -69,6 +70,7 @@ table design_of(pattern: Pattern) -> Design {
   :cpvc_coupling or :cpvc_elbow      => twin(:cpvc, :female)
   :cpvc_male                         => design((:cpvc, :female), (:iron, :male))
   :cpvc_spigot                       => design((:cpvc, :male), (:iron, :female))
+  :cpvc_stub                         => twin(:cpvc, :male)
   :pex_coupling or :pex_elbow        => twin(:pex, :male)
   :pex_stub                          => twin(:pex, :female)
   :pex_reducer                       => reducer(:pex, :male, :male)

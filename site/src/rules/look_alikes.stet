@@ -46,6 +46,8 @@ fn likeness_of(end: End, other: End) -> Likeness? {
     return if (Int(end.size) - Int(other.size)).abs() == 1 { :next_size } else { none }
   }
 
+  // Nobody takes a barb for plain tube.
+  if other.kind == :pex and other.gender == :male { return none }
   if difference(end, other) <= unnoticed_difference { return :same_girth }
   if end.size == other.size { :same_name } else { none }
 }

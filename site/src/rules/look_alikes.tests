@@ -26,9 +26,11 @@ test "a fitting whose other end mates is passed over" {
 }
 
 test "every entry has a look-alike" {
-  for fitting in fittings { expect not mistakes(fitting, fitting.second).is_empty() }
+  bare_ends = fittings.flat_map(fitting => {
+    ends = [fitting.first, fitting.second].filter(end => mistakes(fitting, end).is_empty())
+    ends.map(end => "{fitting.number}, {end.size.label}")
+  })
 
-  // The only near miss for a 1 in thread is ¾ in, which goes on these two reducers' other ends.
-  without = fittings.filter(fitting => mistakes(fitting, fitting.first).is_empty())
-  expect without.map(fitting => fitting.number) == [126, 256]
+  // These three are on reducers, and their only near miss goes on the reducer's other end.
+  expect bare_ends == ["126, 1 in", "256, 1 in", "321, ⅜ in"]
 }

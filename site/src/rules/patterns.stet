@@ -62,6 +62,7 @@ pub table Pattern      | series: Int | label: Str               | material: Mate
   lead_male            | 710         | "Lead male adapter"      | :brass             | :adapter     | 6
   lead_sweat           | 720         | "Lead sweat adapter"     | :brass             | :adapter     | 6
   lead_tail            | 730         | "Lead-gauge tailpiece"   | :brass             | :adapter     | 6
+  pvc_stub             | 790         | "PVC stub"               | :pvc               | :nipple      | 10
   pvc_coupling         | 800         | "PVC coupling"           | :pvc               | :coupling    | 2
   pvc_bushing          | 810         | "PVC bushing"            | :pvc               | :reducer     | 1
   pvc_elbow            | 820         | "PVC elbow"              | :pvc               | :elbow       | 16
@@ -71,6 +72,7 @@ pub table Pattern      | series: Int | label: Str               | material: Mate
   cpvc_elbow           | 860         | "CPVC elbow"             | :cpvc              | :elbow       | 12
   cpvc_male            | 870         | "CPVC male adapter"      | :cpvc              | :adapter     | 6
   cpvc_spigot          | 880         | "CPVC spigot adapter"    | :cpvc              | :adapter     | 4
+  cpvc_stub            | 890         | "CPVC stub"              | :cpvc              | :nipple      | 10
   pex_coupling         | 900         | "PEX coupling"           | :poly              | :coupling    | 2
   pex_stub             | 910         | "PEX stub"               | :poly              | :coupling    | 16
   pex_reducer          | 920         | "PEX reducer"            | :poly              | :reducer     | 1

@@ -8,6 +8,8 @@ import ./van { Van }
 // As much as is known of a pipe's own end. A fitting needs the opposite gender to go on it.
 pub data Pipe { kind: Kind? = none, size: Nominal? = none, gender: Gender? = none }
 
+pub fn Pipe.of(end: End) -> Pipe { Pipe { kind: end.kind, size: end.size, gender: end.gender } }
+
 // This is none until the pipe is fully described.
 pub fn Pipe.end(self) -> End? {
   End { kind: try @kind, size: try @size, gender: try @gender }

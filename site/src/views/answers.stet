@@ -2,6 +2,7 @@
 import ../book
 import ../rules/chain { Chain }
 import ../rules/ends { Gender, Kind, Nominal }
+import ../rules/inches
 import ../rules/query { Pipe, Query }
 import ./assemblies { Assembly }
 import ./cards { Card }
@@ -47,7 +48,9 @@ view Gallery() {
   </div>
   <ul id="singles" class="gallery">
     for single in book.answers.singles key single.pieces[0].fitting.number {
-      <Card piece={single.pieces[0]}/>
+      piece = single.pieces[0]
+      length = inches.from_sixteenths(single.length())
+      <Card piece={piece} remark="{piece.fitting.pattern.material.label}, {length} overall"/>
     }
   </ul>
   if book.answers.singles.is_empty() {
@@ -80,9 +83,14 @@ view Assemblies(id: HtmlName, chains: [Chain]) {
 view WayOut() {
   widened = Query { ..book.query, material: none, shape: none, is_van_only: false }
 
-  if widened != book.query {
-    <button class="small" on.click={book.ask(widened)}>
-      "Allow any material, shape and stock"
-    </button>
-  }
+  <div class="row">
+    if widened != book.query {
+      <button class="small" on.click={book.ask(widened)}>
+        "Allow any material, shape and stock"
+      </button>
+    }
+    if book.query.is_van_only {
+      <button class="small" on.click={book.turn_to(:van)}>"Stock the van"</button>
+    }
+  </div>
 }

@@ -2,7 +2,7 @@
 .assembly:last-child { border-bottom: 0; }
 .picture { display: flex; flex: 3 1 25rem; justify-content: center; min-width: 0; font-size: 1.4rem; }
 .bill { flex: 2 1 18rem; }
-.overall { font-size: 1.25rem; }
+.overall { display: inline; font-size: 1.25rem; }
 .gap, .ends, .caution { font-size: 0.88rem; line-height: 1.3; }
 
 ol { counter-reset: piece; }

@@ -3,11 +3,14 @@ import ../drawing/assembly
 import ../rules/chain { Chain }
 import ../rules/fitting { Piece }
 import ../rules/inches
-import ./cards { EntryName }
+import ../stock
+import ./cards { EntryName, VanStamp }
 import ./plate { Plate }
 
 pub view Assembly(chain: Chain) {
   numbers = chain.pieces.map(piece => "No. {piece.fitting.number}").join(", then ")
+
+  is_aboard = stock.van.can_build(chain)
 
   <li class="assembly">
     <div class="picture">
@@ -15,12 +18,13 @@ pub view Assembly(chain: Chain) {
     </div>
     <div class="bill">
       <h3 class="overall">"{inches.from_sixteenths(chain.length())} overall"</h3>
+      if is_aboard { <span class="stamp whole">"All in the van"</span> }
       <p class="gap aside">
         "{inches.from_sixteenths(chain.gap())} between the pipes’ ends"
         if chain.elbows() > 0 { ", both measured by way of the corner" }
       </p>
       <ol class.numbered={chain.pieces.size > 1}>
-        for i, piece in chain.pieces key i { <Line piece={piece}/> }
+        for i, piece in chain.pieces key i { <Line piece={piece} shows_stock={not is_aboard}/> }
       </ol>
       if chain.is_choked() {
         <p class="caution">"Steps down below both pipes, which costs flow."</p>
@@ -32,9 +36,10 @@ pub view Assembly(chain: Chain) {
   </li>
 }
 
-view Line(piece: Piece) {
+view Line(piece: Piece, shows_stock: Bool) {
   <li>
     <EntryName fitting={piece.fitting}/>
+    if shows_stock { <VanStamp fitting={piece.fitting}/> }
     <p class="ends">"{piece.inlet().label()} × {piece.outlet().label()}"</p>
   </li>
 }

@@ -1,24 +1,33 @@
 // A fitting as it's shown in a list.
+import ../book
 import ../drawing/figure
 import ../rules/fitting { Fitting, Piece }
-import ../rules/inches
+import ../stock
 import ./plate { Plate }
 
-pub view Card(piece: Piece) {
-  fitting = piece.fitting
-
+pub view Card(piece: Piece, remark: Str) {
   <li class="fitting">
     <div class="picture">
-      <Plate figure={figure.of_piece(piece)} label="Cutaway of No. {fitting.number}"/>
+      <Plate figure={figure.of_piece(piece)} label="Cutaway of No. {piece.fitting.number}"/>
     </div>
-    <h3><EntryName fitting={fitting}/></h3>
-    <p class="ends">{piece.inlet().label()}<br/>" × {piece.outlet().label()}"</p>
-    <p class="particulars">
-      "{fitting.pattern.material.label}, {inches.from_sixteenths(fitting.length())} overall"
-    </p>
+    <div>
+      <p class="title"><EntryName fitting={piece.fitting}/></p>
+      <p class="ends">{piece.inlet().label()}<br/>" × {piece.outlet().label()}"</p>
+      <p class="remark aside">{remark}</p>
+      <VanStamp fitting={piece.fitting}/>
+    </div>
   </li>
 }
 
+// A fitting's number and name, which open its entry.
 pub view EntryName(fitting: Fitting) {
-  <b><span class="entry-number">"{fitting.number}"</span>" {fitting.pattern.label}"</b>
+  <button class="entry-name" on.click={book.open_entry(fitting)}>
+    <span class="entry-number">"{fitting.number}"</span>" {fitting.pattern.label}"
+  </button>
+}
+
+pub view VanStamp(fitting: Fitting) {
+  quantity = stock.van.quantity_of(fitting)
+
+  if quantity > 0 { <span class="stamp">"{quantity} in the van"</span> }
 }

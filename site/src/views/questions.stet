@@ -6,7 +6,7 @@ import ../rules/catalog
 import ../rules/ends { End, gauge }
 import ../rules/facets { Choice, Facet, Side }
 import ../rules/query { Pipe, Query }
-import ../rules/van { Van }
+import ../stock
 import ./plate { Plate }
 
 pub view Questions() {
@@ -51,7 +51,7 @@ view PipeQuestions(side: Side, title: Str) {
 }
 
 view Options(id: HtmlName, title: Str, facet: Facet) {
-  live options = facets.options(facet, book.query, catalog.fittings, Van())
+  live options = facets.options(facet, book.query, catalog.fittings, stock.van)
 
   <fieldset id={id} class.across={facet is :size(_)}>
     <legend>{title}</legend>

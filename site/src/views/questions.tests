@@ -14,7 +14,7 @@ test "describing two pipes leaves the pieces that join them" {
   choose(tab, "shape", "Union")
   expect singles(tab) == ["402"]
   tab.click("Start over")
-  expect singles(tab).size == 184 and tab.is_disabled("Start over")
+  expect singles(tab).size == 189 and tab.is_disabled("Start over")
 }
 
 test "Back undoes a choice, and a reload keeps the rest" {

@@ -1,0 +1,31 @@
+// The van's stock, which is saved in the browser and is the same in every tab.
+import storage
+import ./rules/catalog
+import ./rules/fitting { Fitting }
+import ./rules/van { Van }
+
+// The everyday ½ in and ¾ in fittings for iron, copper and PEX, and a few for surprises.
+const starter_kit = [
+  102, 103, 123, 132, 152, 212, 213, 233, 253, 302, 303, 323, 342, 363, 365, 372, 373, 402, 403,
+  512, 621, 642, 711, 712, 831, 871, 901, 941, 943, 951, 961,
+]
+
+live saved = storage.slot("van", Van())
+
+pub live van = @saved.value
+
+pub fn load(fitting: Fitting) { @saved.change(held => held.load(fitting)) }
+
+pub fn unload(fitting: Fitting) { @saved.change(held => held.unload(fitting)) }
+
+pub fn empty() { @saved.set(Van()) }
+
+// This only tops the van up, so doing it twice is harmless.
+pub fn load_starter_kit() {
+  @saved.change(held => {
+    for number in starter_kit {
+      fitting = catalog.find(number) else panic("the kit names an entry that isn't in the book")
+      if held.quantity_of(fitting) == 0 { held.load(fitting) }
+    }
+  })
+}

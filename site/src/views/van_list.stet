@@ -1,0 +1,107 @@
+// The chapter where the plumber records what he carries.
+import fields
+import icons { Icon }
+import extra/data_table
+import widgets/dialog
+import ../rules/catalog
+import ../rules/fitting { Fitting }
+import ../rules/inches
+import ../stock
+import ./cards { EntryName }
+
+// A keyboard has no ½, so a search also looks in `typed_sizes`, which has "1/2".
+data Row { name: Text, ends: Text, typed_sizes: Text, material: Text, fitting_number: Int }
+Row is fields.Fields
+
+pub view VanList() {
+  var shows_all = true
+  live carried = catalog.fittings.filter(fitting => stock.van.quantity_of(fitting) > 0)
+  live rows = (if @shows_all { catalog.fittings } else { @carried }).map(row_for)
+  live columns = [
+    data_table.column("name", "Entry"),
+    data_table.column("ends", "Ends", sortable: false, also_shows: ["typed_sizes"]),
+    data_table.column("material", "Material"),
+    data_table.column("fitting_number", "In the van", sortable: false, searchable: false),
+  ]
+  live table = data_table.table(@rows, row => row.name, @columns)
+
+  action empty_van() {
+    skip if running
+
+    if await dialog.confirm(
+      "Take everything out of the van?",
+      accept: "Empty it",
+      is_destructive: true,
+    ) {
+      stock.empty()
+    }
+  }
+
+  pieces = @carried.sum(fitting => stock.van.quantity_of(fitting))
+
+  <header class="running-head">
+    <h2>"The van"</h2>
+    <p id="load" role="status">"{pieces.with_noun("piece", "pieces")} aboard"</p>
+  </header>
+  <p class="preface">
+    "Count in what you carry. Choose “In the van” under Stock, and the book shows only what you have enough pieces to build. The list stays in this browser."
+  </p>
+  <div class="row tools">
+    <data_table.Search table={@table} label="Search the entries"/>
+    <label>
+      <input type="checkbox" checked={not @shows_all} on.change={@shows_all = not checked}/>
+      "Only what I carry"
+    </label>
+    if @carried.is_empty() {
+      <button class="small end" on.click={stock.load_starter_kit()}>"Load a starter kit"</button>
+    } else {
+      <button class="small end" on.click={empty_van()}>"Empty the van"</button>
+    }
+  </div>
+  <data_table.Table table={@table} label="Entries" empty="The van is empty.">
+    view cell(row, field) {
+      fitting = catalog.find(row.fitting_number) else return
+      match field {
+        "name" => <EntryName fitting={fitting}/>
+        "fitting_number" => <Quantity fitting={fitting}/>
+        else => "{@table.cell_text(row, field)}"
+      }
+    }
+  </data_table.Table>
+  <data_table.Footer table={@table}/>
+}
+
+fn row_for(fitting: Fitting) -> Row {
+  Row {
+    name: "{fitting.number} {fitting.pattern.label}",
+    ends: "{fitting.first.label()} × {fitting.second.label()}",
+    typed_sizes: [fitting.first, fitting.second]
+      .map(end => inches.from_sixteenths(2 * end.size.eighths))
+      .join(" "),
+    material: fitting.pattern.material.label,
+    fitting_number: fitting.number,
+  }
+}
+
+pub view Quantity(fitting: Fitting) {
+  quantity = stock.van.quantity_of(fitting)
+
+  <span class="stepper">
+    <button
+      class="small icon"
+      aria-label="One fewer of No. {fitting.number}"
+      disabled={quantity == 0}
+      on.click={stock.unload(fitting)}
+    >
+      <Icon name={icons.minus}/>
+    </button>
+    <output class.carried={quantity > 0}>"{quantity}"</output>
+    <button
+      class="small icon"
+      aria-label="One more of No. {fitting.number}"
+      on.click={stock.load(fitting)}
+    >
+      <Icon name={icons.plus}/>
+    </button>
+  </span>
+}

@@ -1,0 +1,77 @@
+import test_tabs { css, open_tab, wait }
+import ../reader { chains, choose, singles }
+
+with test_tabs
+
+test "what's counted into the van narrows the book, and outlasts a reload" {
+  tab = open_tab("/")
+  tab.click("The van")
+  tab.click("One more of No. 102")
+  tab.click("One more of No. 102")
+  tab.click("One more of No. 123")
+  expect tab.texts(css("#load")) == ["3 pieces aboard"]
+  tab.reload()
+  expect tab.texts(css("#stock .count")) == ["189", "2"]
+  tab.click("Only what I carry")
+  expect tab.texts(css("tbody .entry-number")) == ["102", "123"]
+  choose(tab, "stock", "In the van")
+  expect singles(tab) == ["102", "123"]
+  expect tab.texts(css("#singles .stamp")) == ["2 in the van", "1 in the van"]
+}
+
+test "a chain that needs two of an entry isn't in the van until he has both" {
+  tab = open_tab("/?wall=lead-half-male&reach=lead-half-male&only=van&entry=711")
+  tab.store(:local, "van", `{"stock":[[102,1]]}`)
+  tab.click("One more of No. 711")
+  tab.click("Close")
+  expect chains(tab).is_empty()
+  tab.back()
+  tab.click("One more of No. 711")
+  tab.click("Close")
+  expect chains(tab) == ["711 102 711"]
+  expect tab.texts(css("#stock .chosen .count")) == ["1"]
+}
+
+test "an answer is stamped only when the van has all of it" {
+  tab = open_tab("/?wall=lead-three_quarters-male&reach=pex-half-female&chapter=van")
+  tab.click("Load a starter kit")
+  tab.click("Fittings")
+  expect chains(tab) == ["712 243 951", "712 123 941"]
+  expect tab.texts(css("#chains > li:nth-of-type(1) .stamp")) == ["1 in the van", "1 in the van"]
+  expect tab.texts(css("#chains > li:nth-of-type(2) .stamp")) == ["All in the van"]
+}
+
+test "emptying the van asks first" {
+  tab = open_tab("/?chapter=van")
+  tab.click("Load a starter kit")
+  tab.click("Empty the van")
+  tab.press("escape")
+  expect tab.texts(css("#load")) == ["31 pieces aboard"]
+  tab.click("Empty the van")
+  tab.click("Empty it")
+  expect tab.texts(css("#load")) == ["0 pieces aboard"] and tab.is_disabled("One fewer of No. 102")
+}
+
+test "two tabs count into the same van" {
+  (first, second) = (open_tab("/?chapter=van"), open_tab("/?chapter=van"))
+  first.click("One more of No. 102")
+  second.click("One more of No. 102")
+  second.click("One more of No. 103")
+  first.click("One fewer of No. 102")
+  wait(1s)
+  expect first.texts(css("#load")) == ["2 pieces aboard"]
+  expect second.texts(css("output.carried")) == ["1", "1"]
+}
+
+test "an empty van points to where it's stocked" {
+  tab = open_tab("/?only=van")
+  tab.click("Stock the van")
+  expect tab.is_visible("Load a starter kit")
+}
+
+test "a size can be searched for as it's typed" {
+  tab = open_tab("/?chapter=van")
+  tab.type("Search the entries", "3/4 lead")
+  wait(1s)
+  expect tab.texts(css("tbody .entry-number")) == ["702", "712", "722", "732"]
+}
