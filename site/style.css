@@ -82,6 +82,17 @@ button.small:hover:enabled { background: var(--tint); }
 .stamp.whole { color: var(--paper); background: var(--cloth); }
 .entry-number { color: var(--red); }
 
+.leaf table :is(tr, th, td) { --row-background: var(--paper); background: var(--paper); }
+
+/* A pipe that's drawn by itself has the color that its kind usually has. */
+[data-end] { --pipe: #ddb957; --pipe-line: var(--ink); }
+[data-end="iron"] { --pipe: #aab4b6; }
+[data-end="copper"] { --pipe: #dc9062; }
+[data-end="lead"] { --pipe: #8b8c98; }
+[data-end="pvc"] { --pipe: #fdfdfb; }
+[data-end="cpvc"] { --pipe: #f0dfae; }
+[data-end="pex"] { --pipe: #8aa9c9; }
+
 /* On a narrow screen the two pages follow one another, and the window scrolls. */
 @media (max-width: 60rem), print {
   .book { height: auto; padding: 0 0.5rem 1rem; }

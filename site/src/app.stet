@@ -5,6 +5,7 @@ import widgets/tabs
 import ./book { Chapter }
 import ./views/answers { AnswerList }
 import ./views/entry { Entry }
+import ./views/guide { Guide }
 import ./views/plate { Hatching }
 import ./views/questions { Questions }
 import ./views/van_list { VanList }
@@ -32,6 +33,7 @@ view Page() {
         <tabs.Panel id="chapters">
           match book.chapter {
             :fittings => <AnswerList/>
+            :guide => <Guide/>
             :van => <VanList/>
           }
         </tabs.Panel>

@@ -10,6 +10,7 @@ import ./stock
 // What the right-hand page shows.
 pub table Chapter | title: Str {
   fittings        | "Fittings"
+  guide           | "Know your ends"
   van             | "The van"
 }
 

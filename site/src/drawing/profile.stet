@@ -63,7 +63,8 @@ fn of_stretch(stretch: Stretch, end: End, is_joined: Bool) -> Band {
   fit = Face {
     start: radius(end) - stretch.taper.0,
     finish: radius(end) - stretch.taper.1,
-    surface: stretch.fit,
+    // A seal sits in the female.
+    surface: if stretch.fit == :seal and end.gender == :male { :smooth } else { stretch.fit },
     is_hidden: is_joined,
   }
 

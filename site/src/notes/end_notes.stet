@@ -3,6 +3,19 @@ import ../rules/ends { End, Gauge, Kind }
 import ../rules/inches
 import ../rules/look_alikes { LookAlike }
 
+pub table how_to_tell(kind: Kind) -> Str {
+  :iron        => "Sharp threads that narrow toward the tip, on brass and plastic as well as on iron."
+  :british     => "Rounded threads with no taper, and a flat face. Suspect it on any imported tap."
+  :compression => "A fine, straight thread, and a brass ring that stays on the tube."
+  :flare       => "A straight thread behind a pointed nose, on soft copper."
+  :hose        => "Coarse and short, with a knurled swivel. Found on sill cocks and boiler drains."
+  :copper      => "Thin, smooth tube, which scrapes to the color of a new penny."
+  :lead        => "Thick, dull gray and seldom straight. It scrapes bright, and a magnet ignores it."
+  :pvc         => "White and stiff, with the same girth as iron pipe."
+  :cpvc        => "The color of cream, with the same girth as copper tube."
+  :pex         => "Tube that bends in the hand. The fitting goes inside, so here the bare tube is the female."
+}
+
 // This finishes the sentence "It seals…".
 pub table sealing(kind: Kind) -> Str {
   :iron        => "on a tapered thread"

@@ -121,5 +121,10 @@ pub fn Kind.part(self, gender: Gender) -> Str {
   if gender == :male { @male } else { @female }
 }
 
+// Such as "Female (cup)". The kinds that simply screw together need no second name.
+pub fn Kind.gender_label(self, gender: Gender) -> Text {
+  if self is :iron | :british | :hose { gender.label } else { "{gender.label} ({@part(gender)})" }
+}
+
 // Such as "½ in copper cup".
 pub fn End.label(self) -> Text { "{@size.label} {@kind.word} {@kind.part(@gender)}" }

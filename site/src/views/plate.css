@@ -1,8 +1,8 @@
 .plate { display: block; max-width: 100%; height: auto; fill: none; stroke-linejoin: round; }
 .hatching { position: absolute; width: 0; height: 0; fill: var(--ink); }
 
-/* The plumber's own pipes are left uncolored, so that the fittings stand out. */
-g { --metal: #ebe3cf; --line: #7d7462; }
+/* In an assembly the pipes are left uncolored, so that the fittings stand out. */
+g { --metal: var(--pipe, #ebe3cf); --line: var(--pipe-line, #7d7462); }
 g[data-material] { --line: var(--ink); }
 g[data-material="brass"] { --metal: #ddb957; }
 g[data-material="copper"] { --metal: #dc9062; }

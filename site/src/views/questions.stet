@@ -40,7 +40,7 @@ view PipeQuestions(side: Side, title: Str) {
 
   <section id={side.name} aria-label={title}>
     <h3>{title}</h3>
-    <div class="stub" class.vague={made_end(pipe) is none}>
+    <div class="stub" data-end={pipe.kind} class.vague={made_end(pipe) is none}>
       <Plate figure={figure.of_pipe(likely_end(pipe), side)} label={caption(pipe)}/>
     </div>
     <p class="caption" aria-hidden="true">{caption(pipe)}</p>
@@ -75,10 +75,7 @@ fn label(choice: Choice, query: Query) -> Text {
     :kind(_, kind) => kind?.label else "Any"
     :size(_, size) => size?.label else "Any"
     :gender(_, none) => "Any"
-    :gender(side, some(gender)) => match side.pipe_in(query).kind {
-      none | some(:iron | :british | :hose) => gender.label
-      some(kind) => "{gender.label} ({kind.part(gender)})"
-    }
+    :gender(side, some(gender)) => side.pipe_in(query).kind?.gender_label(gender) else gender.label
     :material(material) => material?.label else "Any"
     :shape(shape) => shape?.label else "Any"
     :stock(is_van_only) => if is_van_only { "In the van" } else { "Whole book" }
