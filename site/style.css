@@ -33,7 +33,7 @@ h1, h2, h3, h4, p, ul, ol, dl, dd, figure { margin: 0; }
 ul, ol { padding: 0; list-style: none; }
 
 /* Stet's tables, fields and dialogs take their colors from these. */
-.book, .book dialog { --background: var(--paper); --card: var(--paper); --popover: var(--paper); --border: var(--rule); --muted: var(--tint); }
+.book, .book dialog { --background: var(--paper); --card: var(--paper); --popover: var(--paper); --border: var(--rule); --muted: var(--tint); --secondary: var(--tint); --destructive: var(--red); }
 
 .book { display: flex; flex-direction: column; max-width: 100rem; height: 100dvh; margin: auto; padding: 0 1.6rem 1.1rem; color: var(--ink); background: none; }
 
@@ -77,12 +77,13 @@ ul, ol { padding: 0; list-style: none; }
 button.small { border: 1px solid var(--faint-ink); color: var(--ink); background: none; box-shadow: none; }
 button.small:hover:enabled { background: var(--tint); }
 
-.gallery { display: grid; grid-template-columns: repeat(auto-fill, minmax(11.5rem, 1fr)); }
+.gallery { display: grid; grid-template-columns: repeat(auto-fill, minmax(min(11.5rem, 50%), 1fr)); }
 .stamp { display: inline-block; margin: 0 0.5rem; padding: 0 0.35rem; border: 1px solid var(--cloth); color: var(--cloth); font-size: 0.68rem; font-weight: 700; letter-spacing: 0.07em; text-transform: uppercase; vertical-align: 0.15em; white-space: nowrap; }
 .stamp.whole { color: var(--paper); background: var(--cloth); }
 .entry-number { color: var(--red); }
 
-.leaf table :is(tr, th, td) { --row-background: var(--paper); background: var(--paper); }
+.leaf table :is(tr, th, td) { background: var(--paper); }
+.leaf td { white-space: normal; }
 
 /* A pipe that's drawn by itself has the color that its kind usually has. */
 [data-end] { --pipe: #ddb957; --pipe-line: var(--ink); }
@@ -98,6 +99,9 @@ button.small:hover:enabled { background: var(--tint); }
   .book { height: auto; padding: 0 0.5rem 1rem; }
   .cover { padding-inline: 0.5rem; }
   .cover h1 { font-size: 1.25rem; }
-  .spread { display: block; box-shadow: none; }
+  .cover [role="tab"] { padding-inline: 0.7rem; }
+  .running-head h2 { font-size: 0.85rem; letter-spacing: 0.06em; }
+  .spread { --measure-size: 4.4px; display: block; box-shadow: none; }
+  .book:not([data-chapter="fittings"]) .verso { display: none; }
   .leaf { padding: 0.8rem 1rem 1.2rem; overflow: visible; background: var(--paper); }
 }

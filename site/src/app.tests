@@ -1,4 +1,4 @@
-import test_tabs { css, open_tab }
+import test_tabs { css, open_tab, wait }
 
 with test_tabs
 
@@ -7,4 +7,43 @@ test "the book opens at its whole catalog, with a drawing for each entry" {
   expect tab.count(css(".fitting svg")) == 189
   expect tab.texts(css(".fitting .title"))[0] == "101 Banded coupling"
   expect tab.texts(css(".fitting .remark"))[0] == "Galvanized, 1 3/8 in overall"
+}
+
+test "nothing runs off the side of a phone" {
+  set_time_limit(120s)
+  tab = open_tab("/")
+  tab.resize(360, 740)
+  for address in [
+    "/", "/?wall=lead-half-female&reach=iron-one-male", "/?entry=404", "/?chapter=guide",
+    "/?chapter=van",
+  ] {
+    tab.visit(address)
+    expect not tab.overflows_horizontally(css("html"))
+  }
+}
+
+test "the van's buttons are in sight on a small laptop" {
+  set_time_limit(120s)
+  tab = open_tab("/?chapter=van")
+  for width in [1024, 1280] {
+    tab.resize(width, 720)
+    (button, page) = (tab.bounding_box("One more of No. 101"), tab.bounding_box(css("#answers")))
+    expect button.x + button.width < page.x + page.width - 20.0
+  }
+}
+
+test "on a phone, a button leads from the questions down to the answers" {
+  set_time_limit(120s)
+  tab = open_tab("/?wall=iron-half-male&reach=copper-half-male")
+  tab.resize(360, 740)
+  expect tab.bounding_box(css("#answers")).y > 740.0
+  tab.click(css(".jump"))
+  wait(1s)
+  expect tab.bounding_box(css("#answers")).y.abs() < 50.0
+}
+
+test "no run of clicks breaks the page" {
+  set_time_limit(120s)
+  tab = open_tab(each("/?wall=lead-half-male&reach=pex", "/?entry=151", "/?chapter=van"))
+  tab.run_random_steps(40)
 }

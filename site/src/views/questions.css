@@ -28,13 +28,22 @@ label.chosen:first-of-type { color: inherit; background: var(--tint); }
 input { position: absolute; inset: 0; width: 100%; height: 100%; margin: 0; opacity: 0; cursor: inherit; }
 .count { order: 1; font-variant-numeric: tabular-nums; }
 
-.across { display: flex; margin-inline: -0.35rem; }
-.across legend { padding-left: 0.35rem; }
-.across label { flex: 1; flex-direction: column; align-items: center; gap: 0; margin: 0; padding: 0.15rem 0; line-height: 1.05rem; }
-.across label::after { content: none; }
-.across .count { font-size: 0.82rem; }
+/* The sizes share one line, where there is room. */
+@media (min-width: 30rem) {
+  .across { display: flex; margin-inline: -0.35rem; }
+  .across legend { padding-left: 0.35rem; }
+  .across label { flex: 1; flex-direction: column; align-items: center; gap: 0; margin: 0; padding: 0.15rem 0; line-height: 1.05rem; }
+  .across label::after { content: none; }
+  .across .count { font-size: 0.82rem; }
+}
 
 @media (pointer: coarse), (max-width: 60rem) {
   label { line-height: 2.1rem; }
-  .across label { padding-block: 0.4rem; }
+}
+
+/* Where the answers are below the questions, this button stays in sight to lead to them. */
+.jump { display: none; }
+
+@media screen and (max-width: 60rem) {
+  .jump { position: sticky; bottom: 0.6rem; z-index: 2; display: flex; width: 100%; margin-top: 1rem; border: 0; color: var(--paper); background: var(--red); font-size: 1.05rem; }
 }

@@ -12,8 +12,8 @@ import ./plate { Plate }
 pub view Questions() {
   <header class="running-head">
     <h2>"The two ends"</h2>
-    <button class="small" on.click={book.ask(book.query.swapped())}>
-      <Icon name={icons.arrow_left_right}/>"Swap the pipes"
+    <button class="small" aria-label="Swap the pipes" on.click={book.ask(book.query.swapped())}>
+      <Icon name={icons.arrow_left_right}/>"Swap"
     </button>
     <button class="small" disabled={book.query == Query {}} on.click={book.ask(Query {})}>
       "Start over"
@@ -33,6 +33,9 @@ pub view Questions() {
       </p>
     </div>
   </div>
+  <button class="jump" on.click={Window.scroll_to("answers")}>
+    "See {book.answers.count().with_noun("answer", "answers")}"<Icon name={icons.arrow_down}/>
+  </button>
 }
 
 view PipeQuestions(side: Side, title: Str) {

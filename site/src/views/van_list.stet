@@ -58,7 +58,7 @@ pub view VanList() {
       <button class="small end" on.click={empty_van()}>"Empty the van"</button>
     }
   </div>
-  <data_table.Table table={@table} label="Entries" empty="The van is empty.">
+  <data_table.Table table={@table} label="Entries" class="in-pane" empty="The van is empty.">
     view cell(row, field) {
       fitting = catalog.find(row.fitting_number) else return
       match field {
