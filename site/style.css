@@ -70,7 +70,6 @@ ul, ol { padding: 0; list-style: none; }
 .running-head p { font-style: italic; }
 .subhead { display: flex; justify-content: space-between; margin-top: 1rem; border-bottom: 1px solid var(--ink); font-size: 1.15rem; font-style: italic; }
 .preface { max-width: 44rem; margin-bottom: 0.5rem; line-height: 1.4; }
-.preface .row { --gap: 0.5rem; margin-top: 0.5rem; }
 .nothing { padding: 0.8rem 0; }
 .aside { color: var(--faint-ink); font-style: italic; }
 

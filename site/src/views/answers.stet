@@ -1,20 +1,11 @@
 // The right-hand page, which shows what answers the query.
 import ../book
 import ../rules/chain { Chain }
-import ../rules/ends { Gender, Kind, Nominal }
 import ../rules/inches
 import ../rules/query { Pipe, Query }
 import ./assemblies { Assembly }
 import ./cards { Card }
-
-// A few jobs to try, which are offered while nothing has been asked.
-table Job | title: Str               | wall: Pipe                            | reach: Pipe {
-  riser   | "Old iron to new copper" | pipe(:iron, :three_quarters, :female) | pipe(:copper, :three_quarters, :male)
-  service | "A lead main to PEX"     | pipe(:lead, :three_quarters, :male)   | pipe(:pex, :half, :female)
-  mixer   | "PVC to a British tap"   | pipe(:pvc, :half, :male)              | pipe(:british, :half, :male)
-}
-
-fn pipe(kind: Kind, size: Nominal, gender: Gender) -> Pipe { Pipe { kind, size, gender } }
+import ./jobs { Jobs }
 
 pub view AnswerList() {
   <header class="running-head">
@@ -28,24 +19,18 @@ pub view AnswerList() {
 }
 
 view Gallery() {
-  <div class="preface">
-    if book.query.wall == Pipe {} and book.query.reach == Pipe {} {
-      <p>
-        "Describe the pipe that comes out of the wall and the one you must reach, and the book will find the piece, or the short chain of pieces, that joins them. Or try a job:"
-      </p>
-      <div class="row">
-        for job in Job.all {
-          <button class="small" on.click={book.ask(Query { wall: job.wall, reach: job.reach })}>
-            {job.title}
-          </button>
-        }
-      </div>
-    } else {
-      <p>
-        "These are single pieces only. For chains, give the kind of both pipes, and the size and gender of at least one."
-      </p>
-    }
-  </div>
+  if book.query.wall == Pipe {} and book.query.reach == Pipe {} {
+    <p class="preface">
+      "Describe the pipe that comes out of the wall and the one you must reach, and the book will "
+      "find the piece, or the short chain of pieces, that joins them. Or try one of these jobs."
+    </p>
+    <Jobs/>
+  } else {
+    <p class="preface">
+      "These are single pieces only. For chains, give the kind of both pipes, and the size and "
+      "gender of at least one."
+    </p>
+  }
   <ul id="singles" class="gallery">
     for single in book.answers.singles key single.pieces[0].fitting.number {
       piece = single.pieces[0]
