@@ -76,3 +76,10 @@ pub fn Chain.has_copper_on_iron(self) -> Bool {
 
   false
 }
+
+// Whether copper is screwed straight to one of the pipes. That's harmless on brass, and the book
+// doesn't know what a pipe is made of.
+pub fn Chain.ends_in_threaded_copper(self) -> Bool {
+  outermost = [@pieces[0], @pieces[@pieces.size - 1].flipped()]
+  outermost.any(piece => piece.fitting.pattern.material == :copper and piece.inlet().kind == :iron)
+}

@@ -15,7 +15,7 @@ test "a chain is shown with its parts, its lengths and its drawing" {
 
   // That's 18 + 6 + 9 + 4 + 11 sixteenths, of which the pipes take the first and the last.
   expect tab.texts(css(".overall")) == ["3 in overall"]
-  expect tab.texts(css(".gap")) == ["1 3/16 in between the pipes’ ends"]
+  expect tab.texts(css(".gap")) == ["Fills a gap of 1 3/16 in."]
   expect tab.texts(css("#chains .measure")) == ["3 in"]
   expect tab.count(css("#chains g[data-material=brass]")) == 2
 }
@@ -97,4 +97,23 @@ test "a chain that will corrode or choke carries a caution" {
   tab.visit("/?wall=iron-half-male&reach=iron-half-male")
   expect chains(tab).last() == "121 241"
   expect tab.texts(css(".caution")) == ["Steps down below both pipes, which costs flow."]
+}
+
+test "copper that goes straight on a threaded pipe says when it won't do" {
+  tab = open_tab("/?wall=iron-half-male&reach=copper-half-male")
+  if each(false, true) { tab.click("Swap the pipes") }
+  expect singles(tab) == ["372", "392", "402"]
+  expect tab.count(css("#singles .proviso")) == 1
+  expect tab.has_text(css("#singles > li:nth-of-type(1)"), "Not for a galvanized pipe")
+}
+
+test "an elbow's two legs add up to its overall length" {
+  tab = open_tab("/?wall=iron-half-male&reach=copper-half-male&only=elbow")
+  expect singles(tab) == ["392"]
+
+  // From the corner it's 12 sixteenths to each joint. The thread adds 9, and the cup 8.
+  expect tab.texts(css("#singles .measure")) == ["1 5/16 in", "1 1/4 in"]
+  expect tab.texts(css("#singles .overall")) == ["2 9/16 in overall"]
+  tab.click("Swap the pipes")
+  expect tab.texts(css("#singles .measure")) == ["1 1/4 in", "1 5/16 in"]
 }

@@ -20,8 +20,8 @@ pub view Assembly(chain: Chain) {
       <h3 class="overall">"{inches.from_sixteenths(chain.length())} overall"</h3>
       if is_aboard { <span class="stamp whole">"All in the van"</span> }
       <p class="gap aside">
-        "{inches.from_sixteenths(chain.gap())} between the pipes’ ends"
-        if chain.elbows() > 0 { ", both measured by way of the corner" }
+        "Fills a gap of {inches.from_sixteenths(chain.gap())}."
+        if chain.elbows() > 0 { " Both are measured via the corner." }
       </p>
       <ol class.numbered={chain.pieces.size > 1}>
         for i, piece in chain.pieces key i { <Line piece={piece} shows_stock={not is_aboard}/> }
@@ -31,6 +31,9 @@ pub view Assembly(chain: Chain) {
       }
       if chain.has_copper_on_iron() {
         <p class="caution">"Copper meets galvanized iron, which will corrode."</p>
+      }
+      if chain.ends_in_threaded_copper() {
+        <p class="proviso aside">"Not for a galvanized pipe, which the copper would corrode."</p>
       }
     </div>
   </li>

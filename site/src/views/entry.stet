@@ -26,7 +26,10 @@ pub view Entry(fitting: Fitting) {
     <div class="opening">
       <figure>
         <Plate figure={figure.measured(fitting)} label="Cutaway of No. {fitting.number}"/>
-        <figcaption class="aside">"Cut away above the center line."</figcaption>
+        <figcaption class="aside">
+          "Cut away above the center line."
+          if fitting.pattern.shape == :elbow { " Lengths are measured via the corner." }
+        </figcaption>
       </figure>
       <Notes fitting={fitting}/>
     </div>
