@@ -52,6 +52,9 @@ pub fn Chain.gap(self) -> Int { @length() - @inlet().depth() - @outlet().depth()
 // The length from tip to tip, in sixteenths of an inch along the center line. At each joint one
 // end is inside the other, so that depth counts only once.
 pub fn Chain.length(self) -> Int {
+  claim result
+    == @inlet().depth() + @pieces.sum(piece => piece.fitting.body + piece.outlet().depth())
+
   @pieces.sum(piece => piece.fitting.length()) - @pieces[1..].sum(piece => piece.inlet().depth())
 }
 

@@ -1,7 +1,7 @@
 // What the plumber has asked for: the two pipes, and how he has narrowed the book.
 import ./chain { Chain }
 import ./ends { End, Gender, Kind, Nominal }
-import ./fitting { Piece }
+import ./fitting { Fitting, Piece }
 import ./patterns { Material, Shape }
 import ./van { Van }
 
@@ -82,4 +82,17 @@ pub fn Query.accepts(self, chain: Chain, van: Van) -> Bool {
     and (@material is none
       or chain.pieces.all(piece => piece.fitting.pattern.material == @material))
     and (not @is_van_only or van.can_build(chain))
+}
+
+pub proof fn a_swap_accepts_the_reverse(query: Query, chain: Chain, van: Van) {
+  require query.swapped().accepts(chain, van)
+  claim query.accepts(chain.reversed(), van)
+
+  prove query.is_joined_by(chain.reversed())
+  prove query.finds_shape_in(chain.reversed().pieces)
+  prove every fitting: Fitting {
+    chain.reversed().quantity_of(fitting) == chain.quantity_of(fitting)
+  }
+
+  prove if van.can_build(chain) { van.can_build(chain.reversed()) }
 }

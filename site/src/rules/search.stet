@@ -2,7 +2,7 @@
 import ./chain { Chain }
 import ./ends { End }
 import ./fitting { Fitting, Piece }
-import ./query { Query }
+import ./query { Query, a_swap_accepts_the_reverse }
 import ./van { Van }
 
 // A chain has two pieces, or three if no listed pair joins the same two ends.
@@ -22,27 +22,65 @@ pub fn Answers.reversed(self) -> Answers {
 pub fn answers(query: Query, catalog: [Fitting], van: Van) -> Answers {
   claim every chain in result.singles { query.accepts(chain, van) and chain.pieces.size == 1 }
   claim every chain in result.chains { query.accepts(chain, van) and 2 <= chain.pieces.size <= 3 }
-
-  if query.is_backward() {
-    search(query.swapped(), catalog, van).reversed()
-  } else {
-    search(query, catalog, van)
+  claim every fitting in catalog {
+    if will_do(fitting, query, van) {
+      any one in result.singles { one.pieces[0].fitting == fitting }
+    }
   }
+
+  if not query.is_backward() { return search(query, catalog, van) }
+  found = search(query.swapped(), catalog, van)
+  prove every chain in found.singles { query.accepts(chain.reversed(), van) } by {
+    a_swap_accepts_the_reverse(query, chain, van)
+  }
+
+  prove every chain in found.chains { query.accepts(chain.reversed(), van) } by {
+    a_swap_accepts_the_reverse(query, chain, van)
+  }
+
+  found.reversed()
 }
 
 pub proof fn swapping_reverses_the_answers(query: Query, catalog: [Fitting], van: Van) {
   claim answers(query.swapped(), catalog, van) == answers(query, catalog, van).reversed()
 }
 
+// The plumber is never sent for something that won't go on his pipes.
+pub proof fn answers_mate_with_both_pipes(query: Query, catalog: [Fitting], van: Van) {
+  spec found = answers(query, catalog, van)
+  claim every chain in found.singles + found.chains {
+    if query.wall.end() is some(pipe) { pipe.mates(chain.inlet()) }
+  }
+
+  claim every chain in found.singles + found.chains {
+    if query.reach.end() is some(pipe) { pipe.mates(chain.outlet()) }
+  }
+}
+
+// Whether one fitting would do the job, either way round.
+spec fn will_do(fitting: Fitting, query: Query, van: Van) -> Bool {
+  fits = (query.wall.takes(fitting.first) and query.reach.takes(fitting.second))
+    or (query.wall.takes(fitting.second) and query.reach.takes(fitting.first))
+  fits
+    and (query.material is none or query.material == fitting.pattern.material)
+    and (query.shape is none or query.shape == fitting.pattern.shape)
+    and (not query.is_van_only or van.quantity_of(fitting) >= 1)
+}
+
 fn search(query: Query, catalog: [Fitting], van: Van) -> Answers {
   claim every chain in result.singles { query.accepts(chain, van) and chain.pieces.size == 1 }
   claim every chain in result.chains { query.accepts(chain, van) and 2 <= chain.pieces.size <= 3 }
+  claim every fitting in catalog {
+    if will_do(fitting, query, van) {
+      any one in result.singles { one.pieces[0].fitting == fitting }
+    }
+  }
+
+  singles = catalog.filter_map(fitting => single(fitting, query, van))
+  if not query.wants_chains() { return Answers { singles, chains: [] } }
 
   pieces = both_ways_round(catalog)
   firsts = pieces.filter(piece => query.wall.takes(piece.inlet()))
-  singles = firsts.filter_map(piece => listing([piece], query, van))
-  if not query.wants_chains() { return Answers { singles, chains: [] } }
-
   lasts = pieces.filter(piece => query.reach.takes(piece.outlet()))
   var chains = pairs(firsts, lasts).filter_map(row => listing(row, query, van))
   joined = ends_joined_by(chains)
@@ -50,6 +88,18 @@ fn search(query: Query, catalog: [Fitting], van: Van) -> Answers {
   chains.append(longer.filter_map(row => listing(row, query, van)))
   chains.sort_by(merit)
   Answers { singles, chains }
+}
+
+// A fitting is shown as it's printed, unless it fits only the other way round.
+fn single(fitting: Fitting, query: Query, van: Van) -> Chain? {
+  claim (result is not none) == will_do(fitting, query, van)
+  claim if result is some(one) {
+    query.accepts(one, van) and one.pieces.size == 1 and one.pieces[0].fitting == fitting
+  }
+
+  is_flipped = not (query.wall.takes(fitting.first) and query.reach.takes(fitting.second))
+  one = try Chain.of([Piece { fitting, is_flipped }])
+  if query.accepts(one, van) { one } else { none }
 }
 
 // Chains that need no caution come first, then straight before bent, and then short before long.
@@ -120,7 +170,6 @@ fn listing(pieces: [Piece], query: Query, van: Van) -> Chain? {
 // A detour is a stretch of a chain that could be left out, since its neighbors would mate with each
 // other. It's let off if the shape that was asked for is nowhere else, as a street elbow may be.
 fn has_detour(pieces: [Piece], query: Query) -> Bool {
-  if pieces.size == 1 { return false }
   for from in 0..pieces.size {
     for to in from..pieces.size {
       if not pieces[from].inlet().mates(pieces[to].outlet()) { continue }

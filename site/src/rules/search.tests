@@ -1,5 +1,6 @@
 import ./catalog { fittings }
 import ./ends { End, all_ends }
+import ./patterns { Material }
 import ./query { Pipe }
 import ./samples { numbers_of, pipe, van_of }
 
@@ -11,12 +12,7 @@ fn chains(query: Query, van: Van = Van()) -> List<List<Int>> {
   answers(query, fittings, van).chains.map(numbers_of)
 }
 
-fn between(wall: End, reach: End) -> Query {
-  Query {
-    wall: pipe(wall.kind, wall.size, wall.gender),
-    reach: pipe(reach.kind, reach.size, reach.gender),
-  }
-}
+fn between(wall: End, reach: End) -> Query { Query { wall: Pipe.of(wall), reach: Pipe.of(reach) } }
 
 const lead_to_pex = Query { wall: pipe(:lead, :half, :male), reach: pipe(:pex, :half, :female) }
 
@@ -118,4 +114,22 @@ test "the search finds just what a plain walk does" (from: u8, to: u8, thinning:
   // Between two pipes that are alike, a walk and its reverse are the same assembly.
   if wall == reach { expected.retain(walk => walk <= walk.reversed()) }
   expect listed.sorted() == expected.sorted()
+}
+
+test "narrowing to a material is like having a book of only that" (
+  from: u8,
+  to: u8,
+  material: Material,
+) {
+  query = between(all_ends[from % 48], all_ends[to % 48])
+  smaller = fittings.filter(fitting => fitting.pattern.material == material)
+  expect answers(Query { ..query, material }, fittings, Van()) == answers(query, smaller, Van())
+}
+
+test "narrowing to a well-stocked van is like having a book of only that" (from: u8, to: u8) {
+  query = between(all_ends[from % 48], all_ends[to % 48])
+  smaller = fittings.filter(fitting => fitting.number % 3 != 0)
+  numbers = smaller.map(fitting => fitting.number)
+  narrowed = answers(Query { ..query, is_van_only: true }, fittings, van_of(numbers + numbers))
+  expect narrowed == answers(query, smaller, Van())
 }
