@@ -88,11 +88,7 @@ pub proof fn a_swap_accepts_the_reverse(query: Query, chain: Chain, van: Van) {
   require query.swapped().accepts(chain, van)
   claim query.accepts(chain.reversed(), van)
 
-  prove query.is_joined_by(chain.reversed())
-  prove query.finds_shape_in(chain.reversed().pieces)
   prove every fitting: Fitting {
     chain.reversed().quantity_of(fitting) == chain.quantity_of(fitting)
   }
-
-  prove if van.can_build(chain) { van.can_build(chain.reversed()) }
 }

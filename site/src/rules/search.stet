@@ -30,10 +30,13 @@ pub fn answers(query: Query, catalog: [Fitting], van: Van) -> Answers {
 
   if not query.is_backward() { return search(query, catalog, van) }
   found = search(query.swapped(), catalog, van)
+
+  // What answers the swapped query answers this one, once it's reversed.
   prove every chain in found.singles { query.accepts(chain.reversed(), van) } by {
     a_swap_accepts_the_reverse(query, chain, van)
   }
 
+  // The same goes for the chains.
   prove every chain in found.chains { query.accepts(chain.reversed(), van) } by {
     a_swap_accepts_the_reverse(query, chain, van)
   }
