@@ -1,5 +1,6 @@
 import test_tabs { css, open_tab }
 import ../reader { choose, describe, singles }
+import ../rules/samples { pieces_of }
 
 with test_tabs
 
@@ -34,4 +35,14 @@ test "a size that isn't made says so, and finds nothing" {
   describe(tab, "wall", "Garden hose", "1 in", "Male")
   expect tab.texts(css("#wall .caption")) == ["Not made in 1 in"]
   expect singles(tab).is_empty()
+}
+
+test "the pipe is drawn as it's described, and a fitting is turned to face it" {
+  tab = open_tab("/?reach=hose-three_quarters-female")
+  swivel = figure.of_pipe(End { kind: :hose, size: :three_quarters, gender: :female }, :reach)
+  expect tab.attribute(css("#reach .wall"), "d") == swivel.parts[0].cutaway.wall
+
+  turned = figure.of_piece(pieces_of([-641])[0])
+  expect tab.attribute(css("#singles > li:first-child .wall"), "d") == turned.parts[0].cutaway.wall
+  expect tab.texts(css("#singles .ends"))[0] == "½ in iron male thread × ¾ in hose male thread"
 }
