@@ -1,6 +1,23 @@
-.assembly { display: flex; flex-wrap: wrap; align-items: center; gap: 0 1.5rem; padding: 0.7rem 0; border-bottom: 1px solid var(--rule); break-inside: avoid; }
+.assembly {
+  display: flex;
+  flex-wrap: wrap;
+  align-items: center;
+  gap: 0 1.5rem;
+  padding: 0.7rem 0;
+  border-bottom: 1px solid var(--rule);
+  break-inside: avoid;
+}
+
 .assembly:last-child { border-bottom: 0; }
-.picture { display: flex; flex: 3 1 25rem; justify-content: center; min-width: 0; font-size: 1.4rem; }
+
+.picture {
+  display: flex;
+  flex: 3 1 25rem;
+  justify-content: center;
+  min-width: 0;
+  font-size: 1.4rem;
+}
+
 .bill { flex: 2 1 18rem; }
 .overall { display: inline; font-size: 1.25rem; }
 .gap, .ends, .caution, .proviso { font-size: 0.88rem; line-height: 1.3; }
@@ -8,7 +25,18 @@
 ol { counter-reset: piece; }
 ol li { position: relative; margin-top: 0.4rem; line-height: 1.3; counter-increment: piece; }
 .numbered li { padding-left: 1.8rem; }
-.numbered li::before { content: counter(piece); position: absolute; left: 0; width: 1.3rem; border: 1px solid; border-radius: 50%; font-size: 0.85rem; line-height: calc(1.3rem - 2px); text-align: center; }
+
+.numbered li::before {
+  content: counter(piece);
+  position: absolute;
+  left: 0;
+  width: 1.3rem;
+  border: 1px solid;
+  border-radius: 50%;
+  font-size: 0.85rem;
+  line-height: calc(1.3rem - 2px);
+  text-align: center;
+}
 
 .proviso { margin-top: 0.4rem; }
 .caution { margin-top: 0.4rem; color: var(--red); font-style: italic; }

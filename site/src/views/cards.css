@@ -1,5 +1,14 @@
 /* Each card takes two rows of its gallery, so that the pictures line up, and so do the names. */
-.fitting { position: relative; display: grid; grid-row: span 2; grid-template: subgrid / minmax(0, 1fr); padding: 0.5rem 0.4rem 0.9rem; border-bottom: 1px solid var(--rule); text-align: center; }
+.fitting {
+  position: relative;
+  display: grid;
+  grid-row: span 2;
+  grid-template: subgrid / minmax(0, 1fr);
+  padding: 0.5rem 0.4rem 0.9rem;
+  border-bottom: 1px solid var(--rule);
+  text-align: center;
+}
+
 .fitting:hover { background: #fffaec; }
 .picture { display: flex; align-items: center; justify-content: center; font-size: 1.15rem; }
 .title { line-height: 1.25; }

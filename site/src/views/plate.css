@@ -11,7 +11,12 @@ g[data-material="pvc"] { --metal: #fdfdfb; }
 g[data-material="cpvc"] { --metal: #f0dfae; }
 g[data-material="poly"] { --metal: #8aa9c9; }
 
-.bore { fill: color-mix(in srgb, var(--metal) 74%, var(--line)); stroke: var(--line); stroke-width: 0.2; }
+.bore {
+  fill: color-mix(in srgb, var(--metal) 74%, var(--line));
+  stroke: var(--line);
+  stroke-width: 0.2;
+}
+
 .skin { fill: var(--metal); stroke: var(--line); stroke-width: 0.28; }
 .gleam { fill: #fff; opacity: 0.42; }
 .shade { fill: var(--line); opacity: 0.17; }
