@@ -48,6 +48,14 @@ pub proof fn swapping_reverses_the_answers(query: Query, catalog: [Fitting], van
   claim answers(query.swapped(), catalog, van) == answers(query, catalog, van).reversed()
 }
 
+// The claim above and the search both rest on `Answers.reversed`, so this says what that does.
+pub proof fn reversing_keeps_the_order(found: Answers) {
+  spec turned = found.reversed()
+  claim turned.singles.size == found.singles.size and turned.chains.size == found.chains.size
+  claim every i in 0..found.singles.size { turned.singles[i] == found.singles[i].reversed() }
+  claim every i in 0..found.chains.size { turned.chains[i] == found.chains[i].reversed() }
+}
+
 // The plumber is never sent for something that won't go on his pipes.
 pub proof fn answers_mate_with_both_pipes(query: Query, catalog: [Fitting], van: Van) {
   spec found = answers(query, catalog, van)
