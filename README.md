@@ -73,7 +73,8 @@ notes/ has the prose. None of those has a var or a view. book.stet and stock.ste
 and views/ shows it.
 
 Vans are saved by entry number, and a pattern's entries are numbered in order of size. So making a
-kind in a smaller or an in-between size would renumber entries that people have saved.
+kind in a smaller or an in-between size would renumber entries that people have saved. A test catches
+that: rules/issued_numbers.txt records what each number means. Add lines to it, and never change one.
 
 The page uses Stet's look, tabs, dialog, icons and extra/data_table. It leaves these parts:
 

@@ -47,6 +47,19 @@ fn read_pipe(text: Str) -> Pipe {
 
 test "a query reads back as it was written" (query: Query) { expect read(write(query)) == query }
 
+// An address is made of the names in the code, so renaming a case would break bookmarks.
+test "every word that a bookmark may hold is still understood" {
+  kinds = "iron british compression flare hose copper lead pvc cpvc pex"
+  for word in "{kinds} three_eighths half three_quarters one male female".words() {
+    expect write_pipe(read_pipe(word)) == word
+  }
+
+  materials = "brass copper galvanized pvc cpvc poly"
+  for word in "{materials} adapter coupling nipple reducer elbow union van turned".words() {
+    expect write(read(Address { wall: "", reach: "", only: word })).only == word
+  }
+}
+
 test "words that mean nothing are passed over" {
   query = read(Address { wall: "bamboo-female", reach: "--", only: "gold" })
   expect query == Query { wall: Pipe { gender: :female } }

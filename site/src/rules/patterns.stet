@@ -19,8 +19,8 @@ pub table Shape | label: Str {
 }
 
 // A pattern's entries are numbered on from its `series`. People's vans are saved by those numbers,
-// so they must never change. `body` is the length between its ends, in sixteenths of an inch,
-// before anything is added for size.
+// so they must never change, and issued_numbers.txt records each one. `body` is the length between
+// its ends, in sixteenths of an inch, before anything is added for size.
 pub table Pattern      | series: Int | label: Str               | material: Material | shape: Shape | body: Int {
   iron_coupling        | 100         | "Banded coupling"        | :galvanized        | :coupling    | 6
   short_nipple         | 110         | "Short nipple"           | :galvanized        | :nipple      | 10

@@ -19,6 +19,15 @@ test "what's counted into the van narrows the book, and outlasts a reload" {
   expect tab.texts(css("#singles .stamp")) == ["2 in the van", "1 in the van"]
 }
 
+test "a van that the first edition saved still holds the same fittings" {
+  tab = open_tab("/?only=van")
+  tab.store(:local, "van", `{"stock":[[971,2],[101,1],[363,3]]}`)
+  tab.reload()
+  expect tab.texts(css("#singles .title"))
+    == ["101 Banded coupling", "363 Sweat male adapter", "971 PEX tailpiece"]
+  expect tab.texts(css("#singles .stamp")) == ["1 in the van", "3 in the van", "2 in the van"]
+}
+
 test "a chain that needs two of an entry isn't in the van until he has both" {
   tab = open_tab("/?wall=lead-half-male&reach=lead-half-male&only=van&entry=711")
   tab.store(:local, "van", `{"stock":[[102,1]]}`)
