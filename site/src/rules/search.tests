@@ -40,6 +40,10 @@ test "three pieces are tried when the van has no two that will do" {
     == [[711, -202, -941], [711, -102, -941], [711, -132, -941]]
 }
 
+test "three pieces are tried when no two have the shape" {
+  expect chains(Query { ..lead_to_pex, shape: :union }) == [[711, -152, -941]]
+}
+
 test "leaving a size open lists the chains for every size" {
   // Two pieces reach this PEX from ½ in lead, but it takes three from ¾ in.
   query = Query { ..lead_to_pex, wall: Pipe { kind: :lead, gender: :male } }
