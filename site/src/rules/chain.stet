@@ -60,8 +60,9 @@ pub fn Chain.length(self) -> Int {
 
 pub fn Chain.elbows(self) -> Int { @pieces.count(piece => piece.is_elbow()) }
 
+// This goes by the entry's number, as the van does.
 pub fn Chain.quantity_of(self, fitting: Fitting) -> Int {
-  @pieces.count(piece => piece.fitting == fitting)
+  @pieces.count(piece => piece.fitting.number == fitting.number)
 }
 
 // Whether some joint is of a smaller size than both pipes, which costs flow.

@@ -3,6 +3,7 @@ import ./chain { Chain }
 import ./ends { End, Gender, Kind, Nominal }
 import ./fitting { Fitting, Piece }
 import ./patterns { Material, Shape }
+import ./promises { does_the_job }
 import ./van { Van }
 
 // As much as is known of a pipe's own end. A fitting needs the opposite gender to go on it.
@@ -77,6 +78,8 @@ pub fn Query.finds_shape_in(self, pieces: [Piece]) -> Bool {
 }
 
 pub fn Query.accepts(self, chain: Chain, van: Van) -> Bool {
+  claim result == does_the_job(chain.pieces, self, van)
+
   @is_joined_by(chain)
     and @finds_shape_in(chain.pieces)
     and (@material is none

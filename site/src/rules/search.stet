@@ -2,6 +2,7 @@
 import ./chain { Chain }
 import ./ends { End }
 import ./fitting { Fitting, Piece }
+import ./promises { does_the_job, is_from, will_do }
 import ./query { Query, a_swap_accepts_the_reverse }
 import ./van { Van }
 
@@ -22,6 +23,8 @@ pub fn Answers.reversed(self) -> Answers {
 pub fn answers(query: Query, catalog: [Fitting], van: Van) -> Answers {
   claim every chain in result.singles { query.accepts(chain, van) and chain.pieces.size == 1 }
   claim every chain in result.chains { query.accepts(chain, van) and 2 <= chain.pieces.size <= 3 }
+  claim every chain in result.singles { is_from(chain.pieces, catalog) }
+  claim every chain in result.chains { is_from(chain.pieces, catalog) }
   claim every fitting in catalog {
     if will_do(fitting, query, van) {
       any one in result.singles { one.pieces[0].fitting == fitting }
@@ -68,19 +71,19 @@ pub proof fn answers_mate_with_both_pipes(query: Query, catalog: [Fitting], van:
   }
 }
 
-// Whether one fitting would do the job, either way round.
-spec fn will_do(fitting: Fitting, query: Query, van: Van) -> Bool {
-  fits = (query.wall.takes(fitting.first) and query.reach.takes(fitting.second))
-    or (query.wall.takes(fitting.second) and query.reach.takes(fitting.first))
-  fits
-    and (query.material is none or query.material == fitting.pattern.material)
-    and (query.shape is none or query.shape == fitting.pattern.shape)
-    and (not query.is_van_only or van.quantity_of(fitting) >= 1)
+// Nor is he sent for a piece that isn't in the book, that he ruled out, or that he has too few of.
+pub proof fn answers_are_what_was_asked_for(query: Query, catalog: [Fitting], van: Van) {
+  spec found = answers(query, catalog, van)
+  claim every chain in found.singles + found.chains {
+    does_the_job(chain.pieces, query, van) and is_from(chain.pieces, catalog)
+  }
 }
 
 fn search(query: Query, catalog: [Fitting], van: Van) -> Answers {
   claim every chain in result.singles { query.accepts(chain, van) and chain.pieces.size == 1 }
   claim every chain in result.chains { query.accepts(chain, van) and 2 <= chain.pieces.size <= 3 }
+  claim every chain in result.singles { is_from(chain.pieces, catalog) }
+  claim every chain in result.chains { is_from(chain.pieces, catalog) }
   claim every fitting in catalog {
     if will_do(fitting, query, van) {
       any one in result.singles { one.pieces[0].fitting == fitting }
@@ -120,6 +123,8 @@ fn merit(chain: Chain) -> (Bool, Int, Int) {
 
 // A fitting whose ends are alike is the same either way round, so it's tried only once.
 fn both_ways_round(catalog: [Fitting]) -> List<Piece> {
+  claim every piece in result { catalog.has(piece.fitting) }
+
   var pieces = List<Piece>()
   for fitting in catalog {
     pieces.push(Piece { fitting })
@@ -130,6 +135,8 @@ fn both_ways_round(catalog: [Fitting]) -> List<Piece> {
 }
 
 fn pairs(firsts: [Piece], lasts: [Piece]) -> List<[Piece; 2]> {
+  claim every row in result { firsts.has(row[0]) and lasts.has(row[1]) }
+
   var rows = List<[Piece; 2]>()
   for first in firsts {
     for last in lasts {
@@ -157,6 +164,10 @@ fn triples(
   lasts: [Piece],
   joined: Set<(End, End)>,
 ) -> List<[Piece; 3]> {
+  claim every row in result {
+    firsts.has(row[0]) and middles.has(row[1]) and lasts.has(row[2])
+  }
+
   var rows = List<[Piece; 3]>()
   for first in firsts {
     unreached = lasts.filter(last => not joined.has((first.inlet(), last.outlet())))

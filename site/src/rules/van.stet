@@ -6,6 +6,9 @@ import ./fitting { Fitting }
 pub type Van { stock: Map<Int, Size> = Map() }
 pub Van is Json
 
+// How many there are of the entry with this number, for claims.
+pub spec fn Van.holding(self, number: Int) -> Int { @stock.get(number) else 0 }
+
 pub fn Van.new() -> Van { Van {} }
 
 pub fn Van.quantity_of(self, fitting: Fitting) -> Int { @stock.get(fitting.number) else 0 }
