@@ -58,3 +58,62 @@ pub spec fn will_do(fitting: Fitting, query: Query, van: Van) -> Bool {
     and (query.shape is none or query.shape == fitting.pattern.shape)
     and (not query.is_van_only or van.holding(fitting.number) >= 1)
 }
+
+// Both pipes have a kind, and one has its size and gender too.
+pub spec fn calls_for_chains(query: Query) -> Bool {
+  (wall, reach) = (query.wall, query.reach)
+  wall.kind is not none
+    and reach.kind is not none
+    and ((wall.size is not none and wall.gender is not none)
+      or (reach.size is not none and reach.gender is not none))
+}
+
+pub spec fn joints_mate(row: [Piece]) -> Bool {
+  every i in 1..row.size { row[i - 1].outlet().mates(row[i].inlet()) }
+}
+
+// The pieces `from` one `to` another could be left out, and the rest would still have the shape.
+pub spec fn is_needless(row: [Piece], from: Int, to: Int, query: Query) -> Bool {
+  0 <= from <= to < row.size
+    and row[from].inlet().mates(row[to].outlet())
+    and (has_the_shape(row[..from], query) or has_the_shape(row[to + 1..], query))
+}
+
+pub spec fn is_worth_making(row: [Piece], query: Query) -> Bool {
+  row.count(piece => piece.fitting.pattern.shape == :elbow) <= 1 and every from in 0..row.size {
+    every to in from..row.size { not is_needless(row, from, to, query) }
+  }
+}
+
+pub spec fn is_good_chain(row: [Piece], query: Query, van: Van) -> Bool {
+  joints_mate(row) and does_the_job(row, query, van) and is_worth_making(row, query)
+}
+
+pub spec fn end_for_end(row: [Piece]) -> [Piece] {
+  claim result.size == row.size
+  claim every i in 0..row.size { result[i] == row[row.size - 1 - i].flipped() }
+
+  row.reversed().map(piece => piece.flipped())
+}
+
+// The same fittings in the same order, each with the same end toward the wall.
+pub spec fn is_laid_alike(a: [Piece], b: [Piece]) -> Bool {
+  a.size == b.size and every i in 0..a.size {
+    a[i].fitting == b[i].fitting and a[i].inlet() == b[i].inlet()
+  }
+}
+
+// It's that very row, or else it joins with two pieces the ends that the row joins with three.
+pub spec fn does_as_well(listed: [Piece], row: [Piece]) -> Bool {
+  if listed.size == 2 and row.size == 3 {
+    listed[0].inlet() == row[0].inlet() and listed[1].outlet() == row[2].outlet()
+  } else {
+    is_laid_alike(listed, row)
+  }
+}
+
+// An assembly that fits either way round is listed only once.
+pub spec fn stands_for(listed: [Piece], row: [Piece]) -> Bool {
+  opaque
+  does_as_well(listed, row) or does_as_well(listed, end_for_end(row))
+}

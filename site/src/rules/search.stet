@@ -2,9 +2,14 @@
 import ./chain { Chain }
 import ./ends { End }
 import ./fitting { Fitting, Piece }
-import ./promises { does_the_job, is_from, will_do }
+import ./promises {
+  calls_for_chains, does_the_job, end_for_end, is_aboard, is_from, is_good_chain, is_laid_alike,
+  is_needless, is_worth_making, has_the_shape, spans_the_pipes, stands_for, will_do,
+}
 import ./query { Query, a_swap_accepts_the_reverse }
 import ./van { Van }
+
+part search_lemmas
 
 // A chain has two pieces, or three if no listed pair joins the same two ends.
 pub data Answers { singles: List<Chain>, chains: List<Chain> }
@@ -79,6 +84,27 @@ pub proof fn answers_are_what_was_asked_for(query: Query, catalog: [Fitting], va
   }
 }
 
+// No chain is missed. Take any two or three of the book's fittings that do the job and are worth
+// making. They're listed, unless they're three, and a listed pair joins the same ends.
+pub proof fn no_chain_is_missed(row: [Piece], query: Query, catalog: [Fitting], van: Van) {
+  require calls_for_chains(query)
+  require 2 <= row.size <= 3 and is_from(row, catalog) and is_good_chain(row, query, van)
+  claim any chain in answers(query, catalog, van).chains { stands_for(chain.pieces, row) }
+
+  if query.is_backward() {
+    found = search(query.swapped(), catalog, van).chains
+    turning_suits_the_swap(row, query, van)
+    a_good_chain_is_covered(end_for_end(row), found, query.swapped(), catalog, van)
+    prove every chain in found {
+      if stands_for(chain.pieces, end_for_end(row)) { stands_for(chain.reversed().pieces, row) }
+    } by {
+      the_reverse_stands_for_it(chain, row)
+    }
+  } else {
+    a_good_chain_is_covered(row, search(query, catalog, van).chains, query, catalog, van)
+  }
+}
+
 fn search(query: Query, catalog: [Fitting], van: Van) -> Answers {
   claim every chain in result.singles { query.accepts(chain, van) and chain.pieces.size == 1 }
   claim every chain in result.chains { query.accepts(chain, van) and 2 <= chain.pieces.size <= 3 }
@@ -90,18 +116,86 @@ fn search(query: Query, catalog: [Fitting], van: Van) -> Answers {
     }
   }
 
+  claim if calls_for_chains(query) { covers_what_is_kept(result.chains, query, catalog, van) }
+
   singles = catalog.filter_map(fitting => single(fitting, query, van))
-  if not query.wants_chains() { return Answers { singles, chains: [] } }
+  Answers {
+    singles,
+    chains: if query.wants_chains() { find_chains(query, catalog, van) } else { [] },
+  }
+}
+
+fn find_chains(query: Query, catalog: [Fitting], van: Van) -> List<Chain> {
+  claim every chain in result { query.accepts(chain, van) and 2 <= chain.pieces.size <= 3 }
+  claim every chain in result { is_from(chain.pieces, catalog) }
+  claim covers_what_is_kept(result, query, catalog, van)
 
   pieces = both_ways_round(catalog)
-  firsts = pieces.filter(piece => query.wall.takes(piece.inlet()))
-  lasts = pieces.filter(piece => query.reach.takes(piece.outlet()))
-  var chains = pairs(firsts, lasts).filter_map(row => listing(row, query, van))
-  joined = ends_joined_by(chains)
-  longer = triples(firsts, pieces, lasts, joined)
-  chains.append(longer.filter_map(row => listing(row, query, van)))
+  prove every piece: Piece {
+    if is_tried(piece, catalog) { pieces.has(piece) }
+  }
+
+  shorter = chains_of_two(pieces, query, van)
+  longer = chains_of_three(pieces, ends_joined_by(shorter), query, van)
+  var chains = shorter + longer
+  prove covers_what_is_kept(chains, query, catalog, van)
   chains.sort_by(merit)
-  Answers { singles, chains }
+  chains
+}
+
+fn chains_of_two(pieces: [Piece], query: Query, van: Van) -> List<Chain> {
+  claim every chain in result { query.accepts(chain, van) and chain.pieces.size == 2 }
+  claim every chain in result { is_among(chain.pieces, pieces) }
+  claim every row: List<Piece> {
+    if row.size == 2 and is_among(row, pieces) and is_kept(row, query, van) {
+      any chain in result { chain.pieces == row }
+    }
+  } by {
+    prove row == [row[0], row[1]]
+  }
+
+  rows = pairs(on_the_wall(pieces, query), on_the_reach(pieces, query))
+  prove every row: List<Piece> {
+    if row.size == 2 and is_among(row, pieces) and is_kept(row, query, van) {
+      rows.has([row[0], row[1]])
+    }
+  }
+
+  rows.filter_map(row => listing(row, query, van))
+}
+
+fn chains_of_three(
+  pieces: [Piece],
+  joined: Set<(End, End)>,
+  query: Query,
+  van: Van,
+) -> List<Chain> {
+  claim every chain in result { query.accepts(chain, van) and chain.pieces.size == 3 }
+  claim every chain in result { is_among(chain.pieces, pieces) }
+  claim every row: List<Piece> {
+    if row.size == 3 and is_among(row, pieces) and is_kept(row, query, van) {
+      joined.has((row[0].inlet(), row[2].outlet())) or any chain in result { chain.pieces == row }
+    }
+  } by {
+    prove row == [row[0], row[1], row[2]]
+  }
+
+  rows = triples(on_the_wall(pieces, query), pieces, on_the_reach(pieces, query), joined)
+  prove every row: List<Piece> {
+    if row.size == 3 and is_among(row, pieces) and is_kept(row, query, van) {
+      joined.has((row[0].inlet(), row[2].outlet())) or rows.has([row[0], row[1], row[2]])
+    }
+  }
+
+  rows.filter_map(row => listing(row, query, van))
+}
+
+fn on_the_wall(pieces: [Piece], query: Query) -> List<Piece> {
+  pieces.filter(piece => query.wall.takes(piece.inlet()))
+}
+
+fn on_the_reach(pieces: [Piece], query: Query) -> List<Piece> {
+  pieces.filter(piece => query.reach.takes(piece.outlet()))
 }
 
 // A fitting is shown as it's printed, unless it fits only the other way round.
@@ -124,6 +218,10 @@ fn merit(chain: Chain) -> (Bool, Int, Int) {
 // A fitting whose ends are alike is the same either way round, so it's tried only once.
 fn both_ways_round(catalog: [Fitting]) -> List<Piece> {
   claim every piece in result { catalog.has(piece.fitting) }
+  claim every fitting in catalog {
+    result.has(Piece { fitting })
+      and (fitting.first == fitting.second or result.has(Piece { fitting, is_flipped: true }))
+  }
 
   var pieces = List<Piece>()
   for fitting in catalog {
@@ -136,6 +234,11 @@ fn both_ways_round(catalog: [Fitting]) -> List<Piece> {
 
 fn pairs(firsts: [Piece], lasts: [Piece]) -> List<[Piece; 2]> {
   claim every row in result { firsts.has(row[0]) and lasts.has(row[1]) }
+  claim every first in firsts {
+    every last in lasts {
+      if first.outlet().mates(last.inlet()) { result.has([first, last]) }
+    }
+  }
 
   var rows = List<[Piece; 2]>()
   for first in firsts {
@@ -148,6 +251,12 @@ fn pairs(firsts: [Piece], lasts: [Piece]) -> List<[Piece; 2]> {
 }
 
 fn ends_joined_by(chains: [Chain]) -> Set<(End, End)> {
+  claim every ends in result {
+    any chain in chains { has_ends(chain, ends.0, ends.1) }
+  }
+
+  claim every chain in chains { result.has((chain.inlet(), chain.outlet())) }
+
   var joined = Set<(End, End)>()
   for chain in chains {
     joined.add((chain.inlet(), chain.outlet()))
@@ -168,12 +277,18 @@ fn triples(
     firsts.has(row[0]) and middles.has(row[1]) and lasts.has(row[2])
   }
 
+  claim every first in firsts { has_triples_from(result, first, middles, lasts, joined) }
+
   var rows = List<[Piece; 3]>()
-  for first in firsts {
+  for at, first in firsts {
+    invariant every done in firsts[..at] { has_triples_from(rows, done, middles, lasts, joined) }
+
     unreached = lasts.filter(last => not joined.has((first.inlet(), last.outlet())))
     if unreached.is_empty() { continue }
     seconds = middles.filter(middle => first.outlet().mates(middle.inlet()))
-    for rest in pairs(seconds, unreached) { rows.push([first, rest[0], rest[1]]) }
+    more = pairs(seconds, unreached).map(rest => [first, rest[0], rest[1]])
+    prove has_triples_from(more, first, middles, lasts, joined)
+    rows.append(more)
   }
 
   rows
@@ -182,6 +297,7 @@ fn triples(
 // The chain that these pieces make, if it answers the query and is worth listing.
 fn listing(pieces: [Piece], query: Query, van: Van) -> Chain? {
   claim if result is some(chain) { query.accepts(chain, van) and chain.pieces == pieces }
+  claim (result is not none) == is_kept(pieces, query, van)
 
   chain = try Chain.of(pieces)
   if not query.accepts(chain, van) or chain.elbows() > 1 { return none }
@@ -192,6 +308,10 @@ fn listing(pieces: [Piece], query: Query, van: Van) -> Chain? {
 // A detour is a stretch of a chain that could be left out, since its neighbors would mate with each
 // other. It's let off if the shape that was asked for is nowhere else, as a street elbow may be.
 fn has_detour(pieces: [Piece], query: Query) -> Bool {
+  claim result == any from in 0..pieces.size {
+    any to in from..pieces.size { is_needless(pieces, from, to, query) }
+  }
+
   for from in 0..pieces.size {
     for to in from..pieces.size {
       if not pieces[from].inlet().mates(pieces[to].outlet()) { continue }
@@ -206,6 +326,8 @@ fn has_detour(pieces: [Piece], query: Query) -> Bool {
 
 // An assembly that fits either way round is one answer, and is listed the way that sorts first.
 fn is_listed_reversed(chain: Chain, query: Query) -> Bool {
+  claim result == gives_way(chain.pieces, query)
+
   query.swapped().is_joined_by(chain) and spelling(chain.reversed()) < spelling(chain)
 }
 
