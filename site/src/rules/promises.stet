@@ -1,5 +1,6 @@
 // What the book promises of its answers, spelled out for the claims. None of this runs. It calls
 // none of the code that picks the answers, and mustn't, or one slip could change both.
+import ./chain { Chain }
 import ./ends { End }
 import ./fitting { Fitting, Piece }
 import ./query { Pipe, Query }
@@ -116,4 +117,17 @@ pub spec fn does_as_well(listed: [Piece], row: [Piece]) -> Bool {
 pub spec fn stands_for(listed: [Piece], row: [Piece]) -> Bool {
   opaque
   does_as_well(listed, row) or does_as_well(listed, end_for_end(row))
+}
+
+pub spec fn has_ends(chain: Chain, a: End, b: End) -> Bool {
+  (chain.inlet() == a and chain.outlet() == b) or (chain.inlet() == b and chain.outlet() == a)
+}
+
+// No chain of three joins the same ends as a chain of two.
+pub spec fn prefers_pairs(chains: [Chain]) -> Bool {
+  every short in chains {
+    every long in chains {
+      if short.pieces.size < long.pieces.size { not has_ends(short, long.inlet(), long.outlet()) }
+    }
+  }
 }

@@ -4,7 +4,8 @@ import ./ends { End }
 import ./fitting { Fitting, Piece }
 import ./promises {
   calls_for_chains, does_the_job, end_for_end, is_aboard, is_from, is_good_chain, is_laid_alike,
-  is_needless, is_worth_making, has_the_shape, spans_the_pipes, stands_for, will_do,
+  is_needless, is_worth_making, has_the_shape, spans_the_pipes, prefers_pairs, has_ends, stands_for,
+  will_do,
 }
 import ./query { Query, a_swap_accepts_the_reverse }
 import ./van { Van }
@@ -36,6 +37,11 @@ pub fn answers(query: Query, catalog: [Fitting], van: Van) -> Answers {
     }
   }
 
+  // No chain is listed that shouldn't be.
+  claim calls_for_chains(query) or result.chains.is_empty()
+  claim every chain in result.chains { is_worth_making(chain.pieces, query) }
+  claim prefers_pairs(result.chains)
+
   if not query.is_backward() { return search(query, catalog, van) }
   found = search(query.swapped(), catalog, van)
 
@@ -47,6 +53,10 @@ pub fn answers(query: Query, catalog: [Fitting], van: Van) -> Answers {
   // The same goes for the chains.
   prove every chain in found.chains { query.accepts(chain.reversed(), van) } by {
     a_swap_accepts_the_reverse(query, chain, van)
+  }
+
+  prove every chain in found.chains { is_worth_making(chain.reversed().pieces, query) } by {
+    the_reverse_is_worth_making(chain, query, van)
   }
 
   found.reversed()
@@ -116,7 +126,14 @@ fn search(query: Query, catalog: [Fitting], van: Van) -> Answers {
     }
   }
 
-  claim if calls_for_chains(query) { covers_what_is_kept(result.chains, query, catalog, van) }
+  claim if calls_for_chains(query) {
+    covers_what_is_kept(result.chains, query, catalog, van)
+  } else {
+    result.chains.is_empty()
+  }
+
+  claim every chain in result.chains { is_good_chain(chain.pieces, query, van) }
+  claim prefers_pairs(result.chains)
 
   singles = catalog.filter_map(fitting => single(fitting, query, van))
   Answers {
@@ -128,7 +145,9 @@ fn search(query: Query, catalog: [Fitting], van: Van) -> Answers {
 fn find_chains(query: Query, catalog: [Fitting], van: Van) -> List<Chain> {
   claim every chain in result { query.accepts(chain, van) and 2 <= chain.pieces.size <= 3 }
   claim every chain in result { is_from(chain.pieces, catalog) }
+  claim every chain in result { is_kept(chain.pieces, query, van) }
   claim covers_what_is_kept(result, query, catalog, van)
+  claim prefers_pairs(result)
 
   pieces = both_ways_round(catalog)
   prove every piece: Piece {
@@ -145,7 +164,10 @@ fn find_chains(query: Query, catalog: [Fitting], van: Van) -> List<Chain> {
 
 fn chains_of_two(pieces: [Piece], query: Query, van: Van) -> List<Chain> {
   claim every chain in result { query.accepts(chain, van) and chain.pieces.size == 2 }
-  claim every chain in result { is_among(chain.pieces, pieces) }
+  claim every chain in result {
+    is_among(chain.pieces, pieces) and is_kept(chain.pieces, query, van)
+  }
+
   claim every row: List<Piece> {
     if row.size == 2 and is_among(row, pieces) and is_kept(row, query, van) {
       any chain in result { chain.pieces == row }
@@ -171,7 +193,11 @@ fn chains_of_three(
   van: Van,
 ) -> List<Chain> {
   claim every chain in result { query.accepts(chain, van) and chain.pieces.size == 3 }
-  claim every chain in result { is_among(chain.pieces, pieces) }
+  claim every chain in result { not joined.has((chain.inlet(), chain.outlet())) }
+  claim every chain in result {
+    is_among(chain.pieces, pieces) and is_kept(chain.pieces, query, van)
+  }
+
   claim every row: List<Piece> {
     if row.size == 3 and is_among(row, pieces) and is_kept(row, query, van) {
       joined.has((row[0].inlet(), row[2].outlet())) or any chain in result { chain.pieces == row }
@@ -255,7 +281,9 @@ fn ends_joined_by(chains: [Chain]) -> Set<(End, End)> {
     any chain in chains { has_ends(chain, ends.0, ends.1) }
   }
 
-  claim every chain in chains { result.has((chain.inlet(), chain.outlet())) }
+  claim every chain in chains {
+    result.has((chain.inlet(), chain.outlet())) and result.has((chain.outlet(), chain.inlet()))
+  }
 
   var joined = Set<(End, End)>()
   for chain in chains {
@@ -277,6 +305,7 @@ fn triples(
     firsts.has(row[0]) and middles.has(row[1]) and lasts.has(row[2])
   }
 
+  claim every row in result { not joined.has((row[0].inlet(), row[2].outlet())) }
   claim every first in firsts { has_triples_from(result, first, middles, lasts, joined) }
 
   var rows = List<[Piece; 3]>()

@@ -33,10 +33,6 @@ spec fn is_due(row: [Piece], query: Query, catalog: [Fitting], van: Van) -> Bool
   is_kept(row, query, van) and every piece in row { is_tried(piece, catalog) }
 }
 
-spec fn has_ends(chain: Chain, a: End, b: End) -> Bool {
-  (chain.inlet() == a and chain.outlet() == b) or (chain.inlet() == b and chain.outlet() == a)
-}
-
 spec fn covers(chain: Chain, row: [Piece]) -> Bool {
   chain.pieces == row
     or (row.size == 3
@@ -141,4 +137,12 @@ proof fn the_reverse_stands_for_it(chain: Chain, row: [Piece]) {
   claim stands_for(chain.reversed().pieces, row)
 
   prove end_for_end(end_for_end(row)) == row
+}
+
+proof fn the_reverse_is_worth_making(chain: Chain, query: Query, van: Van) {
+  require 2 <= chain.pieces.size <= 3 and is_good_chain(chain.pieces, query.swapped(), van)
+  claim is_worth_making(chain.reversed().pieces, query)
+
+  turning_suits_the_swap(chain.pieces, query.swapped(), van)
+  prove chain.reversed().pieces == end_for_end(chain.pieces)
 }
