@@ -3,6 +3,7 @@ import site
 import widgets/dialog
 import widgets/tabs
 import ./book { Chapter }
+import ./stock
 import ./views/answers { AnswerList }
 import ./views/entry { Entry }
 import ./views/guide { Guide }
@@ -11,6 +12,9 @@ import ./views/questions { Questions }
 import ./views/van_list { VanList }
 
 const config = site.Config { base: "./" }
+
+// Emptying the van can't be undone, so no handler may do it without asking.
+claim before stock.empty() { dialog.confirm returned true }
 
 view Page() {
   <div class="book light" data-chapter={book.chapter}>

@@ -50,6 +50,16 @@ test "an answer is stamped only when the van has all of it" {
   expect tab.texts(css("#chains > li:nth-of-type(2) .stamp")) == ["All in the van"]
 }
 
+test "a chain isn't stamped while the van has one of an entry that it needs twice" {
+  tab = open_tab("/?wall=lead-half-male&reach=lead-half-male&only=nipple")
+  at = chains(tab).find("721 312 721") else panic("that chain joins them")
+  stamps = css("#chains > li:nth-of-type({at + 1}) .stamp")
+  tab.store(:local, "van", `{"stock":[[721,1],[312,1]]}`)
+  expect tab.texts(stamps) == ["1 in the van", "1 in the van", "1 in the van"]
+  tab.store(:local, "van", `{"stock":[[721,2],[312,1]]}`)
+  expect tab.texts(stamps) == ["All in the van"]
+}
+
 test "emptying the van asks first" {
   tab = open_tab("/?chapter=van")
   tab.click("Load a starter kit")
