@@ -29,6 +29,7 @@ pub fn options(facet: Facet, query: Query, catalog: [Fitting], van: Van) -> List
   }
 
   claim every option in result { option.leads_to == choose(query, option.choice) }
+  claim result.map(option => option.choice) == choices(facet)
 
   choices(facet).map(choice => {
     leads_to = choose(query, choice)
@@ -38,6 +39,8 @@ pub fn options(facet: Facet, query: Query, catalog: [Fitting], van: Van) -> List
 }
 
 fn choices(facet: Facet) -> List<Choice> {
+  claim every choice: Choice { result.has(choice) == (facet_of(choice) == facet) }
+
   match facet {
     :kind(side) => any_or(Kind.all).map(kind => Choice.kind(side, kind))
     :size(side) => any_or(Nominal.all).map(size => Choice.size(side, size))
@@ -58,7 +61,46 @@ pub fn Side.pipe_in(self, query: Query) -> Pipe {
   if self == :wall { query.wall } else { query.reach }
 }
 
+// What the query has chosen in one facet.
+spec fn chosen_in(query: Query, facet: Facet) -> Choice {
+  match facet {
+    :kind(:wall) => :kind(:wall, query.wall.kind)
+    :size(:wall) => :size(:wall, query.wall.size)
+    :gender(:wall) => :gender(:wall, query.wall.gender)
+    :kind(:reach) => :kind(:reach, query.reach.kind)
+    :size(:reach) => :size(:reach, query.reach.size)
+    :gender(:reach) => :gender(:reach, query.reach.gender)
+    :material => :material(query.material)
+    :shape => :shape(query.shape)
+    :stock => :stock(query.is_van_only)
+  }
+}
+
+spec fn facet_of(choice: Choice) -> Facet {
+  match choice {
+    :kind(side, _) => :kind(side)
+    :size(side, _) => :size(side)
+    :gender(side, _) => :gender(side)
+    :material(_) => :material
+    :shape(_) => :shape
+    :stock(_) => :stock
+  }
+}
+
 fn choose(query: Query, choice: Choice) -> Query {
+  claim chosen_in(result, facet_of(choice)) == choice
+
+  // Every other choice stands, except that a new kind drops a size that it isn't made in.
+  claim every facet: Facet {
+    before = chosen_in(query, facet)
+    if facet != facet_of(choice) and chosen_in(result, facet) != before {
+      choice is :kind(side, some(kind))
+        and before is :size(_, some(size))
+        and gauge(kind, size) is none
+        and chosen_in(result, facet) == :size(side, none)
+    }
+  }
+
   match choice {
     :kind(side, kind) => with_pipe(query, side, with_kind(side.pipe_in(query), kind))
     :size(side, size) => with_pipe(query, side, Pipe { ..side.pipe_in(query), size })

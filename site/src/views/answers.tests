@@ -42,19 +42,21 @@ test "swapping two pipes that are alike reverses the answers too" {
   expect singles(tab) == ["901", "931"] and chains(tab) == ["951 941"]
 }
 
+test "a swap keeps the narrowing, and turns each piece round" {
+  tab = open_tab("/?wall=lead-half-male&reach=pex-female&only=brass-coupling")
+  ends = tab.texts(css("#chains > li:first-child .ends"))
+  expect chains(tab) == ["711 202 941", "711 202 942", "701 731 941", "701 731 942"]
+  tab.click("Swap the pipes")
+  expect chains(tab) == ["941 202 711", "942 202 711", "941 731 701", "942 731 701"]
+  expect tab.texts(css("#chains > li:first-child .ends"))
+    == ends.reversed().map(pair => pair.split_text(" × ").list().reversed().join(" × "))
+}
+
 fn shown(tab: BrowserTab) -> Int {
   tab.count(css("#singles > li")) + tab.count(css("#chains > li"))
 }
 
-test "every option's count is what choosing it shows" {
-  set_time_limit(120s)
-  tab = open_tab(
-    each(
-      "/?wall=lead-half-male",
-      "/?wall=copper-one-male&reach=pex-half-female",
-      "/?wall=iron-half&reach=iron-half-male&only=brass",
-    )
-  )
+fn expect_true_counts(tab: BrowserTab) {
   for facet in [
     "kind-wall", "size-wall", "gender-wall", "kind-reach", "size-reach", "gender-reach", "material",
     "shape", "stock",
@@ -67,6 +69,26 @@ test "every option's count is what choosing it shows" {
       if not was_chosen { tab.back() }
     }
   }
+}
+
+test "every option's count is what choosing it shows" {
+  set_time_limit(120s)
+  tab = open_tab(
+    each(
+      "/?wall=lead-half-male",
+      "/?wall=copper-one-male&reach=pex-half-female",
+      "/?wall=iron-half&reach=iron-half-male&only=brass",
+    )
+  )
+  expect_true_counts(tab)
+}
+
+test "counts are what's shown with a shape chosen and a stocked van too" {
+  set_time_limit(120s)
+  tab = open_tab("/?wall=lead-half-male&reach=pex-female&only=union-van")
+  tab.store(:local, "van", `{"stock":[[711,1],[152,1],[102,1],[941,2],[942,1],[951,1]]}`)
+  expect chains(tab) == ["711 152 941", "711 152 942"]
+  expect_true_counts(tab)
 }
 
 test "pipes that mate as they are say so" {
