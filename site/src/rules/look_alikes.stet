@@ -24,6 +24,8 @@ pub fn look_alikes(entry: Fitting, end: End, catalog: [Fitting]) -> List<LookAli
       and not far.mates(entry.second)
   }
 
+  claim every alike in result { catalog.has(alike.piece.fitting) }
+
   strangers = catalog.filter(other => not can_join(entry, other))
   var found = all_ends.filter_map(other => {
     likeness = try likeness_of(end, other)

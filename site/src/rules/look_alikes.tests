@@ -34,3 +34,24 @@ test "every entry has a look-alike" {
   // These three are on reducers, and their only near miss goes on the reducer's other end.
   expect bare_ends == ["126, 1 in", "256, 1 in", "321, ⅜ in"]
 }
+
+test "each look-alike in the book resembles the right part in the way that it's said to" {
+  for fitting in fittings {
+    for end in [fitting.first, fitting.second] {
+      alikes = look_alikes(fitting, end, fittings)
+      expect alikes.size <= 3
+        and Set.of(alikes.map(alike => alike.piece.inlet())).size == alikes.size
+      for alike in alikes {
+        other = alike.piece.inlet()
+        expect other.gender != end.gender and other.kind.is_threaded == end.kind.is_threaded
+        is_as_wide = (other.gauge().diameter - end.gauge().diameter).abs() <= 63
+        expect match alike.likeness {
+          :same_girth => other.kind != end.kind and is_as_wide
+          :same_name => other.kind != end.kind and other.size == end.size and not is_as_wide
+          :next_size =>
+            other.kind == end.kind and (other.size.eighths - end.size.eighths).abs() is 1 | 2
+        }
+      }
+    }
+  }
+}
