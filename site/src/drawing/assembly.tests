@@ -1,4 +1,10 @@
+import ../rules/catalog { fittings }
+import ../rules/ends { all_ends }
+import ../rules/inches
+import ../rules/query { Pipe, Query }
 import ../rules/samples { chain_of }
+import ../rules/search { answers }
+import ../rules/van { Van }
 
 // The least and the greatest of a path's x coordinates (axis 0) or its y coordinates (axis 1).
 fn extent(outline: Str, axis: Int) -> (F64, F64) {
@@ -34,4 +40,29 @@ test "the pieces after an elbow hang down from its corner" {
   // The legs are 18 + 6 + 9 + 12, and 12 + 9 + 5 + 11.
   expect figure.dimensions.map(dimension => dimension.label) == ["2 13/16 in", "2 5/16 in"]
   expect extent(figure.parts[3].cutaway.wall, 1) == (12.0, 37.0)
+}
+
+fn tape(length: F64) -> Text {
+  inches.from_sixteenths(length.round().to_int() else panic("a drawing is of a finite size"))
+}
+
+test "every answer between two ends is drawn as long as its dimensions say" {
+  set_time_limit(120s)
+  wall = Pipe.of(all_ends[each(0..48)])
+  for end in all_ends {
+    found = answers(Query { wall, reach: Pipe.of(end) }, fittings, Van())
+    for chain in found.singles + found.chains {
+      figure = of_chain(chain)
+      expect figure.parts.size == chain.pieces.size + 2
+      (first, last) = (figure.parts[1].cutaway.wall, figure.parts[chain.pieces.size].cutaway.wall)
+      (length, drop) = (F64(chain.length()), extent(last, 1).1)
+      labels = figure.dimensions.map(dimension => dimension.label)
+      expect extent(first, 0).0 == 0.0
+      if chain.elbows() == 0 {
+        expect extent(last, 0).1 == length and labels == [tape(length)]
+      } else {
+        expect labels == [tape(length - drop), tape(drop)]
+      }
+    }
+  }
 }
