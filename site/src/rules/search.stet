@@ -1,11 +1,11 @@
 // Finds the single pieces and the short chains that answer a query.
-import ./chain { Chain }
+import ./chain { Chain, reversing_twice_changes_nothing }
 import ./ends { End }
 import ./fitting { Fitting, Piece }
 import ./promises {
-  calls_for_chains, does_the_job, end_for_end, is_aboard, is_from, is_good_chain, is_laid_alike,
-  is_needless, is_worth_making, has_the_shape, spans_the_pipes, prefers_pairs, has_ends, stands_for,
-  will_do,
+  calls_for_chains, does_the_job, end_for_end, has_ends, has_the_shape, is_aboard, is_from,
+  is_good_chain, is_laid_alike, is_needless, is_worth_making, prefers_pairs, spans_the_pipes,
+  stands_for, will_do,
 }
 import ./query { Query, a_swap_accepts_the_reverse }
 import ./van { Van }
@@ -64,6 +64,22 @@ pub fn answers(query: Query, catalog: [Fitting], van: Van) -> Answers {
 
 pub proof fn swapping_reverses_the_answers(query: Query, catalog: [Fitting], van: Van) {
   claim answers(query.swapped(), catalog, van) == answers(query, catalog, van).reversed()
+
+  // A backward query's answers have been reversed once already. The proof is unsteady without this.
+  prove query.swapped().swapped() == query
+
+  if query.is_backward() {
+    reversing_twice_restores(answers(query.swapped(), catalog, van))
+  }
+}
+
+proof fn reversing_twice_restores(found: Answers) {
+  claim found.reversed().reversed() == found
+
+  // Each chain comes back as it was.
+  prove every chain: Chain { chain.reversed().reversed() == chain } by {
+    reversing_twice_changes_nothing(chain)
+  }
 }
 
 // The claim above and the search both rest on `Answers.reversed`, so this says what that does.
