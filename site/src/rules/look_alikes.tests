@@ -41,6 +41,15 @@ test "each look-alike in the book resembles the right part in the way that it's 
       alikes = look_alikes(fitting, end, fittings)
       expect alikes.size <= 3
         and Set.of(alikes.map(alike => alike.piece.inlet())).size == alikes.size
+
+      // The most deceiving come first.
+      ranks = alikes.map(
+        alike => (
+          Int(alike.likeness),
+          (alike.piece.inlet().gauge().diameter - end.gauge().diameter).abs(),
+        )
+      )
+      expect ranks == ranks.sorted()
       for alike in alikes {
         other = alike.piece.inlet()
         expect other.gender != end.gender and other.kind.is_threaded == end.kind.is_threaded

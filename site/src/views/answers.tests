@@ -100,7 +100,8 @@ test "pipes that mate as they are say so" {
 }
 
 test "a dead end offers a way out, which keeps the pipes" {
-  tab = open_tab("/?wall=lead-half-male&reach=pex-half-female&only=pvc-union")
+  only = each("pvc-union", "van")
+  tab = open_tab("/?wall=lead-half-male&reach=pex-half-female&only={only}")
   expect shown(tab) == 0
   tab.click("Allow any material, shape and stock")
   expect chains(tab) == ["711 951"]
@@ -127,6 +128,11 @@ test "copper that goes straight on a threaded pipe says when it won't do" {
   expect singles(tab) == ["372", "392", "402"]
   expect tab.count(css("#singles .proviso")) == 1
   expect tab.has_text(css("#singles > li:nth-of-type(1)"), "Not for a galvanized pipe")
+}
+
+test "copper that's soldered to the pipes needs no such warning" {
+  tab = open_tab("/?wall=copper-half-male&reach=copper-half-male")
+  expect singles(tab) == ["302", "342"] and tab.count(css(".proviso")) == 0
 }
 
 test "an elbow's two legs add up to its overall length" {

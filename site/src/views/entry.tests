@@ -27,6 +27,18 @@ test "each of two different ends has its own look-alikes" {
   expect tab.texts(css("#entry section:nth-of-type(2) .ends"))[0].starts_with("½ in British female")
 }
 
+test "a look-alike that shares only a name says how wide each really is" {
+  tab = open_tab("/?entry=112")
+  expect tab.texts(css(".look-alikes .remark"))[1]
+    == "Sold as the same size, but it is 0.687 in across, not 0.840 in."
+}
+
+test "a fitting that goes on the entry's other end isn't shown as a look-alike" {
+  // Entry 113 has this same ¾ in thread, and shows 651 and 102. Those go on this one's ½ in end.
+  tab = open_tab("/?entry=253")
+  expect tab.texts(css("#entry section:nth-of-type(1) .entry-number")) == ["602", "104"]
+}
+
 test "closing an entry leaves the job as it was, however it's closed" {
   tab = open_tab("/?wall=lead-half-male&reach=pex-half-female")
   tab.click("951 PEX female adapter")
