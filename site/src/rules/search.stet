@@ -1,5 +1,5 @@
 // Finds the single pieces and the short chains that answer a query.
-import ./chain { Chain, reversing_twice_changes_nothing }
+import ./chain { Chain }
 import ./ends { End }
 import ./fitting { Fitting, Piece }
 import ./promises {
@@ -77,9 +77,7 @@ proof fn reversing_twice_restores(found: Answers) {
   claim found.reversed().reversed() == found
 
   // Each chain comes back as it was.
-  prove every chain: Chain { chain.reversed().reversed() == chain } by {
-    reversing_twice_changes_nothing(chain)
-  }
+  prove every chain: Chain { chain.reversed().reversed() == chain }
 }
 
 // The claim above and the search both rest on `Answers.reversed`, so this says what that does.
@@ -218,8 +216,6 @@ fn chains_of_three(
     if row.size == 3 and is_among(row, pieces) and is_kept(row, query, van) {
       joined.has((row[0].inlet(), row[2].outlet())) or any chain in result { chain.pieces == row }
     }
-  } by {
-    prove row == [row[0], row[1], row[2]]
   }
 
   rows = triples(on_the_wall(pieces, query), pieces, on_the_reach(pieces, query), joined)
