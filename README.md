@@ -33,22 +33,41 @@ These are proved for any query, catalog and van, for calls that return:
 | Rule | In site/src/rules |
 |-|-|
 | Every joint in a chain mates in kind, size and gender. Sharing a size is never enough. | chain.stet |
-| Every answer mates with each pipe that's fully described. | search.stet |
-| Swapping the pipes gives the same answers in the same order, each one reversed. | search.stet |
+| Every answer mates with both pipes, in all that's been said of them. | search.stet |
+| Every piece of an answer is in the catalog and of the chosen material, and one has the chosen shape. With "In the van" chosen, the van holds enough of each. | search.stet |
 | No single fitting that would do the job is left out. | search.stet |
+| Once chains appear, no chain of two or three that would do the job is left out, unless it has two elbows or needless pieces, or has three pieces where a listed pair joins the same ends. Those are never listed. | search.stet |
+| Swapping the pipes gives the same answers in the same order, each one reversed. | search.stet |
 | A facet's count is the number of answers to the query that choosing it leads to. | facets.stet |
+| A facet offers all of its options. Choosing one changes no other choice, except that a kind may drop a size that it isn't made in. | facets.stet |
 | A chain's overall length counts each joint's depth just once. | chain.stet |
-| Neither end of a look-alike mates with either end of its entry. | look_alikes.stet |
+| A look-alike is in the catalog, and neither of its ends mates with either end of its entry. | look_alikes.stet |
+| Loading or unloading the van changes that entry by one, never below none, and changes no other. | van.stet |
+
+promises.stet spells out what the claims on answers mean, apart from the search's own code. Both rest
+on the rule for mating, and on which end of a piece faces the wall. No proof says that the catalog's
+tables are right, or that the page passes the right query and van to these rules and draws what they
+return.
+
+app.stet also proves that no handler calls `stock.empty` until a dialog has been confirmed. That
+rests on Stet's experimental model of a page.
 
 These are only tested:
 
-- No chain is missed, of those that the next section allows. The search is compared with a plain
-  model, on generated pairs of pipes.
-- Narrowing chains by material, shape and van, and the chains' order and cautions.
+- No answer is listed twice, and the chains' order and cautions. The search is compared with a plain
+  model (plain_search.tests) on every pair of ends with each shape, on every pair with a van that has
+  one of everything, on every end against each partly described pipe that has a kind, and on
+  generated jobs that mix all the choices.
 - Any two of the book's 48 ends either mate, or can be joined by three straight pieces or fewer.
-- Which look-alikes are picked, and that every entry has at least one.
-- All that the page shows: counts against the lists that follow them, lengths, drawings, the address
-  and the saved van.
+- Each of the 189 entry numbers still means the same material, shape and ends, so a saved van keeps
+  its fittings. Each word of a bookmarked job is still understood.
+- Which look-alikes are picked, that each is alike in the way it's said to be, and that every entry
+  has at least one.
+- Every answer between two ends, with no narrowing, is drawn as long as its dimensions say.
+- All that the page shows: counts against the lists that follow them, lengths and gaps, drawings, the
+  address and the saved van.
+
+Overflow and indexes are checked at run time wherever the compiler can't rule them out.
 
 ## What was decided where the brief is silent
 
@@ -70,7 +89,7 @@ These are only tested:
 
 In site/src, rules/ has the catalog and the search, drawing/ turns fittings into SVG paths, and
 notes/ has the prose. None of those has a var or a view. book.stet and stock.stet hold the state,
-and views/ shows it.
+and views/ shows it. rules/search_lemmas.stet is proof alone, and can be skipped on a first reading.
 
 Vans are saved by entry number, and a pattern's entries are numbered in order of size. So making a
 kind in a smaller or an in-between size would renumber entries that people have saved. A test catches
