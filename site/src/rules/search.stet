@@ -168,40 +168,44 @@ fn find_chains(query: Query, catalog: [Fitting], van: Van) -> List<Chain> {
     if is_tried(piece, catalog) { pieces.has(piece) }
   }
 
-  shorter = chains_of_two(pieces, query, van)
-  longer = chains_of_three(pieces, ends_joined_by(shorter), query, van)
+  firsts = pieces.filter(piece => query.wall.takes(piece.inlet()))
+  lasts = pieces.filter(piece => query.reach.takes(piece.outlet()))
+  shorter = chains_of_two(firsts, lasts, query, van)
+  longer = chains_of_three(firsts, pieces, lasts, ends_joined_by(shorter), query, van)
+  prove every chain in shorter { is_from(chain.pieces, catalog) }
+  prove every chain in longer { is_from(chain.pieces, catalog) }
   var chains = shorter + longer
   prove covers_what_is_kept(chains, query, catalog, van)
   chains.sort_by(merit)
   chains
 }
 
-fn chains_of_two(pieces: [Piece], query: Query, van: Van) -> List<Chain> {
+fn chains_of_two(firsts: [Piece], lasts: [Piece], query: Query, van: Van) -> List<Chain> {
   claim every chain in result { query.accepts(chain, van) and chain.pieces.size == 2 }
   claim every chain in result {
-    is_among(chain.pieces, pieces) and is_kept(chain.pieces, query, van)
+    is_pair_from(chain.pieces, firsts, lasts) and is_kept(chain.pieces, query, van)
   }
 
   claim every row: List<Piece> {
-    if row.size == 2 and is_among(row, pieces) and is_kept(row, query, van) {
+    if is_pair_from(row, firsts, lasts) and is_kept(row, query, van) {
       any chain in result { chain.pieces == row }
     }
   } by {
     prove row == [row[0], row[1]]
   }
 
-  rows = pairs(on_the_wall(pieces, query), on_the_reach(pieces, query))
+  rows = pairs(firsts, lasts)
   prove every row: List<Piece> {
-    if row.size == 2 and is_among(row, pieces) and is_kept(row, query, van) {
-      rows.has([row[0], row[1]])
-    }
+    if is_pair_from(row, firsts, lasts) and is_kept(row, query, van) { rows.has([row[0], row[1]]) }
   }
 
   rows.filter_map(row => listing(row, query, van))
 }
 
 fn chains_of_three(
-  pieces: [Piece],
+  firsts: [Piece],
+  middles: [Piece],
+  lasts: [Piece],
   joined: Set<(End, End)>,
   query: Query,
   van: Van,
@@ -209,31 +213,23 @@ fn chains_of_three(
   claim every chain in result { query.accepts(chain, van) and chain.pieces.size == 3 }
   claim every chain in result { not joined.has((chain.inlet(), chain.outlet())) }
   claim every chain in result {
-    is_among(chain.pieces, pieces) and is_kept(chain.pieces, query, van)
+    is_triple_from(chain.pieces, firsts, middles, lasts) and is_kept(chain.pieces, query, van)
   }
 
   claim every row: List<Piece> {
-    if row.size == 3 and is_among(row, pieces) and is_kept(row, query, van) {
+    if is_triple_from(row, firsts, middles, lasts) and is_kept(row, query, van) {
       joined.has((row[0].inlet(), row[2].outlet())) or any chain in result { chain.pieces == row }
     }
   }
 
-  rows = triples(on_the_wall(pieces, query), pieces, on_the_reach(pieces, query), joined)
+  rows = triples(firsts, middles, lasts, joined)
   prove every row: List<Piece> {
-    if row.size == 3 and is_among(row, pieces) and is_kept(row, query, van) {
+    if is_triple_from(row, firsts, middles, lasts) and is_kept(row, query, van) {
       joined.has((row[0].inlet(), row[2].outlet())) or rows.has([row[0], row[1], row[2]])
     }
   }
 
   rows.filter_map(row => listing(row, query, van))
-}
-
-fn on_the_wall(pieces: [Piece], query: Query) -> List<Piece> {
-  pieces.filter(piece => query.wall.takes(piece.inlet()))
-}
-
-fn on_the_reach(pieces: [Piece], query: Query) -> List<Piece> {
-  pieces.filter(piece => query.reach.takes(piece.outlet()))
 }
 
 // A fitting is shown as it's printed, unless it fits only the other way round.

@@ -11,8 +11,12 @@ spec fn is_tried(piece: Piece, catalog: [Fitting]) -> Bool {
   catalog.has(piece.fitting) and piece == as_tried(piece)
 }
 
-spec fn is_among(row: [Piece], pieces: [Piece]) -> Bool {
-  every piece in row { pieces.has(piece) }
+spec fn is_pair_from(row: [Piece], firsts: [Piece], lasts: [Piece]) -> Bool {
+  row.size == 2 and firsts.has(row[0]) and lasts.has(row[1])
+}
+
+spec fn is_triple_from(row: [Piece], firsts: [Piece], middles: [Piece], lasts: [Piece]) -> Bool {
+  row.size == 3 and firsts.has(row[0]) and middles.has(row[1]) and lasts.has(row[2])
 }
 
 spec fn spelled(row: [Piece]) -> [(Int, Bool)] {
