@@ -44,6 +44,37 @@ test "three pieces are tried when no two have the shape" {
   expect chains(Query { ..lead_to_pex, shape: :union }) == [[711, -152, -941]]
 }
 
+test "a pair that chokes the flow doesn't hide three pieces that don't" {
+  query = Query { wall: pipe(:hose, :three_quarters, :male), reach: pipe(:copper, :one, :male) }
+  expect chains(query).has([652, -246, -367]) and chains(query).has([651, -366])
+}
+
+test "a pair that will corrode doesn't hide three pieces that won't" {
+  query = Query {
+    wall: pipe(:iron, :three_quarters, :male),
+    reach: pipe(:copper, :half, :male),
+    is_van_only: true,
+  }
+
+  // These four are all in the starter kit.
+  expect chains(query, van: van_of([103, 123, 233, 363])) == [[-103, 233, -363], [123, -363]]
+}
+
+test "a pair that's not for a galvanized pipe doesn't hide three pieces that are" {
+  query = Query {
+    wall: pipe(:pex, :half, :female),
+    reach: pipe(:iron, :half, :male),
+    is_van_only: true,
+  }
+
+  expect chains(query, van: van_of([961, 382, 312, 402])) == [[961, 382], [961, 312, 402]]
+}
+
+test "a pair that turns a corner doesn't hide three pieces that run straight" {
+  query = Query { ..lead_to_pex, reach: pipe(:copper, :half, :male), is_van_only: true }
+  expect chains(query, van: van_of([711, 392, 102, 363])) == [[711, 102, -363], [711, -392]]
+}
+
 test "leaving a size open lists the chains for every size" {
   // Two pieces reach this PEX from ½ in lead, but it takes three from ¾ in.
   query = Query { ..lead_to_pex, wall: Pipe { kind: :lead, gender: :male } }
