@@ -98,8 +98,23 @@ fn right_answers(query: Query, book: [Fitting], carried: Carried) -> List<List<L
   rows.retain(row => goals.any(goal => go_together(outer_ends(row).1, goal)))
   rows.retain(row => is_allowed(row, query, carried) and bends(row) <= 1)
   rows.retain(row => row.size == 1 or not can_be_shortened(row, query, carried))
-  joined_by_two = rows.filter(row => row.size == 2).map(row => outer_ends(row))
-  rows.filter(row => row.size < 3 or not joined_by_two.has(outer_ends(row)))
+  twos = rows.filter(row => row.size == 2)
+  rows.filter(row => row.size < 3 or not twos.any(two => serves_for(two, row)))
+}
+
+fn serves_for(two: [Laid], three: [Laid]) -> Bool {
+  outer_ends(two) == outer_ends(three) and faults(two).all(fault => faults(three).has(fault))
+}
+
+type Fault = choke | corrosion | copper_on_a_pipe | bend
+
+fn faults(row: [Laid]) -> List<Fault> {
+  var found = List<Fault>()
+  if chokes(row) { found.push(:choke) }
+  if corrodes(row) { found.push(:corrosion) }
+  if screws_copper_to_a_pipe(row) { found.push(:copper_on_a_pipe) }
+  if bends(row) > 0 { found.push(:bend) }
+  found
 }
 
 fn bends(row: [Laid]) -> Int { row.count(laid => laid.fitting.pattern.shape == :elbow) }
@@ -112,6 +127,12 @@ fn chokes(row: [Laid]) -> Bool {
 fn corrodes(row: [Laid]) -> Bool {
   metals = row.map(laid => laid.fitting.pattern.material.name).join(" ")
   metals.contains("copper galvanized") or metals.contains("galvanized copper")
+}
+
+fn screws_copper_to_a_pipe(row: [Laid]) -> Bool {
+  (first, last) = (row[0], row[row.size - 1])
+  (first.fitting.pattern.material, first.near.kind) is (:copper, :iron)
+    or (last.fitting.pattern.material, last.far.kind) is (:copper, :iron)
 }
 
 fn standing(row: [Laid]) -> (Bool, Int, Int) {

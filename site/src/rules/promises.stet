@@ -90,6 +90,42 @@ pub spec fn is_good_chain(row: [Piece], query: Query, van: Van) -> Bool {
   joints_mate(row) and does_the_job(row, query, van) and is_worth_making(row, query)
 }
 
+// Some joint is smaller than both pipes.
+pub spec fn chokes(row: [Piece]) -> Bool {
+  any i in 1..row.size {
+    joint = row[i].inlet().size.eighths
+    joint < row[0].inlet().size.eighths and joint < row[row.size - 1].outlet().size.eighths
+  }
+}
+
+// A copper piece touches a galvanized one.
+pub spec fn corrodes(row: [Piece]) -> Bool {
+  any i in 1..row.size {
+    (before, after) = (row[i - 1].fitting.pattern.material, row[i].fitting.pattern.material)
+    (before == :copper and after == :galvanized) or (before == :galvanized and after == :copper)
+  }
+}
+
+// A copper piece is screwed to one of the pipes, which may be galvanized.
+pub spec fn may_corrode_a_pipe(row: [Piece]) -> Bool {
+  if row.size == 0 { return false }
+  (first, last) = (row[0], row[row.size - 1])
+  (first.fitting.pattern.material == :copper and first.inlet().kind == :iron)
+    or (last.fitting.pattern.material == :copper and last.outlet().kind == :iron)
+}
+
+pub spec fn bends(row: [Piece]) -> Bool {
+  any piece in row { piece.fitting.pattern.shape == :elbow }
+}
+
+// Whatever might make the plumber turn down `listed` is true of `row` too.
+pub spec fn is_no_worse(listed: [Piece], row: [Piece]) -> Bool {
+  (if chokes(listed) { chokes(row) })
+    and (if corrodes(listed) { corrodes(row) })
+    and (if may_corrode_a_pipe(listed) { may_corrode_a_pipe(row) })
+    and (if bends(listed) { bends(row) })
+}
+
 pub spec fn end_for_end(row: [Piece]) -> [Piece] {
   claim result.size == row.size
   claim every i in 0..row.size { result[i] == row[row.size - 1 - i].flipped() }

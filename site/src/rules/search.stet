@@ -4,7 +4,7 @@ import ./ends { End }
 import ./fitting { Fitting, Piece }
 import ./promises {
   calls_for_chains, does_the_job, end_for_end, has_ends, has_the_shape, is_aboard, is_from,
-  is_good_chain, is_laid_alike, is_needless, is_worth_making, prefers_pairs, spans_the_pipes,
+  is_good_chain, is_laid_alike, is_needless, is_no_worse, is_worth_making, prefers_pairs, spans_the_pipes,
   stands_for, will_do,
 }
 import ./query { Query, a_swap_accepts_the_reverse }
@@ -127,6 +127,15 @@ pub proof fn no_chain_is_missed(row: [Piece], query: Query, catalog: [Fitting], 
   } else {
     a_good_chain_is_covered(row, search(query, catalog, van).chains, query, catalog, van)
   }
+}
+
+// The plumber never has to put up with a choke, corrosion or a bend that another chain would avoid.
+pub proof fn no_better_chain_is_hidden(row: [Piece], query: Query, catalog: [Fitting], van: Van) {
+  require calls_for_chains(query)
+  require 2 <= row.size <= 3 and is_from(row, catalog) and is_good_chain(row, query, van)
+  claim any chain in answers(query, catalog, van).chains { is_no_worse(chain.pieces, row) }
+
+  no_chain_is_missed(row, query, catalog, van)
 }
 
 fn search(query: Query, catalog: [Fitting], van: Van) -> Answers {
