@@ -36,7 +36,8 @@ These are proved for any query, catalog and van, for calls that return:
 | Every answer mates with both pipes, in all that's been said of them. | search.stet |
 | Every piece of an answer is in the catalog and of the chosen material, and one has the chosen shape. With "In the van" chosen, the van holds enough of each. | search.stet |
 | No single fitting that would do the job is left out. | search.stet |
-| Once chains appear, no chain of two or three that would do the job is left out, unless it has two elbows or needless pieces, or has three pieces where a listed pair joins the same ends. Those are never listed. | search.stet |
+| Once chains appear, no chain of two or three that would do the job is left out, unless it has two elbows or needless pieces, or has three pieces where a listed pair joins the same ends and is no worse. Those are never listed. | search.stet |
+| A pair never hides three pieces that would spare you a drawback: a choke, copper on a galvanized piece, copper screwed to a pipe, or a bend. | search.stet |
 | Swapping the pipes gives the same answers in the same order, each one reversed. | search.stet |
 | A facet's count is the number of answers to the query that choosing it leads to. | facets.stet |
 | A facet offers all of its options. Choosing one changes no other choice, except that a kind may drop a size that it isn't made in. | facets.stet |
@@ -74,8 +75,8 @@ Overflow and indexes are checked at run time wherever the compiler can't rule th
 - Every fitting has two ends, so there are no tees or caps.
 - Chains appear once both pipes have a kind, and one of them has its size and gender too. A count is
   of single pieces and chains together.
-- A chain has two pieces, or three where no two that you've allowed join the same ends. So a choice
-  can raise a count as well as lower it.
+- A chain has two pieces, or three where every pair that you've allowed between the same ends has a
+  drawback that the three don't. So a choice can raise a count as well as lower it.
 - A chain has one elbow at most. It has no pieces that could simply be left out, unless they supply
   the shape that you asked for. An assembly that fits either way round is listed once.
 - A material applies to every piece of a chain, and a shape to at least one. The van has to hold

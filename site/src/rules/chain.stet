@@ -1,6 +1,7 @@
 // A chain is one piece, or a few that are joined end to end, in order from the wall.
 import ./ends { End }
 import ./fitting { Fitting, Piece }
+import ./promises { chokes, corrodes, is_no_worse, may_corrode_a_pipe }
 
 // Only this file can make a Chain, so no other code can show one that has a bad joint.
 pub type Chain { pub readonly pieces: List<Piece> }
@@ -67,12 +68,16 @@ pub fn Chain.quantity_of(self, fitting: Fitting) -> Int {
 
 // Whether some joint is of a smaller size than both pipes, which costs flow.
 pub fn Chain.is_choked(self) -> Bool {
+  claim result == chokes(@pieces)
+
   smaller = min(@inlet().size.eighths, @outlet().size.eighths)
   @pieces.any(piece => piece.inlet().size.eighths < smaller)
 }
 
 // Whether copper is screwed straight to galvanized iron, which then corrodes.
 pub fn Chain.has_copper_on_iron(self) -> Bool {
+  claim result == corrodes(@pieces)
+
   metals = @pieces.map(piece => piece.fitting.pattern.material)
   for i in 1..metals.size {
     if (metals[i - 1], metals[i]) is (:copper, :galvanized) | (:galvanized, :copper) { return true }
@@ -84,6 +89,24 @@ pub fn Chain.has_copper_on_iron(self) -> Bool {
 // Whether copper is screwed straight to one of the pipes. That's harmless on brass, and the book
 // doesn't know what a pipe is made of.
 pub fn Chain.ends_in_threaded_copper(self) -> Bool {
+  claim result == may_corrode_a_pipe(@pieces)
+
   outermost = [@pieces[0], @pieces[@pieces.size - 1].flipped()]
   outermost.any(piece => piece.fitting.pattern.material == :copper and piece.inlet().kind == :iron)
+}
+
+// Whether `other` has every drawback that this has.
+pub fn Chain.is_no_worse_than(self, other: Chain) -> Bool {
+  claim result == is_no_worse(@pieces, other.pieces)
+
+  (not @is_choked() or other.is_choked())
+    and (not @has_copper_on_iron() or other.has_copper_on_iron())
+    and (not @ends_in_threaded_copper() or other.ends_in_threaded_copper())
+    and (@elbows() == 0 or other.elbows() > 0)
+}
+
+pub fn Chain.has_drawback(self) -> Bool {
+  claim result or every row: List<Piece> { is_no_worse(@pieces, row) }
+
+  @is_choked() or @has_copper_on_iron() or @ends_in_threaded_copper() or @elbows() > 0
 }

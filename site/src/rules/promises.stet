@@ -118,12 +118,25 @@ pub spec fn bends(row: [Piece]) -> Bool {
   any piece in row { piece.fitting.pattern.shape == :elbow }
 }
 
+pub data Drawbacks { chokes: Bool, corrodes: Bool, may_corrode_a_pipe: Bool, bends: Bool }
+
+pub spec fn drawbacks(row: [Piece]) -> Drawbacks {
+  opaque
+  Drawbacks {
+    chokes: chokes(row),
+    corrodes: corrodes(row),
+    may_corrode_a_pipe: may_corrode_a_pipe(row),
+    bends: bends(row),
+  }
+}
+
 // Whatever might make the plumber turn down `listed` is true of `row` too.
 pub spec fn is_no_worse(listed: [Piece], row: [Piece]) -> Bool {
-  (if chokes(listed) { chokes(row) })
-    and (if corrodes(listed) { corrodes(row) })
-    and (if may_corrode_a_pipe(listed) { may_corrode_a_pipe(row) })
-    and (if bends(listed) { bends(row) })
+  (ours, theirs) = (drawbacks(listed), drawbacks(row))
+  (if ours.chokes { theirs.chokes })
+    and (if ours.corrodes { theirs.corrodes })
+    and (if ours.may_corrode_a_pipe { theirs.may_corrode_a_pipe })
+    and (if ours.bends { theirs.bends })
 }
 
 pub spec fn end_for_end(row: [Piece]) -> [Piece] {
@@ -140,10 +153,12 @@ pub spec fn is_laid_alike(a: [Piece], b: [Piece]) -> Bool {
   }
 }
 
-// It's that very row, or else it joins with two pieces the ends that the row joins with three.
+// It's that very row, or else it has two pieces to the row's three, the same ends, and is no worse.
 pub spec fn does_as_well(listed: [Piece], row: [Piece]) -> Bool {
   if listed.size == 2 and row.size == 3 {
-    listed[0].inlet() == row[0].inlet() and listed[1].outlet() == row[2].outlet()
+    listed[0].inlet() == row[0].inlet()
+      and listed[1].outlet() == row[2].outlet()
+      and is_no_worse(listed, row)
   } else {
     is_laid_alike(listed, row)
   }
@@ -159,11 +174,13 @@ pub spec fn has_ends(chain: Chain, a: End, b: End) -> Bool {
   (chain.inlet() == a and chain.outlet() == b) or (chain.inlet() == b and chain.outlet() == a)
 }
 
-// No chain of three joins the same ends as a chain of two.
+// No chain of three joins the same ends as a chain of two that's no worse.
 pub spec fn prefers_pairs(chains: [Chain]) -> Bool {
   every short in chains {
     every long in chains {
-      if short.pieces.size < long.pieces.size { not has_ends(short, long.inlet(), long.outlet()) }
+      if short.pieces.size < long.pieces.size and has_ends(short, long.inlet(), long.outlet()) {
+        not is_no_worse(short.pieces, long.pieces)
+      }
     }
   }
 }

@@ -3,16 +3,16 @@ import ./chain { Chain }
 import ./ends { End }
 import ./fitting { Fitting, Piece }
 import ./promises {
-  calls_for_chains, does_the_job, end_for_end, has_ends, has_the_shape, is_aboard, is_from,
-  is_good_chain, is_laid_alike, is_needless, is_no_worse, is_worth_making, prefers_pairs, spans_the_pipes,
-  stands_for, will_do,
+  calls_for_chains, does_as_well, does_the_job, drawbacks, end_for_end, has_ends, has_the_shape,
+  is_aboard, is_from, is_good_chain, is_laid_alike, is_needless, is_no_worse, is_worth_making,
+  joints_mate, prefers_pairs, spans_the_pipes, stands_for, will_do,
 }
 import ./query { Query, a_swap_accepts_the_reverse }
 import ./van { Van }
 
 part search_lemmas
 
-// A chain has two pieces, or three if no listed pair joins the same two ends.
+// A chain has two pieces, or three if no listed pair joins the same two ends and is no worse.
 pub data Answers { singles: List<Chain>, chains: List<Chain> }
 
 pub fn Answers.count(self) -> Int { @singles.size + @chains.size }
@@ -57,6 +57,12 @@ pub fn answers(query: Query, catalog: [Fitting], van: Van) -> Answers {
 
   prove every chain in found.chains { is_worth_making(chain.reversed().pieces, query) } by {
     the_reverse_is_worth_making(chain, query, van)
+  }
+
+  prove every chain in found.chains {
+    drawbacks(chain.reversed().pieces) == drawbacks(chain.pieces)
+  } by {
+    reversing_keeps_the_drawbacks(chain)
   }
 
   found.reversed()
@@ -109,7 +115,7 @@ pub proof fn answers_are_what_was_asked_for(query: Query, catalog: [Fitting], va
 }
 
 // No chain is missed. Take any two or three of the book's fittings that do the job and are worth
-// making. They're listed, unless they're three, and a listed pair joins the same ends.
+// making. They're listed, unless they're three, and a listed pair with the same ends is no worse.
 pub proof fn no_chain_is_missed(row: [Piece], query: Query, catalog: [Fitting], van: Van) {
   require calls_for_chains(query)
   require 2 <= row.size <= 3 and is_from(row, catalog) and is_good_chain(row, query, van)
@@ -136,6 +142,11 @@ pub proof fn no_better_chain_is_hidden(row: [Piece], query: Query, catalog: [Fit
   claim any chain in answers(query, catalog, van).chains { is_no_worse(chain.pieces, row) }
 
   no_chain_is_missed(row, query, catalog, van)
+  prove every listed: List<Piece> {
+    if stands_for(listed, row) { is_no_worse(listed, row) }
+  } by {
+    what_stands_for_a_row_is_no_worse(listed, row)
+  }
 }
 
 fn search(query: Query, catalog: [Fitting], van: Van) -> Answers {
@@ -180,7 +191,8 @@ fn find_chains(query: Query, catalog: [Fitting], van: Van) -> List<Chain> {
   firsts = pieces.filter(piece => query.wall.takes(piece.inlet()))
   lasts = pieces.filter(piece => query.reach.takes(piece.outlet()))
   shorter = chains_of_two(firsts, lasts, query, van)
-  longer = chains_of_three(firsts, pieces, lasts, ends_joined_by(shorter), query, van)
+  tried = chains_of_three(firsts, pieces, lasts, ends_settled_by(shorter), query, van)
+  longer = not_superseded(tried, shorter)
   prove every chain in shorter { is_from(chain.pieces, catalog) }
   prove every chain in longer { is_from(chain.pieces, catalog) }
   var chains = shorter + longer
@@ -215,30 +227,52 @@ fn chains_of_three(
   firsts: [Piece],
   middles: [Piece],
   lasts: [Piece],
-  joined: Set<(End, End)>,
+  settled: Set<(End, End)>,
   query: Query,
   van: Van,
 ) -> List<Chain> {
   claim every chain in result { query.accepts(chain, van) and chain.pieces.size == 3 }
-  claim every chain in result { not joined.has((chain.inlet(), chain.outlet())) }
+  claim every chain in result { not settled.has((chain.inlet(), chain.outlet())) }
   claim every chain in result {
     is_triple_from(chain.pieces, firsts, middles, lasts) and is_kept(chain.pieces, query, van)
   }
 
   claim every row: List<Piece> {
     if is_triple_from(row, firsts, middles, lasts) and is_kept(row, query, van) {
-      joined.has((row[0].inlet(), row[2].outlet())) or any chain in result { chain.pieces == row }
+      settled.has((row[0].inlet(), row[2].outlet())) or any chain in result { chain.pieces == row }
     }
   }
 
-  rows = triples(firsts, middles, lasts, joined)
+  rows = triples(firsts, middles, lasts, settled)
   prove every row: List<Piece> {
     if is_triple_from(row, firsts, middles, lasts) and is_kept(row, query, van) {
-      joined.has((row[0].inlet(), row[2].outlet())) or rows.has([row[0], row[1], row[2]])
+      settled.has((row[0].inlet(), row[2].outlet())) or rows.has([row[0], row[1], row[2]])
     }
   }
 
   rows.filter_map(row => listing(row, query, van))
+}
+
+fn not_superseded(longer: [Chain], shorter: [Chain]) -> List<Chain> {
+  claim every chain in result { longer.has(chain) }
+  claim every chain in result {
+    every pair in shorter { not supersedes(pair, chain) }
+  }
+
+  claim every chain in longer {
+    result.has(chain) or any pair in shorter { supersedes(pair, chain) }
+  }
+
+  longer.filter(chain => not shorter.any(pair => supersedes(pair, chain)))
+}
+
+fn supersedes(pair: Chain, longer: Chain) -> Bool {
+  claim result
+    == (has_ends(pair, longer.inlet(), longer.outlet()) and is_no_worse(pair.pieces, longer.pieces))
+
+  ends = (longer.inlet(), longer.outlet())
+  (ends == (pair.inlet(), pair.outlet()) or ends == (pair.outlet(), pair.inlet()))
+    and pair.is_no_worse_than(longer)
 }
 
 // A fitting is shown as it's printed, unless it fits only the other way round.
@@ -293,47 +327,45 @@ fn pairs(firsts: [Piece], lasts: [Piece]) -> List<[Piece; 2]> {
   rows
 }
 
-fn ends_joined_by(chains: [Chain]) -> Set<(End, End)> {
+// No three pieces can better a pair that has no drawback, so none need be tried between its ends.
+fn ends_settled_by(chains: [Chain]) -> Set<(End, End)> {
   claim every ends in result {
-    any chain in chains { has_ends(chain, ends.0, ends.1) }
+    any chain in chains { has_ends(chain, ends.0, ends.1) and not chain.has_drawback() }
   }
 
-  claim every chain in chains {
-    result.has((chain.inlet(), chain.outlet())) and result.has((chain.outlet(), chain.inlet()))
-  }
-
-  var joined = Set<(End, End)>()
+  var settled = Set<(End, End)>()
   for chain in chains {
-    joined.add((chain.inlet(), chain.outlet()))
-    joined.add((chain.outlet(), chain.inlet()))
+    if chain.has_drawback() { continue }
+    settled.add((chain.inlet(), chain.outlet()))
+    settled.add((chain.outlet(), chain.inlet()))
   }
 
-  joined
+  settled
 }
 
-// The rows of three whose outer ends aren't `joined` already.
+// The rows of three whose outer ends aren't `settled` already.
 fn triples(
   firsts: [Piece],
   middles: [Piece],
   lasts: [Piece],
-  joined: Set<(End, End)>,
+  settled: Set<(End, End)>,
 ) -> List<[Piece; 3]> {
   claim every row in result {
     firsts.has(row[0]) and middles.has(row[1]) and lasts.has(row[2])
   }
 
-  claim every row in result { not joined.has((row[0].inlet(), row[2].outlet())) }
-  claim every first in firsts { has_triples_from(result, first, middles, lasts, joined) }
+  claim every row in result { not settled.has((row[0].inlet(), row[2].outlet())) }
+  claim every first in firsts { has_triples_from(result, first, middles, lasts, settled) }
 
   var rows = List<[Piece; 3]>()
   for at, first in firsts {
-    invariant every done in firsts[..at] { has_triples_from(rows, done, middles, lasts, joined) }
+    invariant every done in firsts[..at] { has_triples_from(rows, done, middles, lasts, settled) }
 
-    unreached = lasts.filter(last => not joined.has((first.inlet(), last.outlet())))
+    unreached = lasts.filter(last => not settled.has((first.inlet(), last.outlet())))
     if unreached.is_empty() { continue }
     seconds = middles.filter(middle => first.outlet().mates(middle.inlet()))
     more = pairs(seconds, unreached).map(rest => [first, rest[0], rest[1]])
-    prove has_triples_from(more, first, middles, lasts, joined)
+    prove has_triples_from(more, first, middles, lasts, settled)
     rows.append(more)
   }
 

@@ -2,7 +2,7 @@ import ./catalog { fittings }
 import ./ends { End, all_ends }
 import ./patterns { Material }
 import ./query { Pipe }
-import ./samples { numbers_of, pipe, van_of }
+import ./samples { entry, numbers_of, pipe, van_of }
 
 fn singles(query: Query, van: Van = Van()) -> List<Int> {
   answers(query, fittings, van).singles.flat_map(numbers_of)
@@ -72,7 +72,7 @@ test "a pair that's not for a galvanized pipe doesn't hide three pieces that are
 
 test "a pair that turns a corner doesn't hide three pieces that run straight" {
   query = Query { ..lead_to_pex, reach: pipe(:copper, :half, :male), is_van_only: true }
-  expect chains(query, van: van_of([711, 392, 102, 363])) == [[711, 102, -363], [711, -392]]
+  expect chains(query, van: van_of([711, 392, 202, 363])) == [[711, 202, -363], [711, -392]]
 }
 
 test "leaving a size open lists the chains for every size" {
@@ -135,12 +135,24 @@ fn walks(open: [End], goal: End, steps: Int, stock: [Fitting], may_bend: Bool) -
   found
 }
 
+// The chain that a walk makes, with each piece turned to go on the one before.
+fn laid(walk: [Int], wall: End) -> Chain {
+  var pieces = List<Piece>()
+  for fitting in walk.map(entry) {
+    open = pieces.last()?.outlet() else wall
+    pieces.push(Piece { fitting, is_flipped: not open.mates(fitting.first) })
+  }
+
+  Chain.of(pieces) else panic("a walk's pieces mate")
+}
+
 test "the search finds just what a plain walk does" (from: u8, to: u8, thinning: u8) {
   (wall, reach) = (all_ends[from % 48], all_ends[to % 48])
   stock = fittings.filter(fitting => fitting.number % (Int(thinning) + 3) != 0)
-  var expected = walks([wall], reach, 2, stock, true)
-  if expected.is_empty() { expected = walks([wall], reach, 3, stock, true) }
-  expected += walks([wall], reach, 1, stock, true)
+  twos = walks([wall], reach, 2, stock, true)
+  var threes = walks([wall], reach, 3, stock, true)
+  threes.retain(three => not twos.any(two => laid(two, wall).is_no_worse_than(laid(three, wall))))
+  var expected = walks([wall], reach, 1, stock, true) + twos + threes
 
   found = answers(between(wall, reach), stock, Van())
   listed =

@@ -41,7 +41,8 @@ spec fn covers(chain: Chain, row: [Piece]) -> Bool {
   chain.pieces == row
     or (row.size == 3
       and chain.pieces.size == 2
-      and has_ends(chain, row[0].inlet(), row[2].outlet()))
+      and has_ends(chain, row[0].inlet(), row[2].outlet())
+      and is_no_worse(chain.pieces, row))
 }
 
 spec fn covers_what_is_kept(chains: [Chain], query: Query, catalog: [Fitting], van: Van) -> Bool {
@@ -57,16 +58,47 @@ spec fn has_triples_from(
   first: Piece,
   middles: [Piece],
   lasts: [Piece],
-  joined: Set<(End, End)>,
+  settled: Set<(End, End)>,
 ) -> Bool {
   every middle in middles {
     every last in lasts {
       mates = first.outlet().mates(middle.inlet()) and middle.outlet().mates(last.inlet())
-      if mates and not joined.has((first.inlet(), last.outlet())) {
+      if mates and not settled.has((first.inlet(), last.outlet())) {
         rows.has([first, middle, last])
       }
     }
   }
+}
+
+proof fn turning_keeps_the_drawbacks(row: [Piece]) {
+  require 2 <= row.size <= 3 and joints_mate(row)
+  claim drawbacks(end_for_end(row)) == drawbacks(row)
+}
+
+proof fn reversing_keeps_the_drawbacks(chain: Chain) {
+  require 2 <= chain.pieces.size <= 3
+  claim drawbacks(chain.reversed().pieces) == drawbacks(chain.pieces)
+
+  turning_keeps_the_drawbacks(chain.pieces)
+  prove chain.reversed().pieces == end_for_end(chain.pieces)
+}
+
+proof fn a_row_laid_alike_has_the_same_drawbacks(row: [Piece], other: [Piece]) {
+  require 2 <= row.size <= 3
+  claim if is_laid_alike(other, row) { drawbacks(other) == drawbacks(row) }
+
+  if is_laid_alike(other, row) {
+    prove every i in 0..row.size { other[i].outlet() == row[i].outlet() }
+  }
+}
+
+proof fn what_stands_for_a_row_is_no_worse(listed: [Piece], row: [Piece]) {
+  require 2 <= row.size <= 3 and joints_mate(row)
+  claim if stands_for(listed, row) { is_no_worse(listed, row) }
+
+  turning_keeps_the_drawbacks(row)
+  a_row_laid_alike_has_the_same_drawbacks(row, listed)
+  a_row_laid_alike_has_the_same_drawbacks(end_for_end(row), listed)
 }
 
 proof fn turning_suits_the_swap(row: [Piece], query: Query, van: Van) {
@@ -130,16 +162,32 @@ proof fn a_good_chain_is_covered(
   kept = if is_kept(row, query, van) { row } else { end_for_end(row) }
   tried = kept.map(as_tried)
   a_row_laid_alike_is_as_good(kept, tried, query, van)
+  turning_keeps_the_drawbacks(row)
+  a_row_laid_alike_has_the_same_drawbacks(kept, tried)
   prove is_due(tried, query, catalog, van)
   prove every chain in chains {
     if covers(chain, tried) { stands_for(chain.pieces, row) }
   }
 }
 
+proof fn the_reverse_does_as_well(chain: Chain, row: [Piece]) {
+  require 2 <= row.size <= 3 and joints_mate(row)
+  claim if does_as_well(chain.pieces, row) {
+    does_as_well(chain.reversed().pieces, end_for_end(row))
+  }
+
+  if does_as_well(chain.pieces, row) {
+    turning_keeps_the_drawbacks(row)
+    reversing_keeps_the_drawbacks(chain)
+  }
+}
+
 proof fn the_reverse_stands_for_it(chain: Chain, row: [Piece]) {
-  require stands_for(chain.pieces, end_for_end(row))
+  require 2 <= row.size <= 3 and joints_mate(row) and stands_for(chain.pieces, end_for_end(row))
   claim stands_for(chain.reversed().pieces, row)
 
+  the_reverse_does_as_well(chain, row)
+  the_reverse_does_as_well(chain, end_for_end(row))
   prove end_for_end(end_for_end(row)) == row
 }
 

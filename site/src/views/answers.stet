@@ -57,7 +57,9 @@ view Joins() {
   if chains.is_empty() {
     <p class="nothing aside">"There’s no chain of two or three worth making."</p>
   } else {
-    <p class="nothing aside">"A chain of three is listed only where no chain of two will do."</p>
+    <p class="nothing aside">
+      "A chain of three is listed only where no chain of two does as well."
+    </p>
   }
 }
 
