@@ -19,6 +19,15 @@ test "what's counted into the van narrows the book, and outlasts a reload" {
   expect tab.texts(css("#singles .stamp")) == ["2 in the van", "1 in the van"]
 }
 
+// A test can't kill its browser, so this takes away what a crash can: the latest saves in :local.
+test "what's counted into the van outlasts a crash" {
+  tab = open_tab("/?chapter=van")
+  tab.click("One more of No. 102")
+  for key in tab.stored_keys(:local) { tab.store(:local, key, none, is_heard: false) }
+  tab.reload()
+  expect tab.texts(css("#load")) == ["1 piece aboard"]
+}
+
 test "a van that the first edition saved still holds the same fittings" {
   tab = open_tab("/?only=van")
   tab.store(:local, "van", `{"stock":[[971,2],[101,1],[363,3]]}`)
