@@ -10,7 +10,11 @@ const starter_kit = [
   512, 621, 642, 711, 712, 831, 871, 901, 941, 943, 951, 961,
 ]
 
-live saved = storage.slot("van", Van())
+// The first edition kept the van here. It stands in until there's one in `saved`.
+live first_edition = storage.slot("van", Van())
+
+// In any other area, a browser that's killed can lose a minute of counting.
+live saved = storage.slot("van", @first_edition.value, area: :unsent)
 
 pub live van = @saved.value
 

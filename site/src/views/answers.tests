@@ -86,7 +86,7 @@ test "every option's count is what choosing it shows" {
 test "counts are what's shown with a shape chosen and a stocked van too" {
   set_time_limit(120s)
   tab = open_tab("/?wall=lead-half-male&reach=pex-female&only=union-van")
-  tab.store(:local, "van", `{"stock":[[711,1],[152,1],[102,1],[941,2],[942,1],[951,1]]}`)
+  tab.store(:unsent, "van", `{"stock":[[711,1],[152,1],[102,1],[941,2],[942,1],[951,1]]}`)
   expect chains(tab) == ["711 152 941", "711 152 942"]
   expect_true_counts(tab)
 }

@@ -37,9 +37,22 @@ test "a van that the first edition saved still holds the same fittings" {
   expect tab.texts(css("#singles .stamp")) == ["1 in the van", "3 in the van", "2 in the van"]
 }
 
+test "a first edition's van can be added to, and doesn't come back once it's emptied" {
+  tab = open_tab("/?chapter=van")
+  tab.store(:local, "van", `{"stock":[[971,2],[101,1]]}`)
+  tab.reload()
+  tab.click("One more of No. 102")
+  tab.reload()
+  expect tab.texts(css("#load")) == ["4 pieces aboard"]
+  tab.click("Empty the van")
+  tab.click("Empty it")
+  tab.reload()
+  expect tab.texts(css("#load")) == ["0 pieces aboard"]
+}
+
 test "a chain that needs two of an entry isn't in the van until he has both" {
   tab = open_tab("/?wall=lead-half-male&reach=lead-half-male&only=van&entry=711")
-  tab.store(:local, "van", `{"stock":[[102,1]]}`)
+  tab.store(:unsent, "van", `{"stock":[[102,1]]}`)
   tab.click("One more of No. 711")
   tab.click("Close")
   expect chains(tab).is_empty()
@@ -63,9 +76,9 @@ test "a chain isn't stamped while the van has one of an entry that it needs twic
   tab = open_tab("/?wall=lead-half-male&reach=lead-half-male&only=nipple")
   at = chains(tab).find("721 312 721") else panic("that chain joins them")
   stamps = css("#chains > li:nth-of-type({at + 1}) .stamp")
-  tab.store(:local, "van", `{"stock":[[721,1],[312,1]]}`)
+  tab.store(:unsent, "van", `{"stock":[[721,1],[312,1]]}`)
   expect tab.texts(stamps) == ["1 in the van", "1 in the van", "1 in the van"]
-  tab.store(:local, "van", `{"stock":[[721,2],[312,1]]}`)
+  tab.store(:unsent, "van", `{"stock":[[721,2],[312,1]]}`)
   expect tab.texts(stamps) == ["All in the van"]
 }
 
