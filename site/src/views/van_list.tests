@@ -1,4 +1,4 @@
-import test_tabs { css, open_tab, wait }
+import test_tabs { TabStorageArea, css, open_tab, wait }
 import ../reader { chains, choose, singles }
 
 with test_tabs
@@ -48,6 +48,21 @@ test "a first edition's van can be added to, and doesn't come back once it's emp
   tab.click("Empty it")
   tab.reload()
   expect tab.texts(css("#load")) == ["0 pieces aboard"]
+}
+
+test "a saved van that can't be read isn't passed off as an empty one" {
+  tab = open_tab("/?chapter=van")
+  expect tab.count(css("#unread")) == 0
+  area = each(TabStorageArea.unsent, TabStorageArea.local)
+  damaged = `{"stock":[[102,3],[103,-1]]}`
+  tab.store(area, "van", damaged)
+  tab.reload()
+  expect tab.count(css("#unread")) == 1
+
+  // Counting starts a new list, and the old text is still there to be rescued.
+  tab.click("One more of No. 102")
+  expect tab.count(css("#unread")) == 0 and tab.texts(css("#load")) == ["1 piece aboard"]
+  expect tab.stored_keys(area).any(key => tab.stored(area, key) == damaged)
 }
 
 test "a chain that needs two of an entry isn't in the van until he has both" {
