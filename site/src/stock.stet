@@ -18,6 +18,9 @@ live saved = storage.slot("van", @first_edition.value, area: :unsent)
 
 pub live van = @saved.value
 
+pub live is_unreadable =
+  @saved.is_unreadable or (@saved.found is none and @first_edition.is_unreadable)
+
 pub fn load(fitting: Fitting) { @saved.change(held => held.load(fitting)) }
 
 pub fn unload(fitting: Fitting) { @saved.change(held => held.unload(fitting)) }

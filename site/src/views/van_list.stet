@@ -46,6 +46,11 @@ pub view VanList() {
   <p class="preface">
     "Count in what you carry. Choose “In the van” under Stock, and the book shows only what you have enough pieces to build. The list stays in this browser."
   </p>
+  if stock.is_unreadable {
+    <p id="unread" role="alert">
+      "The list that was saved here couldn’t be read, so check these counts against the van."
+    </p>
+  }
   <div class="row tools">
     <data_table.Search table={@table} label="Search the entries"/>
     <label>
