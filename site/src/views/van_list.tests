@@ -97,6 +97,21 @@ test "a chain isn't stamped while the van has one of an entry that it needs twic
   expect tab.texts(stamps) == ["All in the van"]
 }
 
+test "a press too many on one entry takes nothing from the next" {
+  set_time_limit(120s)
+  tab = open_tab("/?chapter=van")
+  tab.click("Load a starter kit")
+  tab.click("Only what I carry")
+  tab.point_at("One fewer of No. 102", 10.0, 10.0)
+  for _ in 0..3 {
+    tab.pointer_down()
+    tab.pointer_up()
+    wait(1s)
+  }
+
+  expect tab.texts(css("#load")) == ["30 pieces aboard"]
+}
+
 test "emptying the van asks first" {
   tab = open_tab("/?chapter=van")
   tab.click("Load a starter kit")
