@@ -112,6 +112,30 @@ test "a press too many on one entry takes nothing from the next" {
   expect tab.texts(css("#load")) == ["30 pieces aboard"]
 }
 
+type Coupling = Int where 101 <= it <= 103
+
+data Press { number: Coupling, is_more: Bool, is_in_other_tab: Bool }
+
+test "no counting, here or in another tab, takes a row off the list" (presses: [Press; 6]) {
+  set_time_limit(120s)
+  (tab, other) = (open_tab("/?chapter=van"), open_tab("/?chapter=van"))
+  tab.click("One more of No. 102")
+  tab.click("Only what I carry")
+  var counts = Map.of([102], number => (number, 1))
+  for press in presses {
+    if not press.is_more and (counts.get(press.number) else 0) == 0 { continue }
+    pressed = if press.is_in_other_tab { other } else { tab }
+    pressed.click("One {if press.is_more { "more" } else { "fewer" }} of No. {press.number}")
+    counts.get_or_insert(press.number, 0) += if press.is_more { 1 } else { -1 }
+    wait(1s)
+
+    numbers = counts.keys().sorted()
+    expect tab.texts(css("tbody .entry-number")) == numbers.map(number => "{number}")
+    expect tab.texts(css("tbody output")).map(text => text.to_int())
+      == numbers.map(number => counts.get(number))
+  }
+}
+
 test "emptying the van asks first" {
   tab = open_tab("/?chapter=van")
   tab.click("Load a starter kit")
