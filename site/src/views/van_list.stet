@@ -15,8 +15,15 @@ Row is fields.Fields
 
 pub view VanList() {
   var shows_all = true
+
+  // An entry keeps its row when it runs out, or the next row would slide under the finger.
+  var kept_rows = Set<Int>()
+
   live carried = catalog.fittings.filter(fitting => stock.van.quantity_of(fitting) > 0)
-  live rows = (if @shows_all { catalog.fittings } else { @carried }).map(row_for)
+  live listed = catalog.fittings.filter(
+    fitting => @shows_all or @carried.has(fitting) or @kept_rows.has(fitting.number)
+  )
+  live rows = @listed.map(row_for)
   live columns = [
     data_table.column("name", "Entry"),
     data_table.column("ends", "Ends", sortable: false, also_shows: ["typed_sizes"]),
@@ -24,6 +31,16 @@ pub view VanList() {
     data_table.column("fitting_number", "In the van", sortable: false, searchable: false),
   ]
   live table = data_table.table(@rows, row => row.name, @columns)
+
+  task keep_rows {
+    restart on @shows_all, @carried
+
+    if @shows_all {
+      @kept_rows.clear()
+    } else {
+      for fitting in @carried { @kept_rows.add(fitting.number) }
+    }
+  }
 
   action empty_van() {
     skip if running
@@ -34,6 +51,7 @@ pub view VanList() {
       is_destructive: true,
     ) {
       stock.empty()
+      @kept_rows.clear()
     }
   }
 

@@ -1,3 +1,4 @@
+import random
 import test_tabs { TabStorageArea, css, open_tab, wait }
 import ../reader { chains, choose, singles }
 
@@ -112,21 +113,21 @@ test "a press too many on one entry takes nothing from the next" {
   expect tab.texts(css("#load")) == ["30 pieces aboard"]
 }
 
-type Coupling = Int where 101 <= it <= 103
-
-data Press { number: Coupling, is_more: Bool, is_in_other_tab: Bool }
-
-test "no counting, here or in another tab, takes a row off the list" (presses: [Press; 6]) {
+test "no counting, here or in another tab, takes a row off the list" {
   set_time_limit(120s)
+  var dice = random.new(u64(each(0..3)))
   (tab, other) = (open_tab("/?chapter=van"), open_tab("/?chapter=van"))
   tab.click("One more of No. 102")
   tab.click("Only what I carry")
   var counts = Map.of([102], number => (number, 1))
-  for press in presses {
-    if not press.is_more and (counts.get(press.number) else 0) == 0 { continue }
-    pressed = if press.is_in_other_tab { other } else { tab }
-    pressed.click("One {if press.is_more { "more" } else { "fewer" }} of No. {press.number}")
-    counts.get_or_insert(press.number, 0) += if press.is_more { 1 } else { -1 }
+  for _ in 0..30 {
+    picked = 101 + dice.below(4)
+    is_fewer = (counts.get(picked) else 0) > 0 and dice.below(3) > 0
+
+    // An entry that has no row here yet can only be counted in the other tab.
+    pressed = if counts.has(picked) and dice.below(2) == 0 { tab } else { other }
+    pressed.click("One {if is_fewer { "fewer" } else { "more" }} of No. {picked}")
+    counts.get_or_insert(picked, 0) += if is_fewer { -1 } else { 1 }
     wait(1s)
 
     numbers = counts.keys().sorted()
@@ -134,6 +135,18 @@ test "no counting, here or in another tab, takes a row off the list" (presses: [
     expect tab.texts(css("tbody output")).map(text => text.to_int())
       == numbers.map(number => counts.get(number))
   }
+}
+
+test "a row that has run out goes when the list is asked for afresh, or the van is emptied" {
+  tab = open_tab("/?chapter=van")
+  tab.store(:unsent, "van", `{"stock":[[102,1],[103,1]]}`)
+  tab.click("Only what I carry")
+  tab.click("One fewer of No. 102")
+  for _ in 0..2 { tab.click("Only what I carry") }
+  expect tab.texts(css("tbody .entry-number")) == ["103"]
+  tab.click("Empty the van")
+  tab.click("Empty it")
+  expect tab.is_visible("The van is empty.")
 }
 
 test "emptying the van asks first" {
