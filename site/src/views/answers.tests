@@ -107,6 +107,16 @@ test "a dead end offers a way out, which keeps the pipes" {
   expect chains(tab) == ["711 951"]
 }
 
+test "a piece that's only missing from the van isn't said not to exist" {
+  tab = open_tab("/?wall=lead-half-male&reach=copper-half-male")
+  tab.store(:unsent, "van", `{"stock":[[711,1],[372,1]]}`)
+  expect singles(tab) == ["721"]
+  choose(tab, "stock", "In the van")
+  expect singles(tab).is_empty() and chains(tab) == ["711 372"]
+  expect tab.texts(css(".nothing"))[0]
+    == "Your material, shape or stock rules out every single piece that joins them."
+}
+
 test "a chain that will corrode or choke carries a caution" {
   tab = open_tab("/?wall=copper-half-male&reach=iron-half-female")
   for (row, cautions) in [
