@@ -117,6 +117,28 @@ test "a piece that's only missing from the van isn't said not to exist" {
     == "Your material, shape or stock rules out every single piece that joins them."
 }
 
+test "an empty list blames the narrowing just when the whole book has an answer" {
+  set_time_limit(120s)
+
+  // The whole book has singles and chains for the first job, then just one of those, then neither.
+  job = each(
+    "wall=lead-half-male&reach=copper-half-male",
+    "wall=lead-half-male&reach=pex-half-female",
+    "wall=iron-half-male&reach=iron-half-female",
+    "wall=lead-half-male&reach=lead-half-female",
+  )
+  tab = open_tab("/?{job}")
+  (has_singles, has_chains) = (not singles(tab).is_empty(), not chains(tab).is_empty())
+  for only in ["", "van", "brass", "pvc", "elbow", "adapter"] {
+    tab.visit("/?{job}&only={only}")
+    said = tab.texts(css(".nothing")).join(" ")
+    expect said.contains("No single piece") == not has_singles
+    expect said.contains("rules out every single") == (has_singles and singles(tab).is_empty())
+    expect said.contains("There’s no chain") == (not has_chains and chains(tab).is_empty())
+    expect said.contains("rules out every chain") == (has_chains and chains(tab).is_empty())
+  }
+}
+
 test "a chain that will corrode or choke carries a caution" {
   tab = open_tab("/?wall=copper-half-male&reach=iron-half-female")
   for (row, cautions) in [
