@@ -1,11 +1,18 @@
 // The right-hand page, which shows what answers the query.
 import ../book
+import ../rules/catalog
 import ../rules/chain { Chain }
 import ../rules/inches
 import ../rules/query { Pipe, Query }
+import ../rules/search
+import ../stock
 import ./assemblies { Assembly }
 import ./cards { Card }
 import ./jobs { Jobs }
+
+// The same two pipes, with nothing ruled out.
+live widened = Query { ..book.query, material: none, shape: none, is_van_only: false }
+live whole_book = search.answers(@widened, catalog.fittings, stock.van)
 
 pub view AnswerList() {
   <header class="running-head">
@@ -51,16 +58,28 @@ view Joins() {
   }
   <h2 class="subhead">"Single pieces " <span>"{singles.size}"</span></h2>
   <Assemblies id="singles" chains={singles}/>
-  if singles.is_empty() { <p class="nothing aside">"No single piece joins them."</p> }
+  if @whole_book.singles.is_empty() {
+    <p class="nothing aside">"No single piece joins them."</p>
+  } else if singles.is_empty() {
+    <RuledOut what="single piece"/>
+  }
   <h2 class="subhead">"Short chains " <span>"{chains.size}"</span></h2>
   <Assemblies id="chains" chains={chains}/>
-  if chains.is_empty() {
+  if chains.is_empty() and @whole_book.chains.is_empty() {
     <p class="nothing aside">"There’s no chain of two or three worth making."</p>
+  } else if chains.is_empty() {
+    <RuledOut what="chain"/>
   } else {
     <p class="nothing aside">
       "A chain of three is listed only where no chain of two does as well."
     </p>
   }
+}
+
+view RuledOut(what: Str) {
+  <p class="nothing aside">
+    "Your material, shape or stock rules out every {what} that joins them."
+  </p>
 }
 
 view Assemblies(id: HtmlName, chains: [Chain]) {
@@ -70,11 +89,9 @@ view Assemblies(id: HtmlName, chains: [Chain]) {
 }
 
 view WayOut() {
-  widened = Query { ..book.query, material: none, shape: none, is_van_only: false }
-
   <div class="row">
-    if widened != book.query {
-      <button class="small" on.click={book.ask(widened)}>
+    if @widened != book.query {
+      <button class="small" on.click={book.ask(@widened)}>
         "Allow any material, shape and stock"
       </button>
     }
