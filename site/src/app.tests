@@ -42,6 +42,16 @@ test "on a phone, a button leads from the questions down to the answers" {
   expect tab.bounding_box(css("#answers")).y.abs() < 50.0
 }
 
+test "on a phone, what goes on an entry is shown from the top" {
+  set_time_limit(120s)
+  tab = open_tab("/")
+  tab.resize(360, 740)
+  tab.click("951 PEX female adapter")
+  tab.click("What goes on it: ½ in iron female thread")
+  wait(1s)
+  expect 0.0 <= tab.bounding_box(css("#total")).y < 200.0
+}
+
 test "no run of clicks breaks the page" {
   set_time_limit(120s)
   tab = open_tab(each("/?wall=lead-half-male&reach=pex", "/?entry=151", "/?chapter=van"))
