@@ -52,6 +52,24 @@ test "on a phone, what goes on an entry is shown from the top" {
   expect 0.0 <= tab.bounding_box(css("#total")).y < 200.0
 }
 
+test "each button that replaces the page it's on shows the new page's heading" {
+  set_time_limit(120s)
+  tab = open_tab("/")
+  tab.resize(each(360, 1280), 500)
+  for (address, buttons) in [
+    ("/", "PVC to a British tap"),
+    ("/?wall=iron&only=van", "Allow any material, shape and stock"),
+    ("/?only=van", "Stock the van"),
+    ("/?wall=pex", "971 PEX tailpiece > What goes on it: ½ in iron male thread"),
+    ("/?chapter=van", "101 Banded coupling > What goes on it: ⅜ in iron female thread"),
+  ] {
+    tab.visit(address)
+    for button in buttons.split_text(" > ") { tab.click(button) }
+    wait(1s)
+    expect 0.0 <= tab.bounding_box(css("#answers .running-head")).y < 200.0
+  }
+}
+
 test "no run of clicks breaks the page" {
   set_time_limit(120s)
   tab = open_tab(each("/?wall=lead-half-male&reach=pex", "/?entry=151", "/?chapter=van"))
