@@ -33,9 +33,18 @@ pub fn ask(next: Query) {
   Window.scroll("answers", 0, 0)
 }
 
+// On a narrow screen the answers are below the questions, and `ask` leaves the reader where he is,
+// so that he can go on choosing. This takes him to them.
+pub fn look_up(next: Query) {
+  ask(next)
+  Window.scroll_to("answers")
+}
+
+// A wide screen scrolls the right-hand page, and a narrow one the whole window.
 pub fn turn_to(next: Chapter) {
   router.step(router.with_current_query("?chapter={next.name}"))
   Window.scroll("answers", 0, 0)
+  Window.scroll("html", 0, 0)
 }
 
 // One entry can be opened from the foot of another, so this goes back to the top.

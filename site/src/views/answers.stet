@@ -91,7 +91,7 @@ view Assemblies(id: HtmlName, chains: [Chain]) {
 view WayOut() {
   <div class="row">
     if @widened != book.query {
-      <button class="small" on.click={book.ask(@widened)}>
+      <button class="small" on.click={book.look_up(@widened)}>
         "Allow any material, shape and stock"
       </button>
     }

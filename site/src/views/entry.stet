@@ -82,7 +82,7 @@ view EndSection(fitting: Fitting, end: End, place: Str) {
       <button
         class="small"
         aria-label="What goes on it: {end.label()}"
-        on.click={book.ask(Query { wall: Pipe.of(end) })}
+        on.click={book.look_up(Query { wall: Pipe.of(end) })}
       >
         "What goes on it"
       </button>

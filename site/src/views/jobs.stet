@@ -23,7 +23,7 @@ pub view Jobs() {
       asked = Query { wall: job.wall, reach: job.reach }
       best = answers(asked, catalog.fittings, Van()).chains.first() else continue
       <li>
-        <button aria-label={job.title} on.click={book.ask(asked)}>
+        <button aria-label={job.title} on.click={book.look_up(asked)}>
           <Plate
             figure={Figure { ..assembly.of_chain(best), balloons: [] }}
             label="Its best chain"
