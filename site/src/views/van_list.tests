@@ -160,6 +160,16 @@ test "emptying the van asks first" {
   expect tab.texts(css("#load")) == ["0 pieces aboard"] and tab.is_disabled("One fewer of No. 102")
 }
 
+test "the starter kit only tops up a van that another tab has just stocked" {
+  tab = open_tab("/?chapter=van")
+  tab.store(:unsent, "van", `{"stock":[[101,4],[102,3]]}`, is_heard: false)
+  tab.click("Load a starter kit")
+
+  // The kit has 31 entries, including 102 and 103 but not 101.
+  expect tab.texts(css("tbody output"))[..4] == ["4", "3", "1", "0"]
+  expect tab.texts(css("#load")) == ["37 pieces aboard"]
+}
+
 test "two tabs count into the same van" {
   (first, second) = (open_tab("/?chapter=van"), open_tab("/?chapter=van"))
   first.click("One more of No. 102")
