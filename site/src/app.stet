@@ -16,6 +16,9 @@ const config = site.Config { base: "./" }
 // Emptying the van can't be undone, so no handler may do it without asking.
 claim before stock.empty() { dialog.confirm returned true }
 
+// Nor may one get round that by saving the van in some other way.
+claim never uses Storage.set except [stock.load, stock.unload, stock.load_starter_kit, stock.empty]
+
 view Page() {
   <div class="book light" data-chapter={book.chapter}>
     <Hatching/>
