@@ -142,11 +142,6 @@ pub proof fn no_better_chain_is_hidden(row: [Piece], query: Query, catalog: [Fit
   claim any chain in answers(query, catalog, van).chains { is_no_worse(chain.pieces, row) }
 
   no_chain_is_missed(row, query, catalog, van)
-  prove every listed: List<Piece> {
-    if stands_for(listed, row) { is_no_worse(listed, row) }
-  } by {
-    what_stands_for_a_row_is_no_worse(listed, row)
-  }
 }
 
 fn search(query: Query, catalog: [Fitting], van: Van) -> Answers {
@@ -211,15 +206,9 @@ fn chains_of_two(firsts: [Piece], lasts: [Piece], query: Query, van: Van) -> Lis
     if is_pair_from(row, firsts, lasts) and is_kept(row, query, van) {
       any chain in result { chain.pieces == row }
     }
-  } by {
-    prove row == [row[0], row[1]]
   }
 
   rows = pairs(firsts, lasts)
-  prove every row: List<Piece> {
-    if is_pair_from(row, firsts, lasts) and is_kept(row, query, van) { rows.has([row[0], row[1]]) }
-  }
-
   rows.filter_map(row => listing(row, query, van))
 }
 

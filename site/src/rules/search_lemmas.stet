@@ -86,19 +86,6 @@ proof fn reversing_keeps_the_drawbacks(chain: Chain) {
 proof fn a_row_laid_alike_has_the_same_drawbacks(row: [Piece], other: [Piece]) {
   require 2 <= row.size <= 3
   claim if is_laid_alike(other, row) { drawbacks(other) == drawbacks(row) }
-
-  if is_laid_alike(other, row) {
-    prove every i in 0..row.size { other[i].outlet() == row[i].outlet() }
-  }
-}
-
-proof fn what_stands_for_a_row_is_no_worse(listed: [Piece], row: [Piece]) {
-  require 2 <= row.size <= 3 and joints_mate(row)
-  claim if stands_for(listed, row) { is_no_worse(listed, row) }
-
-  turning_keeps_the_drawbacks(row)
-  a_row_laid_alike_has_the_same_drawbacks(row, listed)
-  a_row_laid_alike_has_the_same_drawbacks(end_for_end(row), listed)
 }
 
 proof fn turning_suits_the_swap(row: [Piece], query: Query, van: Van) {
@@ -186,7 +173,6 @@ proof fn the_reverse_stands_for_it(chain: Chain, row: [Piece]) {
   require 2 <= row.size <= 3 and joints_mate(row) and stands_for(chain.pieces, end_for_end(row))
   claim stands_for(chain.reversed().pieces, row)
 
-  the_reverse_does_as_well(chain, row)
   the_reverse_does_as_well(chain, end_for_end(row))
   prove end_for_end(end_for_end(row)) == row
 }
