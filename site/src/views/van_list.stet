@@ -19,6 +19,9 @@ pub view VanList() {
   // An entry keeps its row when it runs out, or the next row would slide under the finger.
   var kept_rows = Set<Int>()
 
+  // The rows would move too if the first press took this notice away.
+  var was_unreadable = stock.is_unreadable
+
   live carried = catalog.fittings.filter(fitting => stock.van.quantity_of(fitting) > 0)
   live listed = catalog.fittings.filter(
     fitting => @shows_all or @carried.has(fitting) or @kept_rows.has(fitting.number)
@@ -64,7 +67,7 @@ pub view VanList() {
   <p class="preface">
     "Count in what you carry. Choose “In the van” under Stock, and the book shows only what you have enough pieces to build. The list stays in this browser."
   </p>
-  if stock.is_unreadable {
+  if @was_unreadable or stock.is_unreadable {
     <p id="unread" role="alert">
       "The list that was saved here couldn’t be read, so check these counts against the van."
     </p>

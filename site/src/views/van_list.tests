@@ -62,6 +62,8 @@ test "a saved van that can't be read isn't passed off as an empty one" {
 
   // Counting starts a new list, and the old text is still there to be rescued.
   tab.click("One more of No. 102")
+  expect tab.count(css("#unread")) == 1
+  tab.reload()
   expect tab.count(css("#unread")) == 0 and tab.texts(css("#load")) == ["1 piece aboard"]
   expect tab.stored_keys(area).any(key => tab.stored(area, key) == damaged)
 }
