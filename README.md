@@ -7,6 +7,18 @@ plumb a house from it.
 It's a web page with no server, written in Stet. Stet's pages are experimental, and this one has
 been tried only in Chromium.
 
+## Questions for the owner
+
+- **Should a piece that only keeps copper off iron count as needed?** It doesn't now. A van with just
+  Nos. 363 and 222 is offered 363 alone, marked "Not for a galvanized pipe", and never the two
+  together. Allowing it would add a longer variant of each such answer.
+- **Should chains appear sooner?** They wait for both pipes' kinds, so "Any" kind can count 0 where
+  "Iron pipe" counts 7. Showing them sooner would make the lists far longer.
+- **Are a few look-alikes enough?** An end shows three at most, with one fitting for each wrong end,
+  and none that goes on the entry's other end. So No. 253 gets no warning about hose swivels.
+- **Do two tabs ever count at the same instant?** Then one press can be lost. Presses 20 ms apart
+  were all kept. Ruling it out would take a saved record for each press.
+
 ## Using it
 
 - **On the left page,** describe the pipe that comes out of the wall and the one you must reach.
@@ -37,7 +49,8 @@ These are proved for any query, catalog and van, for calls that return:
 | Every piece of an answer is in the catalog and of the chosen material, and one has the chosen shape. With "In the van" chosen, the van holds enough of each. | search.stet |
 | No single fitting that would do the job is left out. | search.stet |
 | Once chains appear, no chain of two or three that would do the job is left out, unless it has two elbows or needless pieces, or has three pieces where a listed pair joins the same ends and is no worse. Those are never listed. | search.stet |
-| A pair never hides three pieces that would spare you a drawback: a choke, copper on a galvanized piece, copper screwed to a pipe, or a bend. | search.stet |
+| A pair counts as no worse only if it has no drawback that the three pieces lack. The drawbacks are a choke, copper on a galvanized piece, copper screwed to a pipe, and a bend. | search.stet |
+| A chain is found to choke just when a joint is of a smaller size than both pipes, and to corrode just when a copper piece touches a galvanized one. | chain.stet |
 | Swapping the pipes gives the same answers in the same order, each one reversed. | search.stet |
 | A facet's count is the number of answers to the query that choosing it leads to. | facets.stet |
 | A facet offers all of its options. Choosing one changes no other choice, except that a kind may drop a size that it isn't made in. | facets.stet |
@@ -50,12 +63,13 @@ on the rule for mating, and on which end of a piece faces the wall. No proof say
 tables are right, or that the page passes the right query and van to these rules and draws what they
 return.
 
-app.stet also proves that no handler calls `stock.empty` until a dialog has been confirmed. That
-rests on Stet's experimental model of a page.
+app.stet also proves that no handler calls `stock.empty` until a dialog has been confirmed, and that
+nothing else saves the van but loading, unloading and the starter kit. That rests on Stet's
+experimental model of a page. That those three keep the rest of the saved van is only tested.
 
 These are only tested:
 
-- No answer is listed twice, and the chains' order and cautions. The search is compared with a plain
+- No answer is listed twice, and the chains are in their order. The search is compared with a plain
   model (plain_search.tests) on every pair of ends with each shape, on every pair with a van that has
   one of everything, on every end against each partly described pipe that has a kind, and on
   generated jobs that mix all the choices.
@@ -66,7 +80,8 @@ These are only tested:
   has at least one.
 - Every answer between two ends, with no narrowing, is drawn as long as its dimensions say.
 - All that the page shows: counts against the lists that follow them, lengths and gaps, drawings, the
-  address and the saved van.
+  address and the saved van. A test can only imitate a crash, so killing the browser was tried by
+  hand.
 
 Overflow and indexes are checked at run time wherever the compiler can't rule them out.
 
@@ -85,6 +100,10 @@ Overflow and indexes are checked at run time wherever the compiler can't rule th
   come last. Otherwise straight comes before bent, and short before long.
 - Lengths run along the center line, and through an elbow they go via its corner.
 - Choosing a kind drops a size that the kind isn't made in.
+- When the narrowing leaves two pipes with no single piece or no chain, and the whole book has one,
+  the page says so.
+- With "Only what I carry" ticked, an entry that runs out keeps its row until that's ticked afresh.
+- A saved van that can't be read gets a notice in its chapter, and its text is kept in the browser.
 
 ## The code
 

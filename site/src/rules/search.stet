@@ -135,7 +135,8 @@ pub proof fn no_chain_is_missed(row: [Piece], query: Query, catalog: [Fitting], 
   }
 }
 
-// The plumber never has to put up with a choke, corrosion or a bend that another chain would avoid.
+// The plumber never has to put up with a choke, corrosion or a bend that some chain worth making
+// would spare him.
 pub proof fn no_better_chain_is_hidden(row: [Piece], query: Query, catalog: [Fitting], van: Van) {
   require calls_for_chains(query)
   require 2 <= row.size <= 3 and is_from(row, catalog) and is_good_chain(row, query, van)

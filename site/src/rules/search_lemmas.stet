@@ -1,5 +1,6 @@
 // The proof that no chain is missed. One assembly can be written as several rows, since it may fit
-// either way round, and so may a piece of it. These lemmas show that the search keeps one of them.
+// either way round, and so may a piece of it. These lemmas show that the search keeps one of them,
+// and that they all have the same drawbacks.
 part of search
 
 // A fitting whose ends are alike is never tried flipped.
