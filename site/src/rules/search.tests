@@ -1,5 +1,5 @@
 import ./catalog { fittings }
-import ./ends { End, all_ends }
+import ./ends { End, Gender, all_ends }
 import ./patterns { Material }
 import ./query { Pipe }
 import ./samples { entry, numbers_of, pipe, van_of }
@@ -73,6 +73,42 @@ test "a pair that's not for a galvanized pipe doesn't hide three pieces that are
 test "a pair that turns a corner doesn't hide three pieces that run straight" {
   query = Query { ..lead_to_pex, reach: pipe(:copper, :half, :male), is_van_only: true }
   expect chains(query, van: van_of([711, 392, 202, 363])) == [[711, 202, -363], [711, -392]]
+}
+
+// What a van with one of each of these offers, from ½ in iron in the wall to a ½ in copper tube.
+fn iron_to_copper(gender: Gender, carried: [Int]) -> List<List<Int>> {
+  query = Query {
+    wall: pipe(:iron, :half, gender),
+    reach: pipe(:copper, :half, :male),
+    is_van_only: true,
+  }
+
+  found = answers(query, fittings, van_of(carried))
+  (found.singles + found.chains).map(chain => chain.pieces.map(piece => piece.fitting.number))
+}
+
+test "a piece that keeps copper off a galvanized piece is needed, but only between them" {
+  expect iron_to_copper(:male, [102, 222, 363]) == [[102, 222, 363], [102, 363]]
+}
+
+test "a piece or a run that keeps copper off the pipe is needed" {
+  expect iron_to_copper(:female, [222, 363]) == [[363], [222, 363]]
+  expect iron_to_copper(:female, [202, 212, 363]) == [[363], [212, 202, 363]]
+}
+
+test "pieces that only trade one corrosion warning for the other are needless" {
+  expect iron_to_copper(:female, [102, 112, 363]) == [[363]]
+}
+
+test "a piece is needless if there's no corrosion without it" {
+  expect iron_to_copper(:male, [202, 222, 363]) == [[202, 363]]
+
+  // Either extension would keep the copper off the pipe without the other.
+  expect iron_to_copper(:female, [222, 222, 363]) == [[363], [222, 363]]
+}
+
+test "a pair that keeps copper off the pipe hides three pieces that are no better" {
+  expect iron_to_copper(:female, [202, 212, 222, 363]) == [[363], [222, 363]]
 }
 
 test "leaving a size open lists the chains for every size" {

@@ -162,6 +162,44 @@ test "copper that goes straight on a threaded pipe says when it won't do" {
   expect tab.has_text(css("#singles > li:nth-of-type(1)"), "Not for a galvanized pipe")
 }
 
+test "the piece that keeps copper off iron is offered ahead of the pair that corrodes" {
+  tab = open_tab("/?wall=iron-half-male&reach=copper-half-male&only=van")
+  tab.store(:unsent, "van", `{"stock":[[102,1],[222,1],[363,1]]}`)
+  expect chains(tab) == ["102 222 363", "102 363"] and tab.texts(css("#total")) == ["2 answers"]
+  expect tab.texts(css(".overall"))[0] == "3 3/16 in overall"
+  expect tab.texts(css(".gap"))[0] == "Fills a gap of 2 1/8 in."
+  expect warnings(tab) == ["", "Copper meets galvanized iron, which will corrode."]
+  tab.click("Swap the pipes")
+  expect chains(tab) == ["363 222 102", "363 102"]
+}
+
+test "copper that's not for a galvanized pipe stays listed beside what keeps it off" {
+  (carried, chain, length) = each(
+    ("[222,1],[363,1]", "222 363", "2 1/4 in overall"),
+    ("[202,1],[212,1],[363,1]", "212 202 363", "3 1/16 in overall"),
+  )
+  tab = open_tab("/?wall=iron-half-female&reach=copper-half-male&only=van")
+  tab.store(:unsent, "van", "\{\"stock\":[{carried}]}")
+  expect singles(tab) == ["363"] and chains(tab) == [chain]
+  expect tab.has_text(css("#singles > li"), "Not for a galvanized pipe")
+  expect tab.texts(css("#chains .overall")) == [length] and warnings(tab) == [""]
+}
+
+test "the whole book offers an extension to keep a copper adapter off the pipe" {
+  tab = open_tab("/?wall=iron-half-male&reach=copper-half-male")
+  expect shown(tab) == 11 and tab.texts(css("#total")) == ["11 answers"]
+  expect tab.texts(css("#stock .count"))[0] == "11"
+  expect chains(tab)[1] == "222 372" and tab.texts(css("#chains .overall"))[1] == "2 1/8 in overall"
+}
+
+// All that each chain is marked with.
+fn warnings(tab: BrowserTab) -> List<Text> {
+  List.filled_by(tab.count(css("#chains > li")), i => {
+    chain = "#chains > li:nth-of-type({i + 1})"
+    tab.texts(css("{chain} .caution, {chain} .proviso")).join(" ")
+  })
+}
+
 test "copper that's soldered to the pipes needs no such warning" {
   tab = open_tab("/?wall=copper-half-male&reach=copper-half-male")
   expect singles(tab) == ["302", "342"] and tab.count(css(".proviso")) == 0
