@@ -114,6 +114,9 @@ pub spec fn may_corrode_a_pipe(row: [Piece]) -> Bool {
     or (last.fitting.pattern.material == :copper and last.outlet().kind == :iron)
 }
 
+// It carries one of the two corrosion warnings, or both.
+pub spec fn risks_corrosion(row: [Piece]) -> Bool { corrodes(row) or may_corrode_a_pipe(row) }
+
 pub spec fn bends(row: [Piece]) -> Bool {
   any piece in row { piece.fitting.pattern.shape == :elbow }
 }

@@ -5,7 +5,7 @@ import ./fitting { Fitting, Piece }
 import ./promises {
   calls_for_chains, does_as_well, does_the_job, drawbacks, end_for_end, has_ends, has_the_shape,
   is_aboard, is_from, is_good_chain, is_laid_alike, is_needless, is_no_worse, is_worth_making,
-  joints_mate, prefers_pairs, spans_the_pipes, stands_for, will_do,
+  joints_mate, prefers_pairs, risks_corrosion, spans_the_pipes, stands_for, will_do,
 }
 import ./query { Query, a_swap_accepts_the_reverse }
 import ./van { Van }
@@ -143,6 +143,23 @@ pub proof fn no_better_chain_is_hidden(row: [Piece], query: Query, catalog: [Fit
   claim any chain in answers(query, catalog, van).chains { is_no_worse(chain.pieces, row) }
 
   no_chain_is_missed(row, query, catalog, van)
+}
+
+// The plumber is never left with only answers that corrode, if what he has allowed could join the
+// pipes safely. This holds of any row, whatever the book thinks needless or worth making.
+pub proof fn corrosion_is_never_forced(row: [Piece], query: Query, catalog: [Fitting], van: Van) {
+  require query.wall.end() is some(wall)
+    and query.reach.end() is some(reach)
+    and not wall.mates(reach)
+  require row.size <= 3
+    and is_from(row, catalog)
+    and joints_mate(row)
+    and does_the_job(row, query, van)
+  require row.count(piece => piece.fitting.pattern.shape == :elbow) <= 1
+    and not risks_corrosion(row)
+
+  spec found = answers(query, catalog, van)
+  claim any chain in found.singles + found.chains { not risks_corrosion(chain.pieces) }
 }
 
 fn search(query: Query, catalog: [Fitting], van: Van) -> Answers {
