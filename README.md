@@ -9,9 +9,6 @@ been tried only in Chromium.
 
 ## Questions for the owner
 
-- **Should a piece that only keeps copper off iron count as needed?** It doesn't now. A van with just
-  Nos. 363 and 222 is offered 363 alone, marked "Not for a galvanized pipe", and never the two
-  together. Allowing it would add a longer variant of each such answer.
 - **Should chains appear sooner?** They wait for both pipes' kinds, so "Any" kind can count 0 where
   "Iron pipe" counts 7. Showing them sooner would make the lists far longer.
 - **Are a few look-alikes enough?** An end shows three at most, with one fitting for each wrong end,
@@ -50,6 +47,7 @@ These are proved for any query, catalog and van, for calls that return:
 | No single fitting that would do the job is left out. | search.stet |
 | Once chains appear, no chain of two or three that would do the job is left out, unless it has two elbows or needless pieces, or has three pieces where a listed pair joins the same ends and is no worse. Those are never listed. | search.stet |
 | A pair counts as no worse only if it has no drawback that the three pieces lack. The drawbacks are a choke, copper on a galvanized piece, copper screwed to a pipe, and a bend. | search.stet |
+| Take two fully described pipes that don't mate. If three allowed pieces or fewer would join them, with one elbow at most and no corrosion warning, then some listed answer has no corrosion warning. | search.stet |
 | A chain is found to choke just when a joint is of a smaller size than both pipes, and to corrode just when a copper piece touches a galvanized one. | chain.stet |
 | Swapping the pipes gives the same answers in the same order, each one reversed. | search.stet |
 | A facet's count is the number of answers to the query that choosing it leads to. | facets.stet |
@@ -92,8 +90,12 @@ Overflow and indexes are checked at run time wherever the compiler can't rule th
   of single pieces and chains together.
 - A chain has two pieces, or three where every pair that you've allowed between the same ends has a
   drawback that the three don't. So a choice can raise a count as well as lower it.
-- A chain has one elbow at most. It has no pieces that could simply be left out, unless they supply
-  the shape that you asked for. An assembly that fits either way round is listed once.
+- A chain has one elbow at most. An assembly that fits either way round is listed once.
+- A chain has no needless piece or run of pieces, which is one that could simply be left out. It's
+  needed if it supplies the shape that you asked for, or if it keeps copper off iron: the chain has
+  no corrosion warning, and what would be left has one. The shorter answer is still listed.
+- The corrosion warnings are "Copper meets galvanized iron" and "Not for a galvanized pipe". Trading
+  one for the other doesn't make a piece needed.
 - A material applies to every piece of a chain, and a shape to at least one. The van has to hold
   enough of each entry, since a chain may need two.
 - Chains that choke the flow, or that screw a copper piece to a galvanized one, get a caution and

@@ -1,7 +1,7 @@
 // A chain is one piece, or a few that are joined end to end, in order from the wall.
 import ./ends { End }
 import ./fitting { Fitting, Piece }
-import ./promises { chokes, corrodes, is_no_worse, may_corrode_a_pipe }
+import ./promises { chokes, corrodes, is_no_worse, may_corrode_a_pipe, risks_corrosion }
 
 // Only this file can make a Chain, so no other code can show one that has a bad joint.
 pub type Chain { pub readonly pieces: List<Piece> }
@@ -93,6 +93,12 @@ pub fn Chain.ends_in_threaded_copper(self) -> Bool {
 
   outermost = [@pieces[0], @pieces[@pieces.size - 1].flipped()]
   outermost.any(piece => piece.fitting.pattern.material == :copper and piece.inlet().kind == :iron)
+}
+
+pub fn Chain.has_corrosion_warning(self) -> Bool {
+  claim result == risks_corrosion(@pieces)
+
+  @has_copper_on_iron() or @ends_in_threaded_copper()
 }
 
 // Whether `other` has every drawback that this has.

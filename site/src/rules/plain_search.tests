@@ -70,16 +70,17 @@ fn is_allowed(row: [Laid], query: Query, carried: Carried) -> Bool {
 }
 
 // Whether some pieces can be taken out and the rest closed up, to leave a row that's still allowed.
+// That doesn't count if the row has neither corrosion warning, and what's left has one or both.
 fn can_be_shortened(row: [Laid], query: Query, carried: Carried) -> Bool {
   near = row[0].near
   wall = End { ..near, gender: if near.gender == :male { :female } else { :male } }
   open = [wall] + row.map(laid => laid.far)
   for later in 0..open.size {
     for earlier in 0..later {
-      if open[earlier] == open[later]
-          and is_allowed(row[..earlier] + row[later..], query, carried) {
-        return true
-      }
+      left = row[..earlier] + row[later..]
+      if open[earlier] != open[later] or not is_allowed(left, query, carried) { continue }
+      if corrosion_warnings(row) == 0 and corrosion_warnings(left) > 0 { continue }
+      return true
     }
   }
 
@@ -115,6 +116,11 @@ fn faults(row: [Laid]) -> List<Fault> {
   if screws_copper_to_a_pipe(row) { found.push(:copper_on_a_pipe) }
   if bends(row) > 0 { found.push(:bend) }
   found
+}
+
+fn corrosion_warnings(row: [Laid]) -> Int {
+  if row.is_empty() { return 0 }
+  faults(row).count(fault => fault is :corrosion | :copper_on_a_pipe)
 }
 
 fn bends(row: [Laid]) -> Int { row.count(laid => laid.fitting.pattern.shape == :elbow) }

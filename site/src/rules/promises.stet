@@ -73,11 +73,20 @@ pub spec fn joints_mate(row: [Piece]) -> Bool {
   every i in 1..row.size { row[i - 1].outlet().mates(row[i].inlet()) }
 }
 
-// The pieces `from` one `to` another could be left out, and the rest would still have the shape.
+// What's left once the pieces `from` one `to` another are taken out.
+pub spec fn without(row: [Piece], from: Int, to: Int) -> [Piece] {
+  require 0 <= from <= to < row.size
+
+  row[..from] + row[to + 1..]
+}
+
+// Those pieces could be left out. The rest would still have the shape, and wouldn't bring a
+// corrosion warning to a row that has none.
 pub spec fn is_needless(row: [Piece], from: Int, to: Int, query: Query) -> Bool {
   0 <= from <= to < row.size
     and row[from].inlet().mates(row[to].outlet())
     and (has_the_shape(row[..from], query) or has_the_shape(row[to + 1..], query))
+    and (risks_corrosion(row) or not risks_corrosion(without(row, from, to)))
 }
 
 pub spec fn is_worth_making(row: [Piece], query: Query) -> Bool {

@@ -5,7 +5,7 @@ import ./fitting { Fitting, Piece }
 import ./promises {
   calls_for_chains, does_as_well, does_the_job, drawbacks, end_for_end, has_ends, has_the_shape,
   is_aboard, is_from, is_good_chain, is_laid_alike, is_needless, is_no_worse, is_worth_making,
-  joints_mate, prefers_pairs, risks_corrosion, spans_the_pipes, stands_for, will_do,
+  joints_mate, prefers_pairs, risks_corrosion, spans_the_pipes, stands_for, will_do, without,
 }
 import ./query { Query, a_swap_accepts_the_reverse }
 import ./van { Van }
@@ -160,6 +160,26 @@ pub proof fn corrosion_is_never_forced(row: [Piece], query: Query, catalog: [Fit
 
   spec found = answers(query, catalog, van)
   claim any chain in found.singles + found.chains { not risks_corrosion(chain.pieces) }
+
+  // Leave out needless pieces until there are none. What's left is listed, or one as good is.
+  if row.size == 1 {
+    prove will_do(row[0].fitting, query, van)
+  } else if is_worth_making(row, query) {
+    no_better_chain_is_hidden(row, query, catalog, van)
+  } else {
+    prove every from in 0..row.size {
+      every to in from..row.size {
+        if is_needless(row, from, to, query) {
+          any chain in found.singles + found.chains { not risks_corrosion(chain.pieces) }
+        }
+      }
+    } by {
+      if is_needless(row, from, to, query) {
+        the_rest_does_the_job(row, from, to, query, catalog, van)
+        corrosion_is_never_forced(without(row, from, to), query, catalog, van)
+      }
+    }
+  }
 }
 
 fn search(query: Query, catalog: [Fitting], van: Van) -> Answers {
@@ -386,27 +406,35 @@ fn listing(pieces: [Piece], query: Query, van: Van) -> Chain? {
 
   chain = try Chain.of(pieces)
   if not query.accepts(chain, van) or chain.elbows() > 1 { return none }
-  if has_detour(pieces, query) or is_listed_reversed(chain, query) { return none }
+  if has_detour(chain, query) or is_listed_reversed(chain, query) { return none }
   chain
 }
 
 // A detour is a stretch of a chain that could be left out, since its neighbors would mate with each
-// other. It's let off if the shape that was asked for is nowhere else, as a street elbow may be.
-fn has_detour(pieces: [Piece], query: Query) -> Bool {
-  claim result == any from in 0..pieces.size {
-    any to in from..pieces.size { is_needless(pieces, from, to, query) }
+// other. It's let off if the shape that was asked for is nowhere else, as a street elbow may be, or
+// if it's what keeps the chain clear of corrosion.
+fn has_detour(chain: Chain, query: Query) -> Bool {
+  claim result == any from in 0..chain.pieces.size {
+    any to in from..chain.pieces.size { is_needless(chain.pieces, from, to, query) }
   }
 
+  pieces = chain.pieces
   for from in 0..pieces.size {
     for to in from..pieces.size {
       if not pieces[from].inlet().mates(pieces[to].outlet()) { continue }
-      if query.finds_shape_in(pieces[..from]) or query.finds_shape_in(pieces[to + 1..]) {
-        return true
-      }
+      rest = pieces[..from] + pieces[to + 1..]
+      if query.finds_shape_in(rest) and not keeps_copper_off_iron(chain, rest) { return true }
     }
   }
 
   false
+}
+
+// The chain has no corrosion warning, and the `rest` of it alone would have one.
+fn keeps_copper_off_iron(chain: Chain, rest: [Piece]) -> Bool {
+  not chain.has_corrosion_warning()
+    and Chain.of(rest) is some(shorter)
+    and shorter.has_corrosion_warning()
 }
 
 // An assembly that fits either way round is one answer, and is listed the way that sorts first.

@@ -148,10 +148,10 @@ test "any two ends in the book that don't mate can be joined in a straight line"
   }
 }
 
-// A plain model of the search. It walks out from the wall, and a chain never comes back to an end
-// that it has had open before. Each walk is given as the numbers of its entries.
-fn walks(open: [End], goal: End, steps: Int, stock: [Fitting], may_bend: Bool) -> List<List<Int>> {
-  fits = open[open.size - 1].partner()
+// A plain model of the search, which walks out from the wall. Each walk is given as the numbers of
+// its entries.
+fn walks(open: End, goal: End, steps: Int, stock: [Fitting], may_bend: Bool) -> List<List<Int>> {
+  fits = open.partner()
   if steps == 0 {
     return if fits == goal { [[]] } else { [] }
   }
@@ -161,9 +161,7 @@ fn walks(open: [End], goal: End, steps: Int, stock: [Fitting], may_bend: Bool) -
     bends = fitting.pattern.shape == :elbow
     if not fitting.has_end(fits) or (bends and not may_bend) { continue }
     next = if fitting.first == fits { fitting.second } else { fitting.first }
-    is_single = open.size == 1 and steps == 1
-    if open.has(next) and not is_single { continue }
-    for rest in walks(open + [next], goal, steps - 1, stock, may_bend and not bends) {
+    for rest in walks(next, goal, steps - 1, stock, may_bend and not bends) {
       found.push([fitting.number] + rest)
     }
   }
@@ -182,13 +180,34 @@ fn laid(walk: [Int], wall: End) -> Chain {
   Chain.of(pieces) else panic("a walk's pieces mate")
 }
 
+// A chain comes back to an end that it has had open before only to be rid of all corrosion.
+fn has_idle_loop(walk: [Int], wall: End) -> Bool {
+  open = [wall] + laid(walk, wall).pieces.map(piece => piece.outlet())
+  for later in 0..open.size {
+    for earlier in 0..later {
+      if open[earlier] != open[later] { continue }
+      if is_warned_of(walk, wall) or not is_warned_of(walk[..earlier] + walk[later..], wall) {
+        return true
+      }
+    }
+  }
+
+  false
+}
+
+fn is_warned_of(walk: [Int], wall: End) -> Bool {
+  if walk.is_empty() { return false }
+  chain = laid(walk, wall)
+  chain.has_copper_on_iron() or chain.ends_in_threaded_copper()
+}
+
 test "the search finds just what a plain walk does" (from: u8, to: u8, thinning: u8) {
   (wall, reach) = (all_ends[from % 48], all_ends[to % 48])
   stock = fittings.filter(fitting => fitting.number % (Int(thinning) + 3) != 0)
-  twos = walks([wall], reach, 2, stock, true)
-  var threes = walks([wall], reach, 3, stock, true)
+  twos = walks(wall, reach, 2, stock, true).filter(two => not has_idle_loop(two, wall))
+  var threes = walks(wall, reach, 3, stock, true).filter(three => not has_idle_loop(three, wall))
   threes.retain(three => not twos.any(two => laid(two, wall).is_no_worse_than(laid(three, wall))))
-  var expected = walks([wall], reach, 1, stock, true) + twos + threes
+  var expected = walks(wall, reach, 1, stock, true) + twos + threes
 
   found = answers(between(wall, reach), stock, Van())
   listed =

@@ -185,3 +185,26 @@ proof fn the_reverse_is_worth_making(chain: Chain, query: Query, van: Van) {
   turning_suits_the_swap(chain.pieces, query.swapped(), van)
   prove chain.reversed().pieces == end_for_end(chain.pieces)
 }
+
+proof fn the_rest_does_the_job(
+  row: [Piece],
+  from: Int,
+  to: Int,
+  query: Query,
+  catalog: [Fitting],
+  van: Van,
+) {
+  require query.wall.end() is some(wall)
+    and query.reach.end() is some(reach)
+    and not wall.mates(reach)
+  require row.size <= 3
+    and is_from(row, catalog)
+    and joints_mate(row)
+    and does_the_job(row, query, van)
+  require is_needless(row, from, to, query)
+
+  spec rest = without(row, from, to)
+  claim is_from(rest, catalog) and joints_mate(rest) and does_the_job(rest, query, van)
+  claim rest.count(piece => piece.fitting.pattern.shape == :elbow)
+    <= row.count(piece => piece.fitting.pattern.shape == :elbow)
+}
