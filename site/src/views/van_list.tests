@@ -1,5 +1,5 @@
 import random
-import test_tabs { TabStorageArea, css, open_tab, wait }
+import test_tabs { BrowserTab, TabStorageArea, css, open_tab, wait }
 import ../reader { chains, choose, singles }
 
 with test_tabs
@@ -194,4 +194,54 @@ test "a size can be searched for as it's typed" {
   tab.type("Search the entries", "3/4 lead")
   wait(1s)
   expect tab.texts(css("tbody .entry-number")) == ["702", "712", "722", "732"]
+}
+
+fn search_for(tab: BrowserTab, typed: Str) {
+  tab.type("Search the entries", typed)
+  wait(1s)
+}
+
+fn numbers_in_view(tab: BrowserTab) -> List<Int> {
+  tab.texts(css("tbody .entry-number")).map(text => text.to_int() else panic("it's a number"))
+}
+
+test "what a search finds is sorted and paged, and a new search starts at its first page" {
+  tab = open_tab("/?chapter=van")
+  search_for(tab, "iron")
+  tab.click("Page 5")
+  expect tab.is_visible("101–120 of 120")
+  search_for(tab, "copper")
+  expect tab.is_visible("1–25 of 57")
+
+  // Counting leaves the reader on his page.
+  tab.click("Page 3")
+  tab.click("One more of No. 962")
+  expect tab.is_visible("51–57 of 57")
+
+  tab.type("Sort by", "-name")
+  search_for(tab, "lead")
+  expect numbers_in_view(tab) == [732, 731, 722, 721, 712, 711, 702, 701]
+  tab.type("Sort by", "material")
+  search_for(tab, "3/8 coupling")
+  expect numbers_in_view(tab) == [201, 301, 101]
+}
+
+test "a search looks only at what's carried if that's ticked, and keeps a row that runs out" {
+  tab = open_tab("/?chapter=van")
+  tab.store(:unsent, "van", `{"stock":[[102,1],[363,1],[711,1]]}`)
+  search_for(tab, "adapter")
+  tab.click("Only what I carry")
+  tab.click("One fewer of No. 363")
+  expect numbers_in_view(tab) == [363, 711] and tab.texts(css("#load")) == ["2 pieces aboard"]
+  search_for(tab, "")
+  expect numbers_in_view(tab) == [102, 363, 711]
+}
+
+test "a search that finds nothing doesn't call the van empty, and can be cleared" {
+  tab = open_tab("/?chapter=van")
+  search_for(tab, "tee")
+  expect tab.is_visible("Try other words, or fewer filters.")
+  expect not tab.is_visible("The van is empty.")
+  tab.click("Clear filters")
+  expect tab.value("Search the entries") == "" and tab.is_visible("1–25 of 189")
 }
