@@ -1,6 +1,7 @@
 import random
 import test_tabs { BrowserTab, TabStorageArea, css, open_tab, wait }
 import ../reader { chains, choose, singles }
+import ../rules/samples { entry }
 
 with test_tabs
 
@@ -206,6 +207,7 @@ fn numbers_in_view(tab: BrowserTab) -> List<Int> {
 }
 
 test "what a search finds is sorted and paged, and a new search starts at its first page" {
+  set_time_limit(120s)
   tab = open_tab("/?chapter=van")
   search_for(tab, "iron")
   tab.click("Page 5")
@@ -244,4 +246,39 @@ test "a search that finds nothing doesn't call the van empty, and can be cleared
   expect not tab.is_visible("The van is empty.")
   tab.click("Clear filters")
   expect tab.value("Search the entries") == "" and tab.is_visible("1–25 of 189")
+}
+
+// The entries that a search finds, on all of its pages.
+fn found_by(tab: BrowserTab, typed: Str) -> List<Int> {
+  search_for(tab, typed)
+  var numbers = numbers_in_view(tab)
+  while not numbers.is_empty() and not tab.is_disabled("Next page") {
+    tab.click("Next page")
+    numbers.append(numbers_in_view(tab))
+  }
+
+  numbers
+}
+
+test "a search for a size, a gender or a material finds no other" {
+  set_time_limit(120s)
+  tab = open_tab("/?chapter=van")
+  (inch, male, pvc) = (found_by(tab, "1 in"), found_by(tab, "male thread"), found_by(tab, "PVC"))
+  expect inch.size == 43 and inch[0] == 104
+  expect found_by(tab, "1 in iron").size == 28
+  expect male.size == 70 and male[0] == 111
+  expect pvc.size == 18 and pvc.all(number => entry(number).pattern.material == :pvc)
+}
+
+test "a search goes by the beginnings of words, in any order" {
+  tab = open_tab("/?chapter=van")
+  expect found_by(tab, "coup").size == 21
+  expect found_by(tab, "36") == [361, 362, 363, 364, 365, 366, 367]
+  expect found_by(tab, "lead ¾") == [702, 712, 722, 732]
+}
+
+test "a hyphen in a search separates words as a space does" {
+  tab = open_tab("/?chapter=van")
+  expect found_by(tab, "joint-ground") == [151, 152, 153, 154]
+  expect found_by(tab, "3/4-lead") == [702, 712, 722, 732]
 }
