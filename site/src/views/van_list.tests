@@ -1,6 +1,7 @@
 import random
 import test_tabs { BrowserTab, TabStorageArea, css, open_tab, wait }
 import ../reader { chains, choose, singles }
+import ../rules/plain_lookup { drawn_search, right_entries }
 import ../rules/samples { entry }
 
 with test_tabs
@@ -281,4 +282,14 @@ test "a hyphen in a search separates words as a space does" {
   tab = open_tab("/?chapter=van")
   expect found_by(tab, "joint-ground") == [151, 152, 153, 154]
   expect found_by(tab, "3/4-lead") == [702, 712, 722, 732]
+}
+
+test "any search shows every row that matches, and no other" {
+  set_time_limit(120s)
+  var dice = random.new(u64(each(0..3)))
+  tab = open_tab("/?chapter=van")
+  for _ in 0..12 {
+    typed = drawn_search(edit dice)
+    expect (typed, found_by(tab, typed)) == (typed, right_entries(typed))
+  }
 }
