@@ -24,6 +24,9 @@ been tried only in Chromium.
 - **The right page** shows the single pieces that join them, and then short chains, drawn assembled
   with their overall length. Click a fitting's name for its entry.
 - **Know your ends** helps you tell what you're looking at, and **The van** records what you carry.
+- **The van's search** finds a row just when each word that you type begins some word of its number,
+  name, ends or material, in any order and in either case. A hyphen separates words as a space does.
+  A 1 by itself means the size 1 in, and a fraction can be typed as 3/4 or as ¾.
 
 The van is saved in the browser. The job is in the address, so Back undoes a choice and a job can be
 bookmarked.
@@ -74,6 +77,9 @@ These are only tested:
 - Any two of the book's 48 ends either mate, or can be joined by three straight pieces or fewer.
 - Each of the 189 entry numbers still means the same material, shape and ends, so a saved van keeps
   its fittings. Each word of a bookmarked job is still understood.
+- The van's search shows every row that matches, and no other. It's compared with a plain model
+  (plain_lookup.tests) on every part of every word in the book, and on generated searches, some of
+  which are typed into the page.
 - Which look-alikes are picked, that each is alike in the way it's said to be, and that every entry
   has at least one.
 - Every answer between two ends, with no narrowing, is drawn as long as its dimensions say.
@@ -105,6 +111,8 @@ Overflow and indexes are checked at run time wherever the compiler can't rule th
 - When the narrowing leaves two pipes with no single piece or no chain, and the whole book has one,
   the page says so.
 - With "Only what I carry" ticked, an entry that runs out keeps its row until that's ticked afresh.
+- In the van's search, 3/4 is a word like any other. So a 3 by itself finds the ⅜ and ¾ in entries as
+  well as the 300s. The words needn't come from the same end: "1 in iron" finds any entry with both.
 - A saved van that can't be read gets a notice in its chapter, and its text is kept in the browser.
 
 ## The code
@@ -123,4 +131,5 @@ The page uses Stet's look, tabs, dialog, icons and extra/data_table. It leaves t
 - extra/zoomable, because neighboring drawings are meant to be compared at one scale, and an entry
   shows its own large.
 - tooltips and toasts, because nothing is hidden behind a hover, and each change shows in place.
+- extra/data_table's matching, because it finds "male" in "female". rules/lookup.stet picks the rows.
 - extra/panes, because a book's spine doesn't move.

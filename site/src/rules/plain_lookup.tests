@@ -3,6 +3,7 @@
 import random
 import ./catalog { fittings }
 import ./fitting { Fitting }
+import ./lookup
 
 const typed_fractions = [("⅜", "3/8"), ("½", "1/2"), ("¾", "3/4")]
 
@@ -53,4 +54,25 @@ pub fn drawn_search(edit dice: random.Rng) -> Text {
   }
 
   if dice.below(2) == 0 { typed.trim() } else { typed }
+}
+
+fn found(typed: Str) -> List<Int> { lookup.matching(typed).map(fitting => fitting.number) }
+
+test "every part of every word in the book finds the model's entries" {
+  set_time_limit(120s)
+  var parts = Set<Text>()
+  for word in fittings.map(line_for).join("").words() {
+    if word == "×" { continue }
+    for to in 1..=word.size {
+      for from in 0..to { parts.add(word[from..to]) }
+    }
+  }
+
+  for part in parts { expect (part, found(part)) == (part, right_entries(part)) }
+}
+
+test "a search of several words finds the model's entries" (seed: u64) {
+  var dice = random.new(seed)
+  typed = drawn_search(edit dice)
+  expect found(typed) == right_entries(typed)
 }

@@ -5,16 +5,18 @@ import extra/data_table
 import widgets/dialog
 import ../rules/catalog
 import ../rules/fitting { Fitting }
-import ../rules/inches
+import ../rules/lookup
 import ../stock
 import ./cards { EntryName }
 
-// A keyboard has no ½, so a search also looks in `typed_sizes`, which has "1/2".
-data Row { name: Text, ends: Text, typed_sizes: Text, material: Text, fitting_number: Int }
+// `lookup` picks the rows, but the table then searches them by its own rule, which can't be turned
+// off. So each row has the search itself in `found_by`, and the table drops none.
+data Row { name: Text, ends: Text, material: Text, fitting_number: Int, found_by: Text }
 Row is fields.Fields
 
 pub view VanList() {
   var shows_all = true
+  var query = data_table.Query {}
 
   // An entry keeps its row when it runs out, or the next row would slide under the finger.
   var kept_rows = Set<Int>()
@@ -23,17 +25,18 @@ pub view VanList() {
   var was_unreadable = stock.is_unreadable
 
   live carried = catalog.fittings.filter(fitting => stock.van.quantity_of(fitting) > 0)
-  live listed = catalog.fittings.filter(
-    fitting => @shows_all or @carried.has(fitting) or @kept_rows.has(fitting.number)
-  )
-  live rows = @listed.map(row_for)
+  live found = lookup.matching(@query.search)
+  live listed =
+    @found.filter(fitting => @shows_all or @carried.has(fitting) or @kept_rows.has(fitting.number))
+  live rows = @listed.map(fitting => row_for(fitting, @query.search))
   live columns = [
-    data_table.column("name", "Entry"),
-    data_table.column("ends", "Ends", sortable: false, also_shows: ["typed_sizes"]),
-    data_table.column("material", "Material"),
+    data_table.column("name", "Entry", also_shows: ["found_by"]),
+    data_table.column("ends", "Ends", sortable: false, searchable: false),
+    data_table.column("material", "Material", searchable: false),
     data_table.column("fitting_number", "In the van", sortable: false, searchable: false),
   ]
-  live table = data_table.table(@rows, row => row.name, @columns)
+  live table =
+    data_table.table(@rows, row => row.name, @columns, query: @query, on.query: @query = value)
 
   task keep_rows {
     restart on @shows_all, @carried
@@ -97,15 +100,13 @@ pub view VanList() {
   <data_table.Footer table={@table}/>
 }
 
-fn row_for(fitting: Fitting) -> Row {
+fn row_for(fitting: Fitting, found_by: Str) -> Row {
   Row {
     name: "{fitting.number} {fitting.pattern.label}",
     ends: "{fitting.first.label()} × {fitting.second.label()}",
-    typed_sizes: [fitting.first, fitting.second]
-      .map(end => inches.from_sixteenths(2 * end.size.eighths))
-      .join(" "),
     material: fitting.pattern.material.label,
     fitting_number: fitting.number,
+    found_by,
   }
 }
 
