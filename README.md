@@ -7,15 +7,6 @@ plumb a house from it.
 It's a web page with no server, written in Stet. Stet's pages are experimental, and this one has
 been tried only in Chromium.
 
-## Questions for the owner
-
-- **Should chains appear sooner?** They wait for both pipes' kinds, so "Any" kind can count 0 where
-  "Iron pipe" counts 7. Showing them sooner would make the lists far longer.
-- **Are a few look-alikes enough?** An end shows three at most, with one fitting for each wrong end,
-  and none that goes on the entry's other end. So No. 253 gets no warning about hose swivels.
-- **Do two tabs ever count at the same instant?** Then one press can be lost. Presses 20 ms apart
-  were all kept. Ruling it out would take a saved record for each press.
-
 ## Using it
 
 - **On the left page,** describe the pipe that comes out of the wall and the one you must reach.
@@ -93,7 +84,7 @@ Overflow and indexes are checked at run time wherever the compiler can't rule th
 
 - Every fitting has two ends, so there are no tees or caps.
 - Chains appear once both pipes have a kind, and one of them has its size and gender too. A count is
-  of single pieces and chains together.
+  of single pieces and chains together, so "Any" kind can count fewer than a named kind.
 - A chain has two pieces, or three where every pair that you've allowed between the same ends has a
   drawback that the three don't. So a choice can raise a count as well as lower it.
 - A chain has one elbow at most. An assembly that fits either way round is listed once.
@@ -108,12 +99,15 @@ Overflow and indexes are checked at run time wherever the compiler can't rule th
   come last. Otherwise straight comes before bent, and short before long.
 - Lengths run along the center line, and through an elbow they go via its corner.
 - Choosing a kind drops a size that the kind isn't made in.
+- An end shows three look-alikes at most, with one fitting for each wrong end, and none that goes on
+  the entry's other end. So No. 253 gets no warning about hose swivels.
 - When the narrowing leaves two pipes with no single piece or no chain, and the whole book has one,
   the page says so.
 - With "Only what I carry" ticked, an entry that runs out keeps its row until that's ticked afresh.
 - In the van's search, 3/4 is a word like any other. So a 3 by itself finds the ⅜ and ¾ in entries as
   well as the 300s. The words needn't come from the same end: "1 in iron" finds any entry with both.
 - A saved van that can't be read gets a notice in its chapter, and its text is kept in the browser.
+- Two tabs that count at the same instant may lose a press.
 
 ## The code
 
