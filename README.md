@@ -14,6 +14,8 @@ been tried only in Chromium.
   material, by shape and by what's in the van.
 - **The right page** shows the single pieces that join them, and then short chains, drawn assembled
   with their overall length. Click a fitting's name for its entry.
+- **The gap** is the straight distance between the pipes' ends. Give it, and the book says what to
+  fit and how long to cut the tube. See "Filling a gap", below.
 - **Know your ends** helps you tell what you're looking at, and **The van** records what you carry.
 - **The van's search** finds a row just when each word that you type begins some word of its number,
   name, ends or material, in any order and in either case. A hyphen separates words as a space does.
@@ -26,6 +28,26 @@ bookmarked.
     stet test           # some of the tests need Chromium
     stet prove
     stet release        # writes site/dist, which can be served from any folder
+
+## Filling a gap
+
+Type the gap in inches, as 14, 14 3/8, 3/8 or 14.375, with or without "in". It has to be a whole
+number of sixteenths, from 1/16 to 120 in. Anything else is refused, and changes nothing. The gap is
+part of the job, and applies only while both pipes are fully described.
+
+First come the single pieces and chains that the job has with no gap, but only those with no elbow
+and no stub, whose own gap is within 1/8 in of yours. Then come the bridges, under "Cut to length".
+
+- A bridge is one stub, cut to fit, and up to four other fittings, with no elbow. The stubs are
+  Nos. 311 to 314, 791 to 793, 891, 892, 911 and 912.
+- The stub is no larger than the larger pipe, and is never cut shorter than its entry. The length to
+  cut is the whole tube, with what goes into its joints.
+- Material, shape and stock apply as they do to a chain. One stub in the van stands for any length.
+- Each stub gets only its best bridges: no corrosion warning, then no choke, then fewer pieces, then
+  the longer cut. All that tie are listed, and one that fits either way round just once. The rules
+  on needless pieces and on pairs don't apply.
+- Bridges are in order of the first three of those, and then of the stub's number.
+- When no bridge fits, but an allowed one would fit a longer gap, the page gives the least such gap.
 
 ## The rules that it keeps
 
