@@ -114,7 +114,7 @@ test "a press too many on one entry takes nothing from the next" {
     wait(1s)
   }
 
-  expect tab.texts(css("#load")) == ["30 pieces aboard"]
+  expect tab.texts(css("#load")) == ["34 pieces aboard"]
 }
 
 test "no counting, here or in another tab, takes a row off the list" {
@@ -158,7 +158,7 @@ test "emptying the van asks first" {
   tab.click("Load a starter kit")
   tab.click("Empty the van")
   tab.press("escape")
-  expect tab.texts(css("#load")) == ["31 pieces aboard"]
+  expect tab.texts(css("#load")) == ["35 pieces aboard"]
   tab.click("Empty the van")
   tab.click("Empty it")
   expect tab.texts(css("#load")) == ["0 pieces aboard"] and tab.is_disabled("One fewer of No. 102")
@@ -169,9 +169,17 @@ test "the starter kit only tops up a van that another tab has just stocked" {
   tab.store(:unsent, "van", `{"stock":[[101,4],[102,3]]}`, is_heard: false)
   tab.click("Load a starter kit")
 
-  // The kit has 31 entries, including 102 and 103 but not 101.
+  // The kit has 35 entries, including 102 and 103 but not 101.
   expect tab.texts(css("tbody output"))[..4] == ["4", "3", "1", "0"]
-  expect tab.texts(css("#load")) == ["37 pieces aboard"]
+  expect tab.texts(css("#load")) == ["41 pieces aboard"]
+}
+
+test "the starter kit has copper and PEX tube to cut" {
+  tab = open_tab("/?chapter=van")
+  tab.click("Load a starter kit")
+  tab.click("Only what I carry")
+  search_for(tab, "stub")
+  expect tab.texts(css("tbody .entry-number")) == ["312", "313", "911", "912"]
 }
 
 test "two tabs count into the same van" {
