@@ -18,6 +18,7 @@ pub live query = address.read(Address {
   wall: router.query("wall") else "",
   reach: router.query("reach") else "",
   only: router.query("only") else "",
+  gap: router.query("gap") else "",
 })
 
 pub live answers = search.answers(@query, catalog.fittings, stock.van)
@@ -29,7 +30,7 @@ pub live entry = find_entry(router.query("entry"))
 // Asking anything closes the entry, and turns back to the answers.
 pub fn ask(next: Query) {
   to = address.write(next)
-  router.step("?wall={to.wall}&reach={to.reach}&only={to.only}")
+  router.step("?wall={to.wall}&reach={to.reach}&only={to.only}&gap={to.gap}")
   Window.scroll("answers", 0, 0)
 }
 

@@ -1,10 +1,12 @@
 // A query as it's kept in the page's address, so that Back works and a job can be bookmarked.
 import ./ends { Gender, Kind, Nominal }
+import ./gap
 import ./patterns { Material, Shape }
 import ./query { Pipe, Query }
 
-// Each field is some words joined by hyphens, such as "lead-half-male" or "brass-van".
-pub data Address { wall: Text, reach: Text, only: Text }
+// The gap is as it would be typed. Each other field is some words joined by hyphens, such as
+// "lead-half-male" or "brass-van".
+pub data Address { wall: Text, reach: Text, only: Text, gap: Text = "" }
 
 pub fn write(query: Query) -> Address {
   var only = List<Text>()
@@ -12,7 +14,12 @@ pub fn write(query: Query) -> Address {
   if query.shape is some(shape) { only.push(shape.name) }
   if query.is_van_only { only.push("van") }
   if query.is_turned { only.push("turned") }
-  Address { wall: write_pipe(query.wall), reach: write_pipe(query.reach), only: only.join("-") }
+  Address {
+    wall: write_pipe(query.wall),
+    reach: write_pipe(query.reach),
+    only: only.join("-"),
+    gap: query.gap.map(gap.write) else "",
+  }
 }
 
 // An address may have been typed by hand, so a word that isn't known is passed over.
@@ -21,6 +28,7 @@ pub fn read(address: Address) -> Query {
   Query {
     wall: read_pipe(address.wall),
     reach: read_pipe(address.reach),
+    gap: gap.read(address.gap),
     material: Material.all.first_where(material => only.has(material.name)),
     shape: Shape.all.first_where(shape => only.has(shape.name)),
     is_van_only: only.has("van"),
@@ -60,7 +68,11 @@ test "every word that a bookmark may hold is still understood" {
   }
 }
 
+test "a bookmark's gap is in inches" {
+  expect read(Address { wall: "", reach: "", only: "", gap: "14 3/8" }) == Query { gap: 230 }
+}
+
 test "words that mean nothing are passed over" {
-  query = read(Address { wall: "bamboo-female", reach: "--", only: "gold" })
+  query = read(Address { wall: "bamboo-female", reach: "--", only: "gold", gap: "6.3" })
   expect query == Query { wall: Pipe { gender: :female } }
 }

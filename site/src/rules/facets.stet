@@ -90,6 +90,8 @@ spec fn facet_of(choice: Choice) -> Facet {
 fn choose(query: Query, choice: Choice) -> Query {
   claim chosen_in(result, facet_of(choice)) == choice
 
+  claim result.gap == query.gap
+
   // Every other choice stands, except that a new kind drops a size that it isn't made in.
   claim every facet: Facet {
     before = chosen_in(query, facet)

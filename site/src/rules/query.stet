@@ -1,7 +1,9 @@
-// What the plumber has asked for: the two pipes, and how he has narrowed the book.
+// What the plumber has asked for: the two pipes, the gap between them, and how he has narrowed the
+// book.
 import ./chain { Chain }
 import ./ends { End, Gender, Kind, Nominal }
 import ./fitting { Fitting, Piece }
+import ./gap { Gap }
 import ./patterns { Material, Shape }
 import ./promises { does_the_job }
 import ./van { Van }
@@ -37,6 +39,7 @@ fn Pipe.rank(self) -> Int {
 pub data Query {
   wall: Pipe = Pipe {},
   reach: Pipe = Pipe {},
+  gap: Gap? = none,
   material: Material? = none,
   shape: Shape? = none,
   is_van_only: Bool = false,
@@ -46,7 +49,7 @@ pub data Query {
 pub fn Query.swapped(self) -> Query {
   claim result.wall == @reach and result.reach == @wall
   claim result.material == @material and result.shape == @shape
-  claim result.is_van_only == @is_van_only
+  claim result.is_van_only == @is_van_only and result.gap == @gap
   claim result.is_backward() != @is_backward()
 
   if @wall == @reach { return Query { ..self, is_turned: not @is_turned } }
@@ -62,6 +65,11 @@ pub fn Query.is_backward(self) -> Bool {
 pub fn Query.wants_chains(self) -> Bool {
   (@wall.end() is not none and @reach.kind is not none)
     or (@reach.end() is not none and @wall.kind is not none)
+}
+
+// A gap is kept while a pipe's description is unfinished, but it isn't used.
+pub fn Query.gap_to_fill(self) -> Gap? {
+  if @wall.end() is none or @reach.end() is none { none } else { @gap }
 }
 
 pub fn Query.pipes_mate(self) -> Bool {

@@ -28,3 +28,8 @@ test "the van counts only when it's asked for" {
 expect Query { ..lead_to_pex, wall: Pipe { kind: :lead } }.wants_chains()
 expect not Query { ..lead_to_pex, wall: Pipe { size: :half } }.wants_chains()
 expect not Query { wall: Pipe { kind: :lead }, reach: Pipe { kind: :pex } }.wants_chains()
+
+expect Query { ..lead_to_pex, gap: 224 }.swapped().gap_to_fill() == 224
+
+expect Query { ..lead_to_pex, gap: 224, reach: Pipe { kind: :pex, size: :half } }.gap_to_fill()
+  is none
