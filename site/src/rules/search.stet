@@ -320,7 +320,7 @@ fn merit(chain: Chain) -> (Bool, Int, Int) {
 }
 
 // A fitting whose ends are alike is the same either way round, so it's tried only once.
-fn both_ways_round(catalog: [Fitting]) -> List<Piece> {
+pub fn both_ways_round(catalog: [Fitting]) -> List<Piece> {
   claim every piece in result { catalog.has(piece.fitting) }
   claim every fitting in catalog {
     result.has(Piece { fitting })
@@ -444,6 +444,6 @@ fn is_listed_reversed(chain: Chain, query: Query) -> Bool {
   query.swapped().is_joined_by(chain) and spelling(chain.reversed()) < spelling(chain)
 }
 
-fn spelling(chain: Chain) -> List<(Int, Bool)> {
+pub fn spelling(chain: Chain) -> List<(Int, Bool)> {
   chain.pieces.map(piece => (piece.fitting.number, piece.inlet() != piece.fitting.first))
 }
