@@ -19,6 +19,23 @@ pub fn bridges(query: Query, catalog: [Fitting], van: Van) -> List<Bridge> {
   search(query.swapped(), catalog, van).map(bridge => bridge.reversed())
 }
 
+// The least gap that any allowed bridge would fit, whatever gap was asked for. It's none if the
+// query allows no bridge at all.
+pub fn least_gap(query: Query, catalog: [Fitting], van: Van) -> Int? {
+  rack = rack_for(query, catalog, van)
+  var gaps = List<Int>()
+  for stub in stubs_for(query, catalog, van) {
+    for others in 0..most_other_pieces + 1 {
+      for before in 0..others + 1 {
+        chains = chains_round(stub, before, others - before, rack, query, van)
+        gaps.append(chains.map(chain => chain.gap()))
+      }
+    }
+  }
+
+  gaps.min()
+}
+
 fn search(query: Query, catalog: [Fitting], van: Van) -> List<Bridge> {
   gap = query.gap_to_fill() else return []
   rack = rack_for(query, catalog, van)

@@ -93,3 +93,10 @@ test "a stub may be of the larger pipe's size, whichever pipe that is" {
 
   expect called_out(query.swapped())[0] == "961 312 333 722, cut 28 5/16 in"
 }
+
+test "the least gap is that of the shortest bridge that's allowed" {
+  query = Query { ..iron, is_van_only: true }
+  expect least_gap(iron, fittings, Van()) == 34
+  expect least_gap(query, fittings, van_of([312, 372, 402])) == 46
+  expect least_gap(query, fittings, van_of([372, 372, 402])) is none
+}

@@ -12,12 +12,12 @@ import ./search { answers }
 import ./van { Van }
 
 // A fitting as it's laid, with its `near` end toward the wall.
-data Laid { fitting: Fitting, near: End, far: End }
+pub data Laid { fitting: Fitting, near: End, far: End }
 
 // How many of each entry the van holds, by number.
-type Carried = Map<Int, Int>
+pub type Carried = Map<Int, Int>
 
-fn go_together(a: End, b: End) -> Bool {
+pub fn go_together(a: End, b: End) -> Bool {
   (a.kind, a.size) == (b.kind, b.size) and a.gender != b.gender
 }
 
@@ -32,7 +32,7 @@ fn possible_ends(pipe: Pipe) -> List<End> {
   )
 }
 
-fn laid_on(open: End, book: [Fitting]) -> List<Laid> {
+pub fn laid_on(open: End, book: [Fitting]) -> List<Laid> {
   book.filter_map(fitting => {
     (first, second) = (fitting.first, fitting.second)
     if go_together(open, first) { return Laid { fitting, near: first, far: second } }
@@ -53,9 +53,9 @@ fn rows_from(open: End, most: Int, book: [Fitting]) -> List<List<Laid>> {
   rows
 }
 
-fn outer_ends(row: [Laid]) -> (End, End) { (row[0].near, row[row.size - 1].far) }
+pub fn outer_ends(row: [Laid]) -> (End, End) { (row[0].near, row[row.size - 1].far) }
 
-fn is_allowed(row: [Laid], query: Query, carried: Carried) -> Bool {
+pub fn is_allowed(row: [Laid], query: Query, carried: Carried) -> Bool {
   for laid in row {
     if query.material is some(material) and laid.fitting.pattern.material != material {
       return false
@@ -118,14 +118,14 @@ fn faults(row: [Laid]) -> List<Fault> {
   found
 }
 
-fn corrosion_warnings(row: [Laid]) -> Int {
+pub fn corrosion_warnings(row: [Laid]) -> Int {
   if row.is_empty() { return 0 }
   faults(row).count(fault => fault is :corrosion | :copper_on_a_pipe)
 }
 
 fn bends(row: [Laid]) -> Int { row.count(laid => laid.fitting.pattern.shape == :elbow) }
 
-fn chokes(row: [Laid]) -> Bool {
+pub fn chokes(row: [Laid]) -> Bool {
   (near, far) = outer_ends(row)
   row[1..].any(laid => Int(laid.near.size) < Int(near.size) and Int(laid.near.size) < Int(far.size))
 }
@@ -147,14 +147,14 @@ fn standing(row: [Laid]) -> (Bool, Int, Int) {
 }
 
 // This is the same for a row and its reverse.
-fn assembly(row: [Laid]) -> Text {
+pub fn assembly(row: [Laid]) -> Text {
   forward = row.map(laid => "{laid.fitting.number} by its {laid.near.label()}").join(", ")
   backward =
     row.reversed().map(laid => "{laid.fitting.number} by its {laid.far.label()}").join(", ")
   if forward < backward { forward } else { backward }
 }
 
-fn row_of(chain: Chain) -> List<Laid> {
+pub fn row_of(chain: Chain) -> List<Laid> {
   chain.pieces.map(piece => Laid {
     fitting: piece.fitting,
     near: piece.inlet(),
@@ -162,13 +162,17 @@ fn row_of(chain: Chain) -> List<Laid> {
   })
 }
 
-fn expect_right_answers(query: Query, book: [Fitting] = fittings, carried: Carried = Map()) {
+pub fn van_with(carried: Carried, book: [Fitting]) -> Van {
   var van = Van()
   for fitting in book {
     for _ in 0..(carried.get(fitting.number) else 0) { van.load(fitting) }
   }
 
-  found = answers(query, book, van)
+  van
+}
+
+fn expect_right_answers(query: Query, book: [Fitting] = fittings, carried: Carried = Map()) {
+  found = answers(query, book, van_with(carried, book))
   listed = (found.singles + found.chains).map(row_of)
   right = right_answers(query, book, carried)
 
