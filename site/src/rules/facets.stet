@@ -25,7 +25,7 @@ pub data Option { choice: Choice, leads_to: Query, count: Int, is_chosen: Bool }
 pub fn options(facet: Facet, query: Query, catalog: [Fitting], van: Van) -> List<Option> {
   claim every option in result {
     shown = answers(option.leads_to, catalog, van)
-    option.count == shown.singles.size + shown.chains.size
+    option.count == shown.singles.size + shown.chains.size + shown.bridges.size
   }
 
   claim every option in result { option.leads_to == choose(query, option.choice) }

@@ -31,3 +31,11 @@ test "a size is kept across kinds, unless the new kind isn't made in it" {
 test "exactly one option of each facet is chosen" (facet: Facet, query: Query) {
   expect options(facet, query, [], Van()).count(option => option.is_chosen) == 1
 }
+
+test "bridges are counted, for each option that leaves both pipes fully described" {
+  iron = Query { wall: pipe(:iron, :half, :male), reach: pipe(:iron, :half, :male), gap: 224 }
+  expect counts(:material, iron)[..3] == [5, 0, 4]
+  expect counts(:shape, iron)[5..] == [0, 5]
+  expect counts(:gender(:wall), iron)[..2]
+    == [counts(:gender(:wall), Query { ..iron, gap: none })[0], 5]
+}

@@ -9,14 +9,10 @@ import ./fitting { Fitting }
 import ./gap { Gap }
 import ./patterns { Shape }
 import ./plain_search {
-  Carried, Laid, assembly, chokes, corrosion_warnings, go_together, is_allowed, laid_on, outer_ends,
-  row_of, van_with,
+  Carried, Laid, assembly, chokes, corrosion_warnings, go_together, is_allowed, is_stub,
+  stub_numbers, laid_on, outer_ends, row_of, van_with,
 }
 import ./query { Pipe, Query }
-
-const stub_numbers = [311, 312, 313, 314, 791, 792, 793, 891, 892, 911, 912]
-
-fn is_stub(laid: Laid) -> Bool { stub_numbers.has(laid.fitting.number) }
 
 fn stub_of(row: [Laid]) -> Fitting {
   row.first_where(is_stub)?.fitting else panic("a bridge has a stub")

@@ -6,6 +6,7 @@ import ./catalog { fittings }
 import ./chain { Chain }
 import ./ends { End, all_ends }
 import ./fitting { Fitting }
+import ./gap { Gap }
 import ./patterns { Material, Shape }
 import ./query { Pipe, Query }
 import ./search { answers }
@@ -100,7 +101,25 @@ fn right_answers(query: Query, book: [Fitting], carried: Carried) -> List<List<L
   rows.retain(row => is_allowed(row, query, carried) and bends(row) <= 1)
   rows.retain(row => row.size == 1 or not can_be_shortened(row, query, carried))
   twos = rows.filter(row => row.size == 2)
-  rows.filter(row => row.size < 3 or not twos.any(two => serves_for(two, row)))
+  rows.retain(row => row.size < 3 or not twos.any(two => serves_for(two, row)))
+  if query.gap is some(gap) and pipes.all(is_fully_described) {
+    rows.retain(row => bends(row) == 0 and not row.any(is_stub) and gap - 2 <= span(row) <= gap + 2)
+  }
+
+  rows
+}
+
+fn is_fully_described(pipe: Pipe) -> Bool {
+  pipe.kind is not none and pipe.size is not none and pipe.gender is not none
+}
+
+pub const stub_numbers = [311, 312, 313, 314, 791, 792, 793, 891, 892, 911, 912]
+
+pub fn is_stub(laid: Laid) -> Bool { stub_numbers.has(laid.fitting.number) }
+
+// How much of the row lies between the two pipes' ends.
+fn span(row: [Laid]) -> Int {
+  row.sum(laid => laid.fitting.body) + row[1..].sum(laid => laid.near.depth())
 }
 
 fn serves_for(two: [Laid], three: [Laid]) -> Bool {
@@ -221,6 +240,16 @@ test "every pair of ends gets the model's answers from a van with just one of ev
   }
 }
 
+test "every pair of ends gets the model's pieces and chains across a short gap" {
+  set_time_limit(120s)
+  wall = Pipe.of(all_ends[each(0..48)])
+  for end in all_ends {
+    for gap in [Gap(8), Gap(16), Gap(24), Gap(32)] {
+      expect_right_answers(Query { wall, reach: Pipe.of(end), gap })
+    }
+  }
+}
+
 // The pipe that a fitting's end goes on, with some of its description left out.
 fn blurred(end: End, edit dice: random.Rng) -> Pipe {
   var pipe = Pipe.of(end.partner())
@@ -251,5 +280,8 @@ test "jobs that mix every kind of choice get the model's answers" (seed: u64) {
 
     expect_right_answers(query, book: book, carried: carried)
     expect_right_answers(query.swapped(), book: book, carried: carried)
+
+    gap = Gap.of(span(row) - 3 + dice.below(7))
+    expect_right_answers(Query { ..query, gap }, book: book, carried: carried)
   }
 }

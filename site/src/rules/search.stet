@@ -1,4 +1,6 @@
-// Finds the single pieces and the short chains that answer a query.
+// Finds the single pieces, the short chains and the bridges that answer a query.
+import ./bridge { Bridge }
+import ./bridging { bridges }
 import ./chain { Chain }
 import ./ends { End }
 import ./fitting { Fitting, Piece }
@@ -12,21 +14,43 @@ import ./van { Van }
 
 part search_lemmas
 
-// A chain has two pieces, or three if no listed pair joins the same two ends and is no worse.
-pub data Answers { singles: List<Chain>, chains: List<Chain> }
+// A single piece or a chain may miss the gap by this many sixteenths of an inch, either way.
+const gap_tolerance = 2
 
-pub fn Answers.count(self) -> Int { @singles.size + @chains.size }
+// A chain has two pieces, or three if no listed pair joins the same two ends and is no worse.
+pub data Answers { singles: List<Chain>, chains: List<Chain>, bridges: List<Bridge> = [] }
+
+pub fn Answers.count(self) -> Int { @singles.size + @chains.size + @bridges.size }
 
 pub fn Answers.reversed(self) -> Answers {
   Answers {
     singles: @singles.map(chain => chain.reversed()),
     chains: @chains.map(chain => chain.reversed()),
+    bridges: @bridges.map(bridge => bridge.reversed()),
   }
+}
+
+// A gap thins out the pieces and chains that the job would otherwise have, and adds the bridges.
+pub fn answers(query: Query, catalog: [Fitting], van: Van) -> Answers {
+  found = at_any_distance(Query { ..query, gap: none }, catalog, van)
+  gap = query.gap_to_fill() else return found
+  Answers {
+    singles: found.singles.filter(chain => fills(chain, gap)),
+    chains: found.chains.filter(chain => fills(chain, gap)),
+    bridges: bridges(query, catalog, van),
+  }
+}
+
+// A chain that has a stub is left to the bridges, which cut it to fit.
+fn fills(chain: Chain, gap: Int) -> Bool {
+  chain.elbows() == 0
+    and not chain.pieces.any(piece => piece.fitting.is_stub())
+    and (chain.gap() - gap).abs() <= gap_tolerance
 }
 
 // The search always starts from the same one of the two pipes, whichever of them is in the wall.
 // So no tie that it breaks along the way can make a swap change the answers.
-pub fn answers(query: Query, catalog: [Fitting], van: Van) -> Answers {
+fn at_any_distance(query: Query, catalog: [Fitting], van: Van) -> Answers {
   claim every chain in result.singles { query.accepts(chain, van) and chain.pieces.size == 1 }
   claim every chain in result.chains { query.accepts(chain, van) and 2 <= chain.pieces.size <= 3 }
   claim every chain in result.singles { is_from(chain.pieces, catalog) }

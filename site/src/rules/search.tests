@@ -1,5 +1,6 @@
 import ./catalog { fittings }
 import ./ends { End, Gender, all_ends }
+import ./gap { Gap }
 import ./patterns { Material }
 import ./query { Pipe }
 import ./samples { entry, numbers_of, pipe, van_of }
@@ -234,4 +235,25 @@ test "narrowing to a well-stocked van is like having a book of only that" (from:
   numbers = smaller.map(fitting => fitting.number)
   narrowed = answers(Query { ..query, is_van_only: true }, fittings, van_of(numbers + numbers))
   expect narrowed == answers(query, smaller, Van())
+}
+
+const iron_to_iron = Query { wall: pipe(:iron, :half, :male), reach: pipe(:iron, :half, :male) }
+
+test "a gap leaves the pieces and chains that fill it to within 1/8 in" {
+  expect singles(Query { ..iron_to_iron, gap: 16 }) == [152]
+  expect chains(Query { ..iron_to_iron, gap: 16 }) == [[-372, 382], [121, -241]]
+  for gap in [Gap(14), Gap(18)] { expect singles(Query { ..iron_to_iron, gap }) == [152] }
+  for gap in [Gap(13), Gap(19)] { expect singles(Query { ..iron_to_iron, gap }).is_empty() }
+  expect chains(Query { ..iron_to_iron, gap: 14 }).is_empty()
+}
+
+test "a stub that's just the right length is listed once, as a bridge" {
+  cup = pipe(:copper, :half, :female)
+  found = answers(Query { wall: cup, reach: cup, gap: 10 }, fittings, Van())
+  expect found.count() == 1 and found.bridges.map(bridge => bridge.cut) == [26]
+}
+
+test "a gap isn't used until both pipes are fully described" {
+  vague = Query { ..iron_to_iron, reach: Pipe { kind: :iron, size: :half } }
+  expect answers(Query { ..vague, gap: 224 }, fittings, Van()) == answers(vague, fittings, Van())
 }
