@@ -1,12 +1,17 @@
-// Lays out a chain as it's assembled between its two pipes, with its dimensions.
+// Lays out a chain or a bridge as it's assembled between its two pipes, with its dimensions.
+import ../rules/bridge { Bridge }
 import ../rules/chain { Chain }
+import ../rules/inches
 import ./cutaway { engrave }
 import ./dimensions
-import ./figure { Figure, Part, center_line, frame_round, route_through, start_of }
+import ./figure { Break, Figure, Part, center_line, frame_round, route_through, start_of }
 import ./profile { Band, pipe_shank }
 import ./route { Point, Route, spot }
 
 const balloon_clearance = 4.6
+
+// No more than this much bare tube is drawn, so that a long one doesn't shrink the fittings.
+const most_bare_tube = 20
 
 pub fn of_chain(chain: Chain) -> Figure {
   route = route_through(chain.pieces)
@@ -15,12 +20,11 @@ pub fn of_chain(chain: Chain) -> Figure {
   far = profile.of_pipe(chain.outlet().partner(), true)
 
   var parts: List<Part> = [pipe(wall, -pipe_shank, route)]
-  var reach = profile.widest(wall + far)
+  reach = reach_of(chain)
   for i, piece in chain.pieces {
     bands = profile.of_piece(piece, true)
     cutaway = engrave(bands, F64(start_of(chain.pieces, i)), route)
     parts.push(Part { material: piece.fitting.pattern.material, cutaway })
-    reach = max(reach, profile.widest(bands))
   }
 
   parts.push(pipe(far, F64(start_of(chain.pieces, chain.pieces.size)), route))
@@ -31,6 +35,48 @@ pub fn of_chain(chain: Chain) -> Figure {
     dimensions: dimensions.measure(route, chain.length(), reach),
     balloons: balloons(chain, route, reach + balloon_clearance),
   }
+}
+
+// The fittings are drawn to scale, and the dimensions give the true lengths.
+pub fn of_bridge(bridge: Bridge) -> Figure {
+  (stub, at) = (bridge.stub(), bridge.stub_at)
+  bare = bridge.cut - stub.first.depth() - stub.second.depth()
+  var pieces = bridge.chain.pieces
+  pieces[at].fitting.body = min(bare, most_bare_tube)
+  drawn = Chain.of(pieces) else panic("cutting a stub doesn't change its ends")
+
+  (tube, reach) = (pieces[at], reach_of(drawn))
+  near = F64(start_of(pieces, at))
+  far = near + F64(tube.fitting.length())
+  var figure = of_chain(drawn)
+  figure.dimensions = [
+    dimensions.mark(near, far, "cut {inches.from_sixteenths(bridge.cut)}", reach, 0),
+    dimensions.mark(0.0, F64(drawn.length()), inches.from_sixteenths(bridge.length()), reach, 1),
+  ]
+
+  figure.frame.top -= dimensions.tier_height
+  figure.frame.height += dimensions.tier_height
+  if bare > most_bare_tube {
+    figure.tube_break =
+      jagged_slice((near + far) / 2.0, profile.widest(profile.of_piece(tube, true)))
+  }
+
+  figure
+}
+
+// A slice across a tube of this radius, with a zigzag for each of its edges.
+fn jagged_slice(middle: F64, radius: F64) -> Break {
+  zigzag = [(0.0, 1.2), (0.0, 0.4), (1.6, 0.15), (-1.6, -0.15), (0.0, -0.4), (0.0, -1.2)]
+  left = zigzag.map(((along, out)) => spot(middle - 1.5 + along, out * radius))
+  right = left.reversed().map(at => spot(at.along + 3.0, at.out))
+  route = Route.straight
+  Break { blank: route.outline(left + right), edges: route.line(left) + route.line(right) }
+}
+
+// The greatest radius of a chain and its two pipes.
+fn reach_of(chain: Chain) -> F64 {
+  pipes = [chain.inlet(), chain.outlet()].flat_map(end => profile.of_pipe(end.partner(), true))
+  profile.widest(pipes + chain.pieces.flat_map(piece => profile.of_piece(piece, true)))
 }
 
 fn pipe(bands: [Band], start: F64, route: Route) -> Part {

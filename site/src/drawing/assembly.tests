@@ -66,3 +66,54 @@ test "every answer between two ends is drawn as long as its dimensions say" {
     }
   }
 }
+
+fn bridge_of(numbers: [Int], gap: Int) -> Bridge {
+  Bridge.of(chain_of(numbers), 1, gap) else panic("that bridge fits")
+}
+
+test "a long tube is drawn broken, and its dimensions are true" {
+  (gap, cut, overall) = each((224, "cut 12 in", "15 1/8 in"), (1920, "cut 118 in", "121 1/8 in"))
+  figure = of_bridge(bridge_of([-402, 312, 402], gap))
+
+  // Each union is 9 + 16 + 8 sixteenths long, and 20 of the tube show between them.
+  expect figure.parts[1..4].map(part => extent(part.cutaway.wall, 0))
+    == [(0.0, 33.0), (25.0, 61.0), (53.0, 86.0)]
+  expect figure.dimensions.map(dimension => dimension.label) == [cut, overall]
+  expect figure.dimensions.map(dimension => arrow_tips(dimension.lines))
+    == [(25.0, 61.0), (0.0, 86.0)]
+  (from, to) = extent(figure.tube_break?.blank else panic("there's a break"), 0)
+  expect 33.0 < from < to < 53.0
+}
+
+// A dimension's first stroke runs from one arrow's tip to the other's.
+fn arrow_tips(lines: Str) -> (F64, F64) { extent("M{lines.split('M').list()[1]}Z", 0) }
+
+test "a short tube is drawn whole, as long as it's cut" {
+  for gap in 58..=68 {
+    bridge = bridge_of([-402, 312, 402], gap)
+    figure = of_bridge(bridge)
+    expect figure.tube_break is none
+    expect extent(figure.parts[2].cutaway.wall, 0) == (25.0, F64(25 + bridge.cut))
+  }
+
+  expect of_bridge(bridge_of([-402, 312, 402], 69)).tube_break is not none
+}
+
+test "every bridge between two ends is drawn in order, with true dimensions" {
+  set_time_limit(120s)
+  wall = Pipe.of(all_ends[each(0..48)])
+  for end in all_ends {
+    for bridge in answers(Query { wall, reach: Pipe.of(end), gap: 1920 }, fittings, Van()).bridges {
+      figure = of_bridge(bridge)
+      spans = figure.parts.map(part => extent(part.cutaway.wall, 0))
+      overall = 1920 + bridge.chain.inlet().depth() + bridge.chain.outlet().depth()
+      expect spans.size == bridge.chain.pieces.size + 2 and spans == spans.sorted_by(span => span.0)
+      expect figure.dimensions.map(dimension => (dimension.label, arrow_tips(dimension.lines))) == [
+        ("cut {tape(F64(bridge.cut))}", spans[bridge.stub_at + 1]),
+        (tape(F64(overall)), (0.0, spans[spans.size - 2].1)),
+      ]
+
+      expect figure.frame.width < 200.0
+    }
+  }
+}

@@ -5,6 +5,9 @@ import ./route { Point, Route, path }
 // How much a figure's frame has to grow to hold them.
 pub const room = 6.0
 
+// And how much more for each dimension that's stacked on another.
+pub const tier_height = 8.0
+
 const standoff = 3.5
 
 // An upright dimension's label is turned to read along it.
@@ -17,21 +20,29 @@ pub fn measure(route: Route, length: Int, reach: F64) -> List<Dimension> {
   [leg(across, reach, none), leg(length - across, reach, corner)]
 }
 
+// Marks a stretch of a straight run that may not be drawn to scale. Each `tier` is further out.
+pub fn mark(near: F64, far: F64, label: Str, reach: F64, tier: Int) -> Dimension {
+  between(near, far, label, reach, reach + standoff + F64(tier) * tier_height, none)
+}
+
 // A leg runs to the right from the origin, or else down from its `corner`.
 fn leg(length: Int, reach: F64, corner: F64?) -> Dimension {
-  (far, out) = (F64(length), reach + standoff)
+  between(0.0, F64(length), inches.from_sixteenths(length), reach, reach + standoff, corner)
+}
+
+fn between(near: F64, far: F64, label: Str, reach: F64, out: F64, corner: F64?) -> Dimension {
   strokes: List<List<(F64, F64)>> = [
-    [(0.0, out), (far, out)],
-    [(0.0, reach * 0.85), (0.0, out + 1.2)],
+    [(near, out), (far, out)],
+    [(near, reach * 0.85), (near, out + 1.2)],
     [(far, reach * 0.85), (far, out + 1.2)],
-    [(2.0, out + 0.55), (0.0, out), (2.0, out - 0.55)],
+    [(near + 2.0, out + 0.55), (near, out), (near + 2.0, out - 0.55)],
     [(far - 2.0, out + 0.55), (far, out), (far - 2.0, out - 0.55)],
   ]
 
   Dimension {
     lines: strokes.map(stroke => path(stroke.map(at => on_leg(at.0, at.1, corner)))).join(""),
-    label: inches.from_sixteenths(length),
-    label_at: on_leg(far / 2.0, out + 1.2, corner),
+    label,
+    label_at: on_leg((near + far) / 2.0, out + 1.2, corner),
     is_upright: corner is not none,
   }
 }

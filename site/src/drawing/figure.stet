@@ -15,6 +15,9 @@ pub data Frame { left: F64, top: F64, width: F64, height: F64 }
 // A pipe has no material, since the plumber doesn't say what it's made of.
 pub data Part { material: Material?, cutaway: Cutaway }
 
+// A slice that's left blank, to show that a tube is longer than it's drawn.
+pub data Break { blank: Text, edges: Text }
+
 // A balloon is a circled number, which ties a piece to its line in the list of parts.
 pub data Figure {
   frame: Frame,
@@ -22,6 +25,7 @@ pub data Figure {
   axis: Text,
   dimensions: List<Dimension> = [],
   balloons: List<Point> = [],
+  tube_break: Break? = none,
 }
 
 pub fn of_piece(piece: Piece) -> Figure {

@@ -30,6 +30,8 @@ g[data-material="poly"] { --metal: #8aa9c9; }
 g:nth-of-type(even) .hatch { fill: url(#hatch-falling); }
 g:not([data-material]) .hatch { fill-opacity: 0.45; }
 
+.break { fill: var(--paper); }
+.break-edges { stroke: var(--ink); stroke-width: 0.3; }
 .center-line { stroke: var(--red); stroke-width: 0.16; stroke-dasharray: 4 0.9 0.7 0.9; }
 .dimension { fill: var(--red); stroke: var(--red); stroke-width: 0.18; }
 circle { stroke: var(--ink); stroke-width: 0.2; }

@@ -14,6 +14,10 @@ pub view Plate(figure: Figure, label: Str) {
     style.width="{frame.width / sixteenths_in_an_em}em"
   >
     for i, part in figure.parts key i { <Section part={part}/> }
+    if figure.tube_break is some(slice) {
+      <path class="break" d={slice.blank}/>
+      <path class="break-edges" d={slice.edges}/>
+    }
     <path class="center-line" d={figure.axis}/>
     for i, dimension in figure.dimensions key i {
       (at, turn) = (dimension.label_at, if dimension.is_upright { 90 } else { 0 })
