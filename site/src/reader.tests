@@ -16,8 +16,12 @@ pub fn describe(tab: BrowserTab, side: Str, kind: Str, size: Str, gender: Str) {
 pub fn singles(tab: BrowserTab) -> List<Text> { tab.texts(css("#singles .entry-number")) }
 
 // Each chain's entry numbers, such as "711 951".
-pub fn chains(tab: BrowserTab) -> List<Text> {
-  List.filled_by(tab.count(css("#chains > li")), i => {
-    tab.texts(css("#chains > li:nth-of-type({i + 1}) .entry-number")).join(" ")
+pub fn chains(tab: BrowserTab) -> List<Text> { rows_in(tab, "chains") }
+
+pub fn bridges(tab: BrowserTab) -> List<Text> { rows_in(tab, "bridges") }
+
+fn rows_in(tab: BrowserTab, list: Str) -> List<Text> {
+  List.filled_by(tab.count(css("#{list} > li")), i => {
+    tab.texts(css("#{list} > li:nth-of-type({i + 1}) .entry-number")).join(" ")
   })
 }

@@ -1,16 +1,18 @@
 // The right-hand page, which shows what answers the query.
 import ../book
+import ../rules/bridging
 import ../rules/catalog
 import ../rules/chain { Chain }
+import ../rules/gap { Gap }
 import ../rules/inches
 import ../rules/query { Pipe, Query }
 import ../rules/search
 import ../stock
-import ./assemblies { Assembly }
+import ./assemblies { Assembly, CutAssembly }
 import ./cards { Card }
 import ./jobs { Jobs }
 
-// The same two pipes, with nothing ruled out.
+// The same two pipes and gap, with nothing ruled out.
 live widened = Query { ..book.query, material: none, shape: none, is_van_only: false }
 live whole_book = search.answers(@widened, catalog.fittings, stock.van)
 
@@ -21,7 +23,16 @@ pub view AnswerList() {
     </h2>
     <p id="total" role="status">{book.answers.count().with_noun("answer", "answers")}</p>
   </header>
-  if book.query.wants_chains() { <Joins/> } else { <Gallery/> }
+  if book.query.gap_to_fill() is some(gap) {
+    <Fillings gap={gap}/>
+  } else {
+    if book.query.gap is not none {
+      <p id="gap-unused" class="preface">
+        "The gap needs both pipes fully described, so these answers don’t use it."
+      </p>
+    }
+    if book.query.wants_chains() { <Joins/> } else { <Gallery/> }
+  }
   if book.answers.count() == 0 { <WayOut/> }
 }
 
@@ -76,15 +87,57 @@ view Joins() {
   }
 }
 
-view RuledOut(what: Str) {
-  <p class="nothing aside">
-    "Your material, shape or stock rules out every {what} that joins them."
-  </p>
+view Fillings(gap: Gap) {
+  found = book.answers
+
+  <p class="preface">"Across a gap of {inches.from_sixteenths(gap)}."</p>
+  <h2 class="subhead">"Single pieces " <span>"{found.singles.size}"</span></h2>
+  <Assemblies id="singles" chains={found.singles}/>
+  if found.singles.is_empty() {
+    <NoneFills what="single piece" is_ruled_out={not @whole_book.singles.is_empty()}/>
+  }
+  <h2 class="subhead">"Short chains " <span>"{found.chains.size}"</span></h2>
+  <Assemblies id="chains" chains={found.chains}/>
+  if found.chains.is_empty() {
+    <NoneFills what="chain" is_ruled_out={not @whole_book.chains.is_empty()}/>
+  }
+  <h2 class="subhead">"Cut to length " <span>"{found.bridges.size}"</span></h2>
+  <ul id="bridges">
+    for i, bridge in found.bridges key i { <CutAssembly bridge={bridge}/> }
+  </ul>
+  if found.bridges.is_empty() { <NoBridge/> }
+}
+
+view NoneFills(what: Str, is_ruled_out: Bool) {
+  if is_ruled_out {
+    <RuledOut what={what} does="fills the gap"/>
+  } else {
+    <p class="nothing aside">"None of the usual {what}s fills the gap."</p>
+  }
+}
+
+view NoBridge() {
+  live least = bridging.least_gap(book.query, catalog.fittings, stock.van)
+
+  if @whole_book.bridges.is_empty() {
+    <p class="nothing aside">"No bridge fits."</p>
+  } else {
+    <RuledOut what="bridge" does="fills the gap"/>
+  }
+  if @least is some(needed) {
+    <p id="least-gap" class="preface">
+      "A bridge needs a gap of " <b>{inches.from_sixteenths(needed)}</b> " at the least."
+    </p>
+  }
+}
+
+view RuledOut(what: Str, does: Str = "joins them") {
+  <p class="nothing aside">"Your material, shape or stock rules out every {what} that {does}."</p>
 }
 
 view Assemblies(id: HtmlName, chains: [Chain]) {
   <ul id={id}>
-    for i, chain in chains key i { <Assembly chain={chain}/> }
+    for i, chain in chains key i { <Assembly chain={chain} gap={book.query.gap_to_fill()}/> }
   </ul>
 }
 

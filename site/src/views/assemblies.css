@@ -20,6 +20,7 @@
 
 .bill { flex: 2 1 18rem; }
 .overall { display: inline; font-size: 1.25rem; }
+.cut { color: var(--red); font-size: 1.25rem; font-weight: 700; }
 .gap, .ends, .caution, .proviso { font-size: 0.88rem; line-height: 1.3; }
 
 ol { counter-reset: piece; }
