@@ -121,6 +121,12 @@ fn runs(from: End, to: End, count: Int, rack: Rack) -> List<List<Piece>> {
   }
 
   firsts = rack.get(from.partner()) else return []
+
+  // Nearly all of the search is spent on the last piece, and this spares it a call for each.
+  if count == 1 {
+    return firsts.filter(only => only.outlet().mates(to)).map(only => [only])
+  }
+
   firsts.flat_map(first => runs(first.outlet(), to, count - 1, rack).map(rest => [first] + rest))
 }
 
