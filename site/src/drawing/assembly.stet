@@ -45,20 +45,20 @@ pub fn of_bridge(bridge: Bridge) -> Figure {
   pieces[at].fitting.body = min(bare, most_bare_tube)
   drawn = Chain.of(pieces) else panic("cutting a stub doesn't change its ends")
 
-  (tube, reach) = (pieces[at], reach_of(drawn))
+  (tube, reach) = (profile.of_tube(pieces[at].fitting), reach_of(drawn))
   near = F64(start_of(pieces, at))
-  far = near + F64(tube.fitting.length())
+  far = near + F64(pieces[at].fitting.length())
   var figure = of_chain(drawn)
+  figure.parts[at + 1].cutaway = engrave(tube, near, :straight)
   figure.dimensions = [
     dimensions.mark(near, far, "cut {inches.from_sixteenths(bridge.cut)}", reach, 0),
     dimensions.mark(0.0, F64(drawn.length()), inches.from_sixteenths(bridge.length()), reach, 1),
   ]
 
-  figure.frame.top -= dimensions.tier_height
-  figure.frame.height += dimensions.tier_height
+  figure.frame.top -= dimensions.stacked_room
+  figure.frame.height += dimensions.stacked_room
   if bare > most_bare_tube {
-    figure.tube_break =
-      jagged_slice((near + far) / 2.0, profile.widest(profile.of_piece(tube, true)))
+    figure.tube_break = jagged_slice((near + far) / 2.0, profile.widest(tube))
   }
 
   figure

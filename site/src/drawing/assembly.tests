@@ -117,3 +117,8 @@ test "every bridge between two ends is drawn in order, with true dimensions" {
     }
   }
 }
+
+test "a cut PVC tube is as narrow as the pipe, so that it stands out from its sockets" {
+  wall = of_bridge(bridge_of([801, 791, 801], 224)).parts[2].cutaway.wall
+  expect extent(wall, 1).0 == -6.72
+}

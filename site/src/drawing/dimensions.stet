@@ -5,9 +5,10 @@ import ./route { Point, Route, path }
 // How much a figure's frame has to grow to hold them.
 pub const room = 6.0
 
-// And how much more for each dimension that's stacked on another.
-pub const tier_height = 8.0
+// And how much more if one is stacked on another, with the larger figures that a phone needs.
+pub const stacked_room = 11.0
 
+const tier_height = 9.0
 const standoff = 3.5
 
 // An upright dimension's label is turned to read along it.

@@ -41,6 +41,13 @@ pub fn of_piece(piece: Piece, is_joined: Bool) -> List<Band> {
   if piece.is_flipped { flipped(bands) } else { bands }
 }
 
+// The bands of a stub that has been cut and joined. It's bare tube, with no collar.
+pub fn of_tube(stub: Fitting) -> List<Band> {
+  end = of_end(stub.first, false, true)
+  bare = Band { length: F64(stub.body), outside: level(shoulder(end)), inside: level(bore(stub.first)) }
+  end + [bare] + flipped(end)
+}
+
 // The bands of a short length of pipe, from its open end.
 pub fn of_pipe(end: End, is_joined: Bool) -> List<Band> {
   joint = of_end(end, true, is_joined)

@@ -42,3 +42,10 @@ ol li { position: relative; margin-top: 0.4rem; line-height: 1.3; counter-increm
 .proviso { margin-top: 0.4rem; }
 .caution { margin-top: 0.4rem; color: var(--red); font-style: italic; }
 .caution::before { content: "Caution. "; font-style: normal; font-weight: 600; }
+
+/* A bridge is longer than a chain, and is drawn smaller to fit, so its figures have to be larger. */
+.bridge { --measure-size: 4.4px; }
+
+@media (max-width: 30rem) {
+  .bridge { --measure-size: 6.2px; }
+}
