@@ -15,7 +15,7 @@ test "nothing runs off the side of a phone" {
   tab.resize(360, 740)
   for address in [
     "/", "/?wall=lead-half-female&reach=iron-one-male", "/?entry=404", "/?chapter=guide",
-    "/?chapter=van",
+    "/?chapter=van", "/?wall=lead-three_quarters-male&reach=pvc-one-female&gap=119.9375",
   ] {
     tab.visit(address)
     expect not tab.overflows_horizontally(css("html"))
@@ -72,6 +72,13 @@ test "each button that replaces the page it's on shows the new page's heading" {
 
 test "no run of clicks breaks the page" {
   set_time_limit(120s)
-  tab = open_tab(each("/?wall=lead-half-male&reach=pex", "/?entry=151", "/?chapter=van"))
+  tab = open_tab(
+    each(
+      "/?wall=lead-half-male&reach=pex",
+      "/?entry=151",
+      "/?chapter=van",
+      "/?wall=iron-half-male&reach=pex-half-male&gap=14",
+    )
+  )
   tab.run_random_steps(40)
 }

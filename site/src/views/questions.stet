@@ -7,15 +7,27 @@ import ../rules/ends { End, gauge }
 import ../rules/facets { Choice, Facet, Side }
 import ../rules/query { Pipe, Query }
 import ../stock
+import ./gap_field { GapField }
 import ./plate { Plate }
 
 pub view Questions() {
+  var refused_gap: Text? = none
+
+  fn start_over() {
+    @refused_gap = none
+    book.ask(Query {})
+  }
+
   <header class="running-head">
     <h2>"The two ends"</h2>
     <button class="small" aria-label="Swap the pipes" on.click={book.ask(book.query.swapped())}>
       <Icon name={icons.arrow_left_right}/>"Swap"
     </button>
-    <button class="small" disabled={book.query == Query {}} on.click={book.ask(Query {})}>
+    <button
+      class="small"
+      disabled={book.query == Query {} and @refused_gap is none}
+      on.click={start_over()}
+    >
       "Start over"
     </button>
   </header>
@@ -23,6 +35,7 @@ pub view Questions() {
     <PipeQuestions side={:wall} title="Out of the wall"/>
     <PipeQuestions side={:reach} title="To be reached"/>
   </div>
+  <GapField refused={edit @refused_gap}/>
   <div class="narrowing">
     <Options id="material" title="Material" facet={:material}/>
     <Options id="shape" title="Shape" facet={:shape}/>
