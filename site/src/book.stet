@@ -3,6 +3,7 @@ import router
 import ./rules/address { Address }
 import ./rules/catalog
 import ./rules/fitting { Fitting }
+import ./rules/gap { Gap }
 import ./rules/query { Query }
 import ./rules/search
 import ./stock
@@ -32,6 +33,14 @@ pub fn ask(next: Query) {
   to = address.write(next)
   router.step("?wall={to.wall}&reach={to.reach}&only={to.only}&gap={to.gap}")
   Window.scroll("answers", 0, 0)
+}
+
+// A gap may be given by the press that leaves its field. Unless it changes the answers, the
+// right-hand page has to stay still for that press to land.
+pub fn give_gap(gap: Gap?) {
+  next = Query { ..@query, gap }
+  if next.gap_to_fill() != @query.gap_to_fill() { return ask(next) }
+  router.step(router.with_current_query("?gap={address.write(next).gap}"))
 }
 
 // On a narrow screen the answers are below the questions, and `ask` leaves the reader where he is,

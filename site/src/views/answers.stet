@@ -25,13 +25,10 @@ pub view AnswerList() {
   </header>
   if book.query.gap_to_fill() is some(gap) {
     <Fillings gap={gap}/>
+  } else if book.query.wants_chains() {
+    <Joins/>
   } else {
-    if book.query.gap is not none {
-      <p id="gap-unused" class="preface">
-        "The gap needs both pipes fully described, so these answers don’t use it."
-      </p>
-    }
-    if book.query.wants_chains() { <Joins/> } else { <Gallery/> }
+    <Gallery/>
   }
   if book.answers.count() == 0 { <WayOut/> }
 }

@@ -1,7 +1,6 @@
 // The field for the gap between the two pipes.
 import ../book
 import ../rules/gap
-import ../rules/query { Query }
 
 // Text that isn't a gap stays in the field, as `refused`, so that it can be corrected. The gap is
 // read at Enter or on leaving the field, or else 6.3 would pass through 6 as it's typed.
@@ -18,7 +17,7 @@ pub view GapField(edit refused: Text?) {
   fn enter(typed: Str) {
     measured = gap.read(typed)
     @refused = if measured is none and not typed.is_blank() { typed } else { none }
-    if @refused is none and measured != @given { book.ask(Query { ..book.query, gap: measured }) }
+    if @refused is none and measured != @given { book.give_gap(measured) }
   }
 
   <div class="gap-field">
@@ -40,7 +39,7 @@ pub view GapField(edit refused: Text?) {
       if @refused is not none {
         "Not taken. Give whole sixteenths, from 1/16 to 120 in."
       } else if @given is not none and book.query.gap_to_fill() is none {
-        "Kept, but not used until both pipes are fully described."
+        "Not used yet. The gap needs both pipes fully described."
       } else {
         "Between the pipes’ ends, such as 14 3/8 or 14.375."
       }

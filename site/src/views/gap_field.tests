@@ -87,8 +87,7 @@ test "a gap is kept, and isn't used, while a pipe isn't fully described" {
   choose(tab, "gender-wall", "Any")
   expect (singles(tab), chains(tab), tab.texts(css(".gap"))) == usual and bridges(tab).is_empty()
   expect tab.value("The gap") == "14" and tab.texts(css("#gender-wall .count"))[1] == "5"
-  expect tab.is_visible("The gap needs both pipes fully described, so these answers don’t use it.")
-  expect tab.is_visible("Kept, but not used until both pipes are fully described.")
+  expect tab.is_visible("Not used yet. The gap needs both pipes fully described.")
   choose(tab, "gender-wall", "Male")
   expect answers(tab) == bridged and not tab.screen().contains("fully described")
 }
@@ -106,4 +105,19 @@ test "a press on a choice takes the gap that was just typed, and the choice too"
   wait(1s)
   expect tab.texts(css("#material .chosen .choice")) == ["Copper"]
   expect bridges(tab).size == cuts and tab.value("The gap") == typed
+}
+
+test "a gap that isn't used yet doesn't move the right-hand page from under a press" {
+  set_time_limit(120s)
+  tab = open_tab(each("/", "/?chapter=van"))
+  tab.resize(1280, 900)
+  tab.type("The gap", "0.5")
+  tab.click(if tab.address() == "/" { "511 Compression connector" } else { "101 Banded coupling" })
+  expect tab.count(css("#entry-title")) == 1
+  tab.click("Close")
+  expect tab.value("The gap") == "1/2"
+  tab.back()
+  tab.back()
+  tab.back()
+  expect tab.value("The gap") == ""
 }
