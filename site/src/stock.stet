@@ -6,8 +6,8 @@ import ./rules/van { Van }
 
 // The everyday ½ in and ¾ in fittings for iron, copper and PEX, and a few for surprises.
 const starter_kit = [
-  102, 103, 123, 132, 152, 212, 213, 233, 253, 302, 303, 312, 313, 323, 342, 363, 365, 372, 373, 402, 403,
-  512, 621, 642, 711, 712, 831, 871, 901, 911, 912, 941, 943, 951, 961,
+  102, 103, 123, 132, 152, 212, 213, 233, 253, 302, 303, 312, 313, 323, 342, 363, 365, 372, 373,
+  402, 403, 512, 621, 642, 711, 712, 831, 871, 901, 911, 912, 941, 943, 951, 961,
 ]
 
 // The first edition kept the van here. It stands in until there's one in `saved`.

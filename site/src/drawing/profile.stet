@@ -44,7 +44,12 @@ pub fn of_piece(piece: Piece, is_joined: Bool) -> List<Band> {
 // The bands of a stub that has been cut and joined. It's bare tube, with no collar.
 pub fn of_tube(stub: Fitting) -> List<Band> {
   end = of_end(stub.first, false, true)
-  bare = Band { length: F64(stub.body), outside: level(shoulder(end)), inside: level(bore(stub.first)) }
+  bare = Band {
+    length: F64(stub.body),
+    outside: level(shoulder(end)),
+    inside: level(bore(stub.first)),
+  }
+
   end + [bare] + flipped(end)
 }
 

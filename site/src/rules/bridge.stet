@@ -1,6 +1,7 @@
 // A bridge is a chain with a stub in it, which is cut long so that the whole fills a gap.
 import ./chain { Chain }
 import ./fitting { Fitting }
+import ./promises { span, span_as_cut }
 
 // The chain has the stub as it's printed in the book. `cut` is the length of the whole tube that
 // takes its place, in sixteenths of an inch, with what goes into its joints.
@@ -11,6 +12,10 @@ pub type Bridge { pub readonly chain: Chain, pub readonly stub_at: Int, pub read
 // Returns none if the stub would have to be cut shorter than its entry.
 pub fn Bridge.of(chain: Chain, stub_at: Int, gap: Int) -> Bridge? {
   require 0 <= stub_at < chain.pieces.size
+  claim (result is not none) == (span(chain.pieces) <= gap)
+  claim if result is some(made) {
+    made.chain == chain and made.stub_at == stub_at and span_as_cut(made) == gap
+  }
 
   spare = gap - chain.gap()
   if spare < 0 { return none }
@@ -20,11 +25,14 @@ pub fn Bridge.of(chain: Chain, stub_at: Int, gap: Int) -> Bridge? {
 pub fn Bridge.stub(self) -> Fitting { @chain.pieces[@stub_at].fitting }
 
 // The length from tip to tip, once the stub is cut.
-pub fn Bridge.length(self) -> Int { @chain.length() - @stub().length() + @cut }
+pub fn Bridge.length(self) -> Int {
+  claim result == @chain.inlet().depth() + span_as_cut(self) + @chain.outlet().depth()
 
-// How far apart the two pipes have to end, once the stub is cut.
-pub fn Bridge.gap(self) -> Int { @chain.gap() - @stub().length() + @cut }
+  @chain.length() - @stub().length() + @cut
+}
 
 pub fn Bridge.reversed(self) -> Bridge {
+  claim result.chain == @chain.reversed() and result.cut == @cut and result.stub() == @stub()
+
   Bridge { chain: @chain.reversed(), stub_at: @chain.pieces.size - 1 - @stub_at, cut: @cut }
 }

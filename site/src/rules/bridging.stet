@@ -3,43 +3,150 @@ import ./bridge { Bridge }
 import ./chain { Chain }
 import ./ends { End }
 import ./fitting { Fitting, Piece }
-import ./gap { Gap }
+import ./gap { Gap, longest }
+import ./promises {
+  bends, chokes, does_the_job, end_for_end, has_a_gap, is_as_good, is_bridge, is_described,
+  is_laid_alike, is_tube, joints_mate, risks_corrosion, span, span_as_cut, suits_the_pipes,
+}
 import ./query { Query }
 import ./search { both_ways_round, spelling }
 import ./van { Van }
 
+part bridging_lemmas
+
 const most_other_pieces = 4
 
 // The pieces that may stand beside a stub, by the end that they have toward the wall.
-type Rack = Map<End, List<Piece>>
+type Rack { by_inlet: Map<End, List<Piece>> }
+  claim every end, pieces in @by_inlet {
+    every piece in pieces { piece.inlet() == end }
+  }
 
 // As with chains, the search always starts from the same one of the two pipes.
 pub fn bridges(query: Query, catalog: [Fitting], van: Van) -> List<Bridge> {
+  claim has_a_gap(query) or result.is_empty()
+  claim every bridge in result {
+    is_bridge(bridge.chain.pieces, bridge.stub_at, query, catalog, van)
+  }
+
+  claim every bridge in result { span_as_cut(bridge) == (query.gap else 0) }
+
   if not query.is_backward() { return search(query, catalog, van) }
-  search(query.swapped(), catalog, van).map(bridge => bridge.reversed())
+  found = search(query.swapped(), catalog, van)
+  prove every bridge in found {
+    turned = bridge.reversed()
+    is_bridge(turned.chain.pieces, turned.stub_at, query, catalog, van)
+      and span_as_cut(turned) == span_as_cut(bridge)
+  } by {
+    the_reverse_is_a_bridge(bridge, query, catalog, van)
+  }
+
+  found.map(bridge => bridge.reversed())
 }
 
-// The least gap that any allowed bridge would fit, whatever gap was asked for. It's none if the
-// query allows no bridge at all.
+// The least gap that an allowed bridge would fit, whatever gap was asked for. It's none if no
+// bridge would fit even the longest.
 pub fn least_gap(query: Query, catalog: [Fitting], van: Van) -> Int? {
-  rack = rack_for(query, catalog, van)
-  var gaps = List<Int>()
-  for stub in stubs_for(query, catalog, van) {
-    for others in 0..most_other_pieces + 1 {
-      for before in 0..others + 1 {
-        chains = chains_round(stub, before, others - before, rack, query, van)
-        gaps.append(chains.map(chain => chain.gap()))
+  claim if result is some(least) {
+    any bridge: Bridge {
+      is_bridge(bridge.chain.pieces, bridge.stub_at, query, catalog, van)
+        and span(bridge.chain.pieces) == least
+    }
+  }
+
+  claim every row: List<Piece> {
+    every at in 0..row.size {
+      if has_a_gap(query) and is_bridge(row, at, query, catalog, van) and span(row) <= longest {
+        result is some(least) and least <= span(row)
       }
     }
   }
 
-  gaps.min()
+  rack = rack_for(query, catalog, van)
+  stubs = stubs_for(query, catalog, van)
+  var found = List<Bridge>()
+  for done, stub in stubs {
+    invariant are_bridges(found, longest, query, catalog, van)
+    invariant every row: List<Piece> {
+      every at in 0..row.size {
+        if fits(row, at, longest, query, catalog, van) and stubs[..done].has(row[at].fitting) {
+          any bridge in found { span(bridge.chain.pieces) == span(row) }
+        }
+      }
+    }
+
+    more = all_on(stub, rack, query, van)
+    proof what_is_built_is_a_bridge(more, stub, longest, rack, query, catalog, van)
+    prove every row: List<Piece> {
+      every at in 0..row.size {
+        if fits(row, at, longest, query, catalog, van) and row[at].fitting == stub {
+          any bridge in more { span(bridge.chain.pieces) == span(row) }
+        }
+      }
+    } by {
+      if fits(row, at, longest, query, catalog, van) {
+        a_bridge_is_tried(row, at, rack, query, catalog, van)
+      }
+    }
+
+    found.append(more)
+  }
+
+  found.map(bridge => bridge.chain.gap()).min()
 }
 
 fn search(query: Query, catalog: [Fitting], van: Van) -> List<Bridge> {
+  claim has_a_gap(query) or result.is_empty()
+  claim every bridge in result {
+    is_bridge(bridge.chain.pieces, bridge.stub_at, query, catalog, van)
+  }
+
+  claim every bridge in result { span_as_cut(bridge) == (query.gap else 0) }
+  claim every row: List<Piece> {
+    every at in 0..row.size {
+      if has_a_gap(query)
+          and is_bridge(row, at, query, catalog, van)
+          and span(row) <= (query.gap else 0) {
+        holds_the_best(result, row[at].fitting, row)
+      }
+    }
+  }
+
   gap = query.gap_to_fill() else return []
   rack = rack_for(query, catalog, van)
-  var found = stubs_for(query, catalog, van).flat_map(stub => best_on(stub, gap, rack, query, van))
+  stubs = stubs_for(query, catalog, van)
+  var found = List<Bridge>()
+  for done, stub in stubs {
+    invariant are_bridges(found, gap, query, catalog, van)
+    invariant every bridge in found { is_the_best(bridge, gap, query, catalog, van) }
+    invariant every row: List<Piece> {
+      every at in 0..row.size {
+        if fits(row, at, gap, query, catalog, van) and stubs[..done].has(row[at].fitting) {
+          any bridge in found { bridge.stub() == row[at].fitting }
+        }
+      }
+    }
+
+    best = best_on(stub, gap, rack, query, van)
+    proof what_is_built_is_a_bridge(best, stub, gap, rack, query, catalog, van)
+    prove every row: List<Piece> {
+      every at in 0..row.size {
+        if fits(row, at, gap, query, catalog, van) and row[at].fitting == stub {
+          best.size > 0
+            and best[0].stub() == stub
+            and every bridge in best { is_as_good(bridge.chain.pieces, row) }
+        }
+      }
+    } by {
+      if fits(row, at, gap, query, catalog, van) {
+        a_bridge_is_tried(row, at, rack, query, catalog, van)
+      }
+    }
+
+    prove every bridge in best { is_the_best(bridge, gap, query, catalog, van) }
+    found.append(best)
+  }
+
   found.sort_by(place)
   found
 }
@@ -52,42 +159,115 @@ fn is_usable(fitting: Fitting, query: Query, van: Van) -> Bool {
 }
 
 fn stubs_for(query: Query, catalog: [Fitting], van: Van) -> List<Fitting> {
-  larger = max(query.wall.size?.eighths else 0, query.reach.size?.eighths else 0)
+  claim every stub: Fitting { result.has(stub) == is_stub_for(stub, query, catalog, van) }
+
+  (some(wall), some(reach)) = (query.wall.size, query.reach.size) else return []
   catalog.filter(fitting => {
-    fitting.is_stub() and fitting.first.size.eighths <= larger and is_usable(fitting, query, van)
+    fitting.is_stub()
+      and fitting.first == fitting.second
+      and fitting.first.size.eighths <= max(wall.eighths, reach.eighths)
+      and is_usable(fitting, query, van)
   })
 }
 
 fn rack_for(query: Query, catalog: [Fitting], van: Van) -> Rack {
+  claim is_rack_for(result, query, catalog, van)
+
   others = catalog.filter(fitting => not fitting.is_stub() and is_usable(fitting, query, van))
-  var rack = Rack()
-  for piece in both_ways_round(others) { rack.get_or_insert(piece.inlet(), []).push(piece) }
-  rack
+  var by_inlet = Map<End, List<Piece>>()
+  pieces = both_ways_round(others)
+  for done, piece in pieces {
+    invariant every end, held in by_inlet {
+      every other in held { other.inlet() == end and pieces.has(other) }
+    }
+
+    invariant every other in pieces[..done] {
+      by_inlet.get(other.inlet()) is some(held) and held.has(other)
+    }
+
+    by_inlet.get_or_insert(piece.inlet(), []).push(piece)
+  }
+
+  prove every piece: Piece {
+    if is_spare(piece.fitting, query, catalog, van) { pieces.has(as_racked(piece)) }
+  }
+
+  Rack { by_inlet }
+}
+
+fn all_on(stub: Fitting, rack: Rack, query: Query, van: Van) -> List<Bridge> {
+  claim are_built(result, stub, longest, rack, query, van)
+  claim has_every_row(result, 5, stub, longest, rack, query, van)
+
+  var found = List<Bridge>()
+  for others in 0..most_other_pieces + 1 {
+    invariant are_built(found, stub, longest, rack, query, van)
+    invariant has_every_row(found, others, stub, longest, rack, query, van)
+
+    found.append(bridges_with(others, stub, longest, rack, query, van))
+  }
+
+  found
 }
 
 fn best_on(stub: Fitting, gap: Gap, rack: Rack, query: Query, van: Van) -> List<Bridge> {
-  var found = List<Bridge>()
-  for others in 0..most_other_pieces + 1 {
-    for before in 0..others + 1 {
-      chains = chains_round(stub, before, others - before, rack, query, van)
-      found.append(chains.filter_map(chain => Bridge.of(chain, before, gap)))
-    }
-
-    // More pieces could only be worse than a bridge that has no warning.
-    if found.any(
-      bridge => not bridge.chain.has_corrosion_warning() and not bridge.chain.is_choked()
-    ) {
-      break
+  claim are_built(result, stub, gap, rack, query, van)
+  claim every row: List<Piece> {
+    every at in 0..row.size {
+      if is_built(row, at, stub, rack, query, van) and span(row) <= gap {
+        result.size > 0 and every bridge in result { is_as_good(bridge.chain.pieces, row) }
+      }
     }
   }
 
-  best = found.map(merit).min() else return []
-  ties = found.filter(bridge => merit(bridge) == best)
-  once_each(ties)
+  once_each(best_of(contenders(stub, gap, rack, query, van)))
+}
+
+// The bridges on a stub, from the fewest pieces up. Once one has no warning, more could only be
+// worse.
+fn contenders(stub: Fitting, gap: Gap, rack: Rack, query: Query, van: Van) -> List<Bridge> {
+  claim are_built(result, stub, gap, rack, query, van)
+  claim every row: List<Piece> {
+    every at in 0..row.size {
+      if is_built(row, at, stub, rack, query, van) and span(row) <= gap {
+        any bridge in result { is_as_good(bridge.chain.pieces, row) }
+      }
+    }
+  }
+
+  var found = List<Bridge>()
+  for others in 0..most_other_pieces + 1 {
+    invariant are_built(found, stub, gap, rack, query, van)
+    invariant has_every_row(found, others, stub, gap, rack, query, van)
+    invariant every bridge in found { bridge.chain.pieces.size <= others }
+
+    if found.any(has_no_warning) { break }
+    found.append(bridges_with(others, stub, gap, rack, query, van))
+  }
+
+  found
+}
+
+fn has_no_warning(bridge: Bridge) -> Bool {
+  not bridge.chain.has_corrosion_warning() and not bridge.chain.is_choked()
+}
+
+fn best_of(bridges: [Bridge]) -> List<Bridge> {
+  claim result.is_empty() == bridges.is_empty()
+  claim every best in result { bridges.has(best) }
+  claim every best in result {
+    every other in bridges { is_as_good(best.chain.pieces, other.chain.pieces) }
+  }
+
+  least = bridges.map(merit).min() else return []
+  bridges.filter(bridge => merit(bridge) == least)
 }
 
 // Between like pipes a bridge is found both ways round, and that's one answer.
 fn once_each(bridges: [Bridge]) -> List<Bridge> {
+  claim result.is_empty() == bridges.is_empty()
+  claim every bridge in result { bridges.has(bridge) }
+
   var kept = List<Bridge>()
   for bridge in bridges {
     turned = spelling(bridge.chain.reversed())
@@ -97,43 +277,162 @@ fn once_each(bridges: [Bridge]) -> List<Bridge> {
   kept
 }
 
-// Every allowed chain that has the stub, uncut, with so many pieces before it and after it.
-fn chains_round(
+// Every allowed bridge across the gap that has this stub, and just so many other pieces.
+fn bridges_with(
+  others: Int,
+  stub: Fitting,
+  gap: Gap,
+  rack: Rack,
+  query: Query,
+  van: Van,
+) -> List<Bridge> {
+  require 0 <= others <= most_other_pieces
+  claim are_built(result, stub, gap, rack, query, van)
+  claim every bridge in result { bridge.chain.pieces.size == others + 1 }
+  claim every row: List<Piece> {
+    every at in 0..row.size {
+      if row.size == others + 1 and is_built(row, at, stub, rack, query, van) and span(row) <= gap {
+        any bridge in result { bridge.chain.pieces == row }
+      }
+    }
+  }
+
+  var found = List<Bridge>()
+  for before in 0..others + 1 {
+    invariant are_built(found, stub, gap, rack, query, van)
+    invariant every bridge in found { bridge.chain.pieces.size == others + 1 }
+    invariant every row: List<Piece> {
+      every at in 0..before {
+        if row.size == others + 1
+            and is_built(row, at, stub, rack, query, van)
+            and span(row) <= gap {
+          any bridge in found { bridge.chain.pieces == row }
+        }
+      }
+    }
+
+    rows = rows_round(stub, before, others - before, rack, query)
+    found.append(rows.filter_map(row => listing(row, before, gap, query, van)))
+  }
+
+  found
+}
+
+// The bridge that these pieces make, if it answers the query and fits the gap.
+fn listing(row: [Piece], stub_at: Int, gap: Gap, query: Query, van: Van) -> Bridge? {
+  require 0 <= stub_at < row.size
+  claim (result is not none)
+    == (joints_mate(row) and does_the_job(row, query, van) and span(row) <= gap)
+  claim if result is some(bridge) {
+    bridge.chain.pieces == row and bridge.stub_at == stub_at and span_as_cut(bridge) == gap
+  }
+
+  chain = try Chain.of(row)
+  if query.accepts(chain, van) { Bridge.of(chain, stub_at, gap) } else { none }
+}
+
+// Every row between the pipes that has the stub, with so many pieces before it and after it.
+fn rows_round(
   stub: Fitting,
   before: Int,
   after: Int,
   rack: Rack,
   query: Query,
-  van: Van,
-) -> List<Chain> {
+) -> List<List<Piece>> {
+  require before >= 0 and after >= 0
+  claim result.is_empty() or (is_described(query.wall) and is_described(query.reach))
+  claim every row in result {
+    row.size == before + 1 + after and stands_round(row, before, stub, rack)
+  }
+
+  claim every row: List<Piece> {
+    if query.wall.end() is some(wall)
+        and query.reach.end() is some(reach)
+        and row.size == before + 1 + after
+        and stands_round(row, before, stub, rack)
+        and links(wall, row, reach) {
+      result.has(row)
+    }
+  }
+
   (some(wall), some(reach)) = (query.wall.end(), query.reach.end()) else return []
   tails = runs(stub.second, reach, after, rack)
+  prove every row: List<Piece> {
+    if row.size == before + 1 + after
+        and stands_round(row, before, stub, rack)
+        and links(wall, row, reach) {
+      is_run(row[before + 1..], stub.second, reach, rack)
+        and is_run(row[..before], wall, stub.first, rack)
+        and row == row[..before] + [Piece { fitting: stub }] + row[before + 1..]
+    }
+  }
+
   if tails.is_empty() { return [] }
   heads = runs(wall, stub.first, before, rack)
-  rows = heads.flat_map(head => tails.map(tail => head + [Piece { fitting: stub }] + tail))
-  rows.filter_map(row => Chain.of(row)).filter(chain => query.accepts(chain, van))
+  heads.flat_map(head => tails.map(tail => head + [Piece { fitting: stub }] + tail))
 }
 
 // Every row of `count` pieces from the rack that joins one open end to another.
 fn runs(from: End, to: End, count: Int, rack: Rack) -> List<List<Piece>> {
+  require count >= 0
+  claim every row in result {
+    row.size == count and every piece in row { is_racked(piece, rack) }
+  }
+
+  claim every row: List<Piece> {
+    if row.size == count and is_run(row, from, to, rack) { result.has(row) }
+  }
+
   if count == 0 {
     return if from.mates(to) { [[]] } else { [] }
   }
 
-  firsts = rack.get(from.partner()) else return []
+  firsts = rack.by_inlet.get(from.partner()) else return []
 
   // Nearly all of the search is spent on the last piece, and this spares it a call for each.
   if count == 1 {
     return firsts.filter(only => only.outlet().mates(to)).map(only => [only])
   }
 
-  firsts.flat_map(first => runs(first.outlet(), to, count - 1, rack).map(rest => [first] + rest))
+  prove every row: List<Piece> {
+    if row.size == count and is_run(row, from, to, rack) {
+      firsts.has(row[0])
+        and is_run(row[1..], row[0].outlet(), to, rack)
+        and row == [row[0]] + row[1..]
+    }
+  }
+
+  var rows = List<List<Piece>>()
+  for done, first in firsts {
+    invariant every row in rows {
+      row.size == count and every piece in row { is_racked(piece, rack) }
+    }
+
+    invariant every row: List<Piece> {
+      if row.size == count and is_run(row, from, to, rack) and firsts[..done].has(row[0]) {
+        rows.has(row)
+      }
+    }
+
+    rests = runs(first.outlet(), to, count - 1, rack)
+    more = rests.map(rest => [first] + rest)
+    prove every row: List<Piece> {
+      if row.size == count and is_run(row, from, to, rack) and row[0] == first {
+        rests.has(row[1..]) and more.has(row)
+      }
+    }
+
+    rows.append(more)
+  }
+
+  rows
 }
 
-// On one stub, the least of these is the best bridge.
+// On one stub, the least of these is the best bridge. The less of the gap that a chain fills by
+// itself, the longer its cut.
 fn merit(bridge: Bridge) -> (Bool, Bool, Int, Int) {
   chain = bridge.chain
-  (chain.has_corrosion_warning(), chain.is_choked(), chain.pieces.size, -bridge.cut)
+  (chain.has_corrosion_warning(), chain.is_choked(), chain.pieces.size, chain.gap())
 }
 
 fn place(bridge: Bridge) -> (Bool, Bool, Int, Int) {

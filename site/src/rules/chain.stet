@@ -1,7 +1,7 @@
 // A chain is one piece, or a few that are joined end to end, in order from the wall.
 import ./ends { End }
 import ./fitting { Fitting, Piece }
-import ./promises { chokes, corrodes, is_no_worse, may_corrode_a_pipe, risks_corrosion }
+import ./promises { chokes, corrodes, is_no_worse, may_corrode_a_pipe, risks_corrosion, span }
 
 // Only this file can make a Chain, so no other code can show one that has a bad joint.
 pub type Chain { pub readonly pieces: List<Piece> }
@@ -48,7 +48,11 @@ pub proof fn reversing_twice_changes_nothing(chain: Chain) {
 }
 
 // How far apart the two pipes have to end, in sixteenths of an inch along the center line.
-pub fn Chain.gap(self) -> Int { @length() - @inlet().depth() - @outlet().depth() }
+pub fn Chain.gap(self) -> Int {
+  claim result == span(@pieces)
+
+  @length() - @inlet().depth() - @outlet().depth()
+}
 
 // The length from tip to tip, in sixteenths of an inch along the center line. At each joint one
 // end is inside the other, so that depth counts only once.

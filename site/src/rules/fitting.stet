@@ -11,7 +11,9 @@ pub fn Fitting.length(self) -> Int { @first.depth() + @body + @second.depth() }
 pub fn Fitting.has_end(self, end: End) -> Bool { @first == end or @second == end }
 
 // A stub is plain tube, which can be cut to any length.
-pub fn Fitting.is_stub(self) -> Bool { @pattern is :copper_stub | :pvc_stub | :cpvc_stub | :pex_stub }
+pub fn Fitting.is_stub(self) -> Bool {
+  @pattern is :copper_stub | :pvc_stub | :cpvc_stub | :pex_stub
+}
 
 // A piece's inlet faces the wall. That's the fitting's first end, unless it's flipped.
 pub data Piece { fitting: Fitting, is_flipped: Bool = false }

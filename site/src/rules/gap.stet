@@ -1,8 +1,10 @@
 // The gap is the straight distance between the two pipes' ends.
 import ./inches
 
+pub const longest = 120 * 16
+
 // In sixteenths of an inch, from 1/16 to 120 in.
-pub type Gap = Int where 1 <= it <= 120 * 16
+pub type Gap = Int where 1 <= it <= longest
 
 // Reads a gap as it's typed in inches: 14, 14 3/8, 3/8 or 14.375, with or without "in". Nothing is
 // rounded, so this is none unless it's a whole number of sixteenths.

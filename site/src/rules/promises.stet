@@ -1,5 +1,6 @@
 // What the book promises of its answers, spelled out for the claims. None of this runs. It calls
 // none of the code that picks the answers, and mustn't, or one slip could change both.
+import ./bridge { Bridge }
 import ./chain { Chain }
 import ./ends { End }
 import ./fitting { Fitting, Piece }
@@ -195,4 +196,65 @@ pub spec fn prefers_pairs(chains: [Chain]) -> Bool {
       }
     }
   }
+}
+
+// A gap is given, and both pipes are fully described.
+pub spec fn has_a_gap(query: Query) -> Bool {
+  query.gap is not none and is_described(query.wall) and is_described(query.reach)
+}
+
+pub spec fn is_described(pipe: Pipe) -> Bool {
+  pipe.kind is not none and pipe.size is not none and pipe.gender is not none
+}
+
+pub spec fn is_tube(fitting: Fitting) -> Bool {
+  fitting.pattern is :copper_stub | :pvc_stub | :cpvc_stub | :pex_stub
+}
+
+// How far apart the row holds the two pipes' ends: its bodies, and the joints between them.
+pub spec fn span(row: [Piece]) -> Int {
+  if row.size == 0 { return 0 }
+  row.sum(piece => piece.fitting.body + piece.outlet().depth()) - row[row.size - 1].outlet().depth()
+}
+
+// It's straight, has no stub, and is within 1/8 in of the gap.
+pub spec fn nearly_fills(row: [Piece], gap: Int) -> Bool {
+  not bends(row)
+    and (every piece in row { not is_tube(piece.fitting) })
+    and gap - 2 <= span(row) <= gap + 2
+}
+
+// The gap that it fills once a tube of the length to cut has taken its stub's place.
+pub spec fn span_as_cut(bridge: Bridge) -> Int {
+  row = bridge.chain.pieces
+  span(row) - row[bridge.stub_at].fitting.length() + bridge.cut
+}
+
+// The row is an allowed bridge, whose one stub is `at` that place. It fits any gap from its span
+// up.
+pub spec fn is_bridge(row: [Piece], at: Int, query: Query, catalog: [Fitting], van: Van) -> Bool {
+  0 <= at < row.size <= 5
+    and is_from(row, catalog)
+    and joints_mate(row)
+    and does_the_job(row, query, van)
+    and not bends(row)
+    and (every i in 0..row.size { is_tube(row[i].fitting) == (i == at) })
+    and suits_the_pipes(row[at].fitting, query)
+}
+
+// The stub has like ends, and is no larger than the larger pipe.
+pub spec fn suits_the_pipes(stub: Fitting, query: Query) -> Bool {
+  stub.first == stub.second
+    and query.wall.size is some(wall)
+    and query.reach.size is some(reach)
+    and (stub.first.size.eighths <= wall.eighths or stub.first.size.eighths <= reach.eighths)
+}
+
+// No corrosion warning, then no choke, then fewer pieces, then the longer cut. On one stub and in
+// one gap, the longer cut is in the row that spans less by itself.
+pub spec fn is_as_good(listed: [Piece], row: [Piece]) -> Bool {
+  if risks_corrosion(listed) != risks_corrosion(row) { return risks_corrosion(row) }
+  if chokes(listed) != chokes(row) { return chokes(row) }
+  if listed.size != row.size { return listed.size < row.size }
+  span(listed) <= span(row)
 }

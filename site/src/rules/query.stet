@@ -5,7 +5,7 @@ import ./ends { End, Gender, Kind, Nominal }
 import ./fitting { Fitting, Piece }
 import ./gap { Gap }
 import ./patterns { Material, Shape }
-import ./promises { does_the_job }
+import ./promises { does_the_job, has_a_gap }
 import ./van { Van }
 
 // As much as is known of a pipe's own end. A fitting needs the opposite gender to go on it.
@@ -69,6 +69,8 @@ pub fn Query.wants_chains(self) -> Bool {
 
 // A gap is kept while a pipe's description is unfinished, but it isn't used.
 pub fn Query.gap_to_fill(self) -> Gap? {
+  claim result == if has_a_gap(self) { @gap } else { none }
+
   if @wall.end() is none or @reach.end() is none { none } else { @gap }
 }
 

@@ -8,6 +8,7 @@ import ./promises {
   calls_for_chains, does_as_well, does_the_job, drawbacks, end_for_end, has_ends, has_the_shape,
   is_aboard, is_from, is_good_chain, is_laid_alike, is_needless, is_no_worse, is_worth_making,
   joints_mate, prefers_pairs, risks_corrosion, spans_the_pipes, stands_for, will_do, without,
+  has_a_gap, nearly_fills, is_bridge, is_as_good, span, span_as_cut,
 }
 import ./query { Query, a_swap_accepts_the_reverse }
 import ./van { Van }
@@ -32,17 +33,41 @@ pub fn Answers.reversed(self) -> Answers {
 
 // A gap thins out the pieces and chains that the job would otherwise have, and adds the bridges.
 pub fn answers(query: Query, catalog: [Fitting], van: Van) -> Answers {
+  claim every chain in result.singles { query.accepts(chain, van) and chain.pieces.size == 1 }
+  claim every chain in result.chains { query.accepts(chain, van) and 2 <= chain.pieces.size <= 3 }
+  claim every chain in result.singles { is_from(chain.pieces, catalog) }
+  claim every chain in result.chains { is_from(chain.pieces, catalog) }
+  claim every fitting in catalog {
+    if not has_a_gap(query) and will_do(fitting, query, van) {
+      any one in result.singles { one.pieces[0].fitting == fitting }
+    }
+  }
+
+  // No chain is listed that shouldn't be.
+  claim calls_for_chains(query) or result.chains.is_empty()
+  claim every chain in result.chains { is_worth_making(chain.pieces, query) }
+  claim prefers_pairs(result.chains)
+  claim has_a_gap(query) or result.bridges.is_empty()
+
   found = at_any_distance(Query { ..query, gap: none }, catalog, van)
   gap = query.gap_to_fill() else return found
   Answers {
-    singles: found.singles.filter(chain => fills(chain, gap)),
-    chains: found.chains.filter(chain => fills(chain, gap)),
+    singles: those_that_fill(gap, found.singles),
+    chains: those_that_fill(gap, found.chains),
     bridges: bridges(query, catalog, van),
   }
 }
 
+fn those_that_fill(gap: Int, chains: [Chain]) -> List<Chain> {
+  claim result == chains.filter(chain => nearly_fills(chain.pieces, gap))
+
+  chains.filter(chain => fills(chain, gap))
+}
+
 // A chain that has a stub is left to the bridges, which cut it to fit.
 fn fills(chain: Chain, gap: Int) -> Bool {
+  claim result == nearly_fills(chain.pieces, gap)
+
   chain.elbows() == 0
     and not chain.pieces.any(piece => piece.fitting.is_stub())
     and (chain.gap() - gap).abs() <= gap_tolerance
@@ -64,7 +89,7 @@ fn at_any_distance(query: Query, catalog: [Fitting], van: Van) -> Answers {
   // No chain is listed that shouldn't be.
   claim calls_for_chains(query) or result.chains.is_empty()
   claim every chain in result.chains { is_worth_making(chain.pieces, query) }
-  claim prefers_pairs(result.chains)
+  claim prefers_pairs(result.chains) and result.bridges.is_empty()
 
   if not query.is_backward() { return search(query, catalog, van) }
   found = search(query.swapped(), catalog, van)
@@ -95,15 +120,37 @@ fn at_any_distance(query: Query, catalog: [Fitting], van: Van) -> Answers {
 pub proof fn swapping_reverses_the_answers(query: Query, catalog: [Fitting], van: Van) {
   claim answers(query.swapped(), catalog, van) == answers(query, catalog, van).reversed()
 
+  usual = Query { ..query, gap: none }
+  prove usual.swapped() == Query { ..query.swapped(), gap: none }
+  swapping_reverses_them_at_any_distance(usual, catalog, van)
+  if query.gap_to_fill() is some(gap) {
+    found = at_any_distance(usual, catalog, van)
+    turned = at_any_distance(usual.swapped(), catalog, van)
+    thinning_ignores_the_way_round(found.singles, turned.singles, gap)
+    thinning_ignores_the_way_round(found.chains, turned.chains, gap)
+    bridging.swapping_reverses_the_bridges(query, catalog, van)
+    (ours, theirs) = (answers(query, catalog, van), answers(query.swapped(), catalog, van))
+    prove mirrors(theirs.singles, ours.singles) and mirrors(theirs.chains, ours.chains)
+    prove theirs.singles == ours.reversed().singles
+    prove theirs.chains == ours.reversed().chains
+    prove theirs.bridges == ours.reversed().bridges
+  }
+}
+
+proof fn swapping_reverses_them_at_any_distance(query: Query, catalog: [Fitting], van: Van) {
+  claim at_any_distance(query.swapped(), catalog, van)
+    == at_any_distance(query, catalog, van).reversed()
+
   // A backward query's answers have been reversed once already. The proof is unsteady without this.
   prove query.swapped().swapped() == query
 
   if query.is_backward() {
-    reversing_twice_restores(answers(query.swapped(), catalog, van))
+    reversing_twice_restores(at_any_distance(query.swapped(), catalog, van))
   }
 }
 
 proof fn reversing_twice_restores(found: Answers) {
+  require found.bridges.is_empty()
   claim found.reversed().reversed() == found
 
   // Each chain comes back as it was.
@@ -116,6 +163,11 @@ pub proof fn reversing_keeps_the_order(found: Answers) {
   claim turned.singles.size == found.singles.size and turned.chains.size == found.chains.size
   claim every i in 0..found.singles.size { turned.singles[i] == found.singles[i].reversed() }
   claim every i in 0..found.chains.size { turned.chains[i] == found.chains[i].reversed() }
+  claim turned.bridges.size == found.bridges.size
+  claim every i in 0..found.bridges.size {
+    turned.bridges[i].chain == found.bridges[i].chain.reversed()
+      and turned.bridges[i].cut == found.bridges[i].cut
+  }
 }
 
 // The plumber is never sent for something that won't go on his pipes.
@@ -128,6 +180,13 @@ pub proof fn answers_mate_with_both_pipes(query: Query, catalog: [Fitting], van:
   claim every chain in found.singles + found.chains {
     if query.reach.end() is some(pipe) { pipe.mates(chain.outlet()) }
   }
+
+  claim every bridge in found.bridges {
+    query.wall.end() is some(wall)
+      and wall.mates(bridge.chain.inlet())
+      and query.reach.end() is some(reach)
+      and reach.mates(bridge.chain.outlet())
+  }
 }
 
 // Nor is he sent for a piece that isn't in the book, that he ruled out, or that he has too few of.
@@ -136,33 +195,126 @@ pub proof fn answers_are_what_was_asked_for(query: Query, catalog: [Fitting], va
   claim every chain in found.singles + found.chains {
     does_the_job(chain.pieces, query, van) and is_from(chain.pieces, catalog)
   }
+
+  claim every bridge in found.bridges {
+    is_bridge(bridge.chain.pieces, bridge.stub_at, query, catalog, van)
+  }
 }
 
-// No chain is missed. Take any two or three of the book's fittings that do the job and are worth
-// making. They're listed, unless they're three, and a listed pair with the same ends is no worse.
+// Every bridge, cut as shown, fills the gap exactly, and every other answer to within 1/8 in.
+pub proof fn answers_fill_the_gap(query: Query, catalog: [Fitting], van: Van) {
+  require has_a_gap(query)
+
+  spec found = answers(query, catalog, van)
+  spec gap = query.gap else 0
+  claim every bridge in found.bridges { span_as_cut(bridge) == gap }
+  claim every chain in found.singles + found.chains { nearly_fills(chain.pieces, gap) }
+}
+
+// A gap takes away just the usual answers that don't fill it, and does nothing until it applies.
+pub proof fn a_gap_only_thins_the_usual_answers(query: Query, catalog: [Fitting], van: Van) {
+  spec found = answers(query, catalog, van)
+  spec usual = answers(Query { ..query, gap: none }, catalog, van)
+  spec gap = query.gap else 0
+  claim if not has_a_gap(query) { found == usual }
+  claim if has_a_gap(query) {
+    found.singles == usual.singles.filter(chain => nearly_fills(chain.pieces, gap))
+      and found.chains == usual.chains.filter(chain => nearly_fills(chain.pieces, gap))
+  }
+}
+
+// Take any allowed bridge that fits. Its stub has a listed bridge, and all that it has are as good.
+pub proof fn no_better_bridge_is_hidden(
+  row: [Piece],
+  at: Int,
+  query: Query,
+  catalog: [Fitting],
+  van: Van,
+) {
+  require has_a_gap(query)
+    and is_bridge(row, at, query, catalog, van)
+    and span(row) <= (query.gap else 0)
+
+  spec listed = answers(query, catalog, van).bridges
+  claim any bridge in listed { bridge.stub() == row[at].fitting }
+  claim every bridge in listed {
+    if bridge.stub() == row[at].fitting { is_as_good(bridge.chain.pieces, row) }
+  }
+
+  bridging.the_best_are_listed(row, at, query, catalog, van)
+}
+
+// The plumber is never left with only bridges that corrode, if one that he has allowed wouldn't.
+pub proof fn no_bridge_forces_corrosion(
+  row: [Piece],
+  at: Int,
+  query: Query,
+  catalog: [Fitting],
+  van: Van,
+) {
+  require has_a_gap(query)
+    and is_bridge(row, at, query, catalog, van)
+    and span(row) <= (query.gap else 0)
+  require not risks_corrosion(row)
+  claim any bridge in answers(query, catalog, van).bridges {
+    not risks_corrosion(bridge.chain.pieces)
+  }
+
+  no_better_bridge_is_hidden(row, at, query, catalog, van)
+}
+
+// He never cuts back in vain, or further than he has to. Some bridge is listed just when his gap is
+// at least the one that he's told a bridge needs.
+pub proof fn the_least_gap_is_just_enough(query: Query, catalog: [Fitting], van: Van) {
+  require has_a_gap(query)
+  claim answers(query, catalog, van).bridges.is_empty()
+    != (bridging.least_gap(query, catalog, van) is some(least) and least <= (query.gap else 0))
+
+  gap = query.gap else 0
+  if answers(query, catalog, van).bridges.first() is some(first) {
+    prove is_bridge(first.chain.pieces, first.stub_at, query, catalog, van)
+      and span(first.chain.pieces) <= gap
+    prove bridging.least_gap(query, catalog, van) is some(least) and least <= gap
+  } else {
+    prove every bridge: Bridge {
+      not (is_bridge(bridge.chain.pieces, bridge.stub_at, query, catalog, van)
+        and span(bridge.chain.pieces) <= gap)
+    } by {
+      if is_bridge(bridge.chain.pieces, bridge.stub_at, query, catalog, van)
+          and span(bridge.chain.pieces) <= gap {
+        no_better_bridge_is_hidden(bridge.chain.pieces, bridge.stub_at, query, catalog, van)
+      }
+    }
+  }
+}
+
+// With no gap to fill, no chain is missed. Take any two or three of the book's fittings that do the
+// job and are worth making. They're listed, unless they're three, and a listed pair with the same
+// ends is no worse.
 pub proof fn no_chain_is_missed(row: [Piece], query: Query, catalog: [Fitting], van: Van) {
-  require calls_for_chains(query)
+  require calls_for_chains(query) and not has_a_gap(query)
   require 2 <= row.size <= 3 and is_from(row, catalog) and is_good_chain(row, query, van)
   claim any chain in answers(query, catalog, van).chains { stands_for(chain.pieces, row) }
 
-  if query.is_backward() {
-    found = search(query.swapped(), catalog, van).chains
-    turning_suits_the_swap(row, query, van)
-    a_good_chain_is_covered(end_for_end(row), found, query.swapped(), catalog, van)
+  usual = Query { ..query, gap: none }
+  if usual.is_backward() {
+    found = search(usual.swapped(), catalog, van).chains
+    turning_suits_the_swap(row, usual, van)
+    a_good_chain_is_covered(end_for_end(row), found, usual.swapped(), catalog, van)
     prove every chain in found {
       if stands_for(chain.pieces, end_for_end(row)) { stands_for(chain.reversed().pieces, row) }
     } by {
       the_reverse_stands_for_it(chain, row)
     }
   } else {
-    a_good_chain_is_covered(row, search(query, catalog, van).chains, query, catalog, van)
+    a_good_chain_is_covered(row, search(usual, catalog, van).chains, usual, catalog, van)
   }
 }
 
 // The plumber never has to put up with a choke, corrosion or a bend that some chain worth making
 // would spare him.
 pub proof fn no_better_chain_is_hidden(row: [Piece], query: Query, catalog: [Fitting], van: Van) {
-  require calls_for_chains(query)
+  require calls_for_chains(query) and not has_a_gap(query)
   require 2 <= row.size <= 3 and is_from(row, catalog) and is_good_chain(row, query, van)
   claim any chain in answers(query, catalog, van).chains { is_no_worse(chain.pieces, row) }
 
@@ -170,11 +322,13 @@ pub proof fn no_better_chain_is_hidden(row: [Piece], query: Query, catalog: [Fit
 }
 
 // The plumber is never left with only answers that corrode, if what he has allowed could join the
-// pipes safely. This holds of any row, whatever the book thinks needless or worth making.
+// pipes safely. This holds of any row, whatever the book thinks needless or worth making. A gap
+// rules out all but the usual chains, and then `no_bridge_forces_corrosion` is what holds.
 pub proof fn corrosion_is_never_forced(row: [Piece], query: Query, catalog: [Fitting], van: Van) {
   require query.wall.end() is some(wall)
     and query.reach.end() is some(reach)
     and not wall.mates(reach)
+    and not has_a_gap(query)
   require row.size <= 3
     and is_from(row, catalog)
     and joints_mate(row)
@@ -224,7 +378,7 @@ fn search(query: Query, catalog: [Fitting], van: Van) -> Answers {
   }
 
   claim every chain in result.chains { is_good_chain(chain.pieces, query, van) }
-  claim prefers_pairs(result.chains)
+  claim prefers_pairs(result.chains) and result.bridges.is_empty()
 
   singles = catalog.filter_map(fitting => single(fitting, query, van))
   Answers {

@@ -208,3 +208,25 @@ proof fn the_rest_does_the_job(
   claim rest.count(piece => piece.fitting.pattern.shape == :elbow)
     <= row.count(piece => piece.fitting.pattern.shape == :elbow)
 }
+
+spec fn mirrors(turned: [Chain], chains: [Chain]) -> Bool {
+  turned.size == chains.size
+    and every i in 0..chains.size { turned[i].pieces == end_for_end(chains[i].pieces) }
+}
+
+spec fn thinned(chains: [Chain], gap: Int) -> [Chain] {
+  chains.filter(chain => nearly_fills(chain.pieces, gap))
+}
+
+proof fn thinning_ignores_the_way_round(chains: [Chain], turned: [Chain], gap: Int) {
+  require mirrors(turned, chains) and every chain in chains { chain.pieces.size <= 3 }
+  claim mirrors(thinned(turned, gap), thinned(chains, gap))
+
+  if chains.size > 0 {
+    last = chains.size - 1
+    thinning_ignores_the_way_round(chains[..last], turned[..last], gap)
+    bridging.turning_keeps_the_span(chains[last].pieces)
+    prove nearly_fills(turned[last].pieces, gap) == nearly_fills(chains[last].pieces, gap)
+    prove chains == chains[..last] + [chains[last]] and turned == turned[..last] + [turned[last]]
+  }
+}
