@@ -50,6 +50,12 @@ pub fn answers(query: Query, catalog: [Fitting], van: Van) -> Answers {
   claim has_a_gap(query) or result.bridges.is_empty()
 
   found = at_any_distance(Query { ..query, gap: none }, catalog, van)
+
+  // The proof is unsteady without this.
+  prove every chain in found.chains { is_worth_making(chain.pieces, query) } by {
+    a_gap_makes_no_piece_needless(chain.pieces, query)
+  }
+
   gap = query.gap_to_fill() else return found
   Answers {
     singles: those_that_fill(gap, found.singles),
