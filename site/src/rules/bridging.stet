@@ -201,9 +201,6 @@ fn all_on(stub: Fitting, rack: Rack, query: Query, van: Van) -> List<Bridge> {
 
   var found = List<Bridge>()
   for others in 0..most_other_pieces + 1 {
-    invariant are_built(found, stub, longest, rack, query, van)
-    invariant has_every_row(found, others, stub, longest, rack, query, van)
-
     found.append(bridges_with(others, stub, longest, rack, query, van))
   }
 
@@ -237,7 +234,6 @@ fn contenders(stub: Fitting, gap: Gap, rack: Rack, query: Query, van: Van) -> Li
 
   var found = List<Bridge>()
   for others in 0..most_other_pieces + 1 {
-    invariant are_built(found, stub, gap, rack, query, van)
     invariant has_every_row(found, others, stub, gap, rack, query, van)
     invariant every bridge in found { bridge.chain.pieces.size <= others }
 
@@ -404,10 +400,6 @@ fn runs(from: End, to: End, count: Int, rack: Rack) -> List<List<Piece>> {
 
   var rows = List<List<Piece>>()
   for done, first in firsts {
-    invariant every row in rows {
-      row.size == count and every piece in row { is_racked(piece, rack) }
-    }
-
     invariant every row: List<Piece> {
       if row.size == count and is_run(row, from, to, rack) and firsts[..done].has(row[0]) {
         rows.has(row)
@@ -415,14 +407,7 @@ fn runs(from: End, to: End, count: Int, rack: Rack) -> List<List<Piece>> {
     }
 
     rests = runs(first.outlet(), to, count - 1, rack)
-    more = rests.map(rest => [first] + rest)
-    prove every row: List<Piece> {
-      if row.size == count and is_run(row, from, to, rack) and row[0] == first {
-        rests.has(row[1..]) and more.has(row)
-      }
-    }
-
-    rows.append(more)
+    rows.append(rests.map(rest => [first] + rest))
   }
 
   rows

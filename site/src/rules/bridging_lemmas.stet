@@ -168,7 +168,6 @@ pub proof fn turning_keeps_the_span(row: [Piece]) {
   if row.size > 1 {
     turning_keeps_the_span(row[1..])
     prove end_for_end(row) == end_for_end(row[1..]) + [row[0].flipped()]
-    prove row == [row[0]] + row[1..]
     prove row[0].outlet().depth() == row[1].inlet().depth()
     prove span(row) == row[0].fitting.body + row[1].inlet().depth() + span(row[1..])
     prove span(end_for_end(row))
@@ -203,7 +202,6 @@ proof fn the_reverse_is_a_bridge(bridge: Bridge, query: Query, catalog: [Fitting
     and ranks_alike(turned.chain.pieces, bridge.chain.pieces)
 
   prove turned.chain.pieces == end_for_end(bridge.chain.pieces)
-  prove query.swapped().swapped() == query
   turning_suits_the_swap(bridge.chain.pieces, bridge.stub_at, query.swapped(), catalog, van)
   turning_keeps_the_rank(bridge.chain.pieces)
 }
@@ -237,6 +235,5 @@ pub proof fn swapping_reverses_the_bridges(query: Query, catalog: [Fitting], van
   claim bridges(query.swapped(), catalog, van)
     == bridges(query, catalog, van).map(bridge => bridge.reversed())
 
-  prove query.swapped().swapped() == query
   prove every bridge: Bridge { bridge.reversed().reversed() == bridge }
 }

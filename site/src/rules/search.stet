@@ -52,9 +52,7 @@ pub fn answers(query: Query, catalog: [Fitting], van: Van) -> Answers {
   found = at_any_distance(Query { ..query, gap: none }, catalog, van)
 
   // The proof is unsteady without this.
-  prove every chain in found.chains { is_worth_making(chain.pieces, query) } by {
-    a_gap_makes_no_piece_needless(chain.pieces, query)
-  }
+  prove every chain in found.chains { is_worth_making(chain.pieces, query) }
 
   gap = query.gap_to_fill() else return found
   Answers {
@@ -280,7 +278,6 @@ pub proof fn the_least_gap_is_just_enough(query: Query, catalog: [Fitting], van:
   if answers(query, catalog, van).bridges.first() is some(first) {
     prove is_bridge(first.chain.pieces, first.stub_at, query, catalog, van)
       and span(first.chain.pieces) <= gap
-    prove bridging.least_gap(query, catalog, van) is some(least) and least <= gap
   } else {
     prove every bridge: Bridge {
       not (is_bridge(bridge.chain.pieces, bridge.stub_at, query, catalog, van)

@@ -227,17 +227,5 @@ proof fn thinning_ignores_the_way_round(chains: [Chain], turned: [Chain], gap: I
     thinning_ignores_the_way_round(chains[..last], turned[..last], gap)
     bridging.turning_keeps_the_span(chains[last].pieces)
     prove nearly_fills(turned[last].pieces, gap) == nearly_fills(chains[last].pieces, gap)
-    prove chains == chains[..last] + [chains[last]] and turned == turned[..last] + [turned[last]]
-  }
-}
-
-proof fn a_gap_makes_no_piece_needless(row: [Piece], query: Query) {
-  require is_worth_making(row, Query { ..query, gap: none })
-  claim is_worth_making(row, query)
-
-  prove every from in 0..row.size {
-    every to in from..row.size {
-      is_needless(row, from, to, query) == is_needless(row, from, to, Query { ..query, gap: none })
-    }
   }
 }
