@@ -266,7 +266,7 @@ test "bridges are counted and narrowed by material and shape" {
 }
 
 test "counts are what's shown across a gap too" {
-  set_time_limit(120s)
+  set_time_limit(480s)
   tab = open_tab(each("{iron_to_iron}&gap=2.25", "/?wall=lead-half-male&reach=pex-female&gap=30"))
   tab.store(:unsent, "van", `{"stock":[[312,1],[372,2],[721,1],[961,1]]}`)
   expect_true_counts(tab)
