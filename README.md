@@ -7,6 +7,15 @@ plumb a house from it.
 It's a web page with no server, written in Stet. Stet's pages are experimental, and this one has
 been tried only in Chromium.
 
+## An open question for the owner
+
+**Should a gap bring back a chain that the book usually hides?** With a gap, only the job's usual
+chains are listed, as the ticket and its case 4 demand. Between two ½ in iron male threads, a gap of
+2 in then has no answer, though 102 + 212 + 202 fills it exactly. At 2 1/8 in the only answer is
+"Not for a galvanized pipe", though 102 + 212 + 102 is within 1/16 in and has no warning. So the
+earlier rule that corrosion is never forced holds with no gap, and among bridges, but doesn't reach
+these hidden chains.
+
 ## Using it
 
 - **On the left page,** describe the pipe that comes out of the wall and the one you must reach.
@@ -57,17 +66,23 @@ These are proved for any query, catalog and van, for calls that return:
 
 | Rule | In site/src/rules |
 |-|-|
-| Every joint in a chain mates in kind, size and gender. Sharing a size is never enough. | chain.stet |
+| Every joint in a chain or a bridge mates in kind, size and gender. Sharing a size is never enough. | chain.stet |
 | Every answer mates with both pipes, in all that's been said of them. | search.stet |
 | Every piece of an answer is in the catalog and of the chosen material, and one has the chosen shape. With "In the van" chosen, the van holds enough of each. | search.stet |
-| No single fitting that would do the job is left out. | search.stet |
-| Once chains appear, no chain of two or three that would do the job is left out, unless it has two elbows or needless pieces, or has three pieces where a listed pair joins the same ends and is no worse. Those are never listed. | search.stet |
+| With no gap, no single fitting that would do the job is left out. | search.stet |
+| With no gap, once chains appear, no chain of two or three that would do the job is left out, unless it has two elbows or needless pieces, or has three pieces where a listed pair joins the same ends and is no worse. Those are never listed. | search.stet |
 | A pair counts as no worse only if it has no drawback that the three pieces lack. The drawbacks are a choke, copper on a galvanized piece, copper screwed to a pipe, and a bend. | search.stet |
-| Take two fully described pipes that don't mate. If three allowed pieces or fewer would join them, with one elbow at most and no corrosion warning, then some listed answer has no corrosion warning. | search.stet |
+| Take two fully described pipes that don't mate, with no gap. If three allowed pieces or fewer would join them, with one elbow at most and no corrosion warning, then some listed answer has no corrosion warning. | search.stet |
+| Every bridge, cut as shown, fills the gap exactly, and every other answer fills it to within 1/8 in. | search.stet |
+| A gap leaves just those of the usual pieces and chains that have no elbow and no stub and are within 1/8 in, in their usual order. It changes no answer until both pipes are fully described. | search.stet |
+| A bridge has one stub, no larger than the larger pipe, four other pieces at most, and no elbow. | search.stet |
+| A stub is never cut shorter than its entry, and a bridge's overall length is the gap that it fills and its two outer joints. | bridge.stet |
+| If an allowed bridge fits, its stub has a listed bridge, and every one listed on that stub is at least as good. So if it has no corrosion warning, some listed bridge has none. | search.stet |
+| The least gap is the least that an allowed bridge fits, so a bridge is listed just when the gap is that long or longer. | search.stet, bridging.stet |
 | A chain is found to choke just when a joint is of a smaller size than both pipes, and to corrode just when a copper piece touches a galvanized one. | chain.stet |
-| Swapping the pipes gives the same answers in the same order, each one reversed. | search.stet |
-| A facet's count is the number of answers to the query that choosing it leads to. | facets.stet |
-| A facet offers all of its options. Choosing one changes no other choice, except that a kind may drop a size that it isn't made in. | facets.stet |
+| Swapping the pipes gives the same answers in the same order, each one reversed, with the same cuts. | search.stet |
+| A facet's count is the number of answers to the query that choosing it leads to, bridges included. | facets.stet |
+| A facet offers all of its options. Choosing one keeps the gap and changes no other choice, except that a kind may drop a size that it isn't made in. | facets.stet |
 | A chain's overall length counts each joint's depth just once. | chain.stet |
 | A look-alike is in the catalog, and neither of its ends mates with either end of its entry. | look_alikes.stet |
 | Loading or unloading the van changes that entry by one, never below none, and changes no other. | van.stet |
@@ -87,6 +102,10 @@ These are only tested:
   model (plain_search.tests) on every pair of ends with each shape, on every pair with a van that has
   one of everything, on every end against each partly described pipe that has a kind, and on
   generated jobs that mix all the choices.
+- All the bridges that tie are listed, each just once, and the bridges are in their order. They're
+  compared with a plain model (plain_bridging.tests) on every pair of ends across 3 in and 30 in,
+  and on generated jobs that mix all the choices.
+- Reading a typed gap, and which entries are the stubs.
 - Any two of the book's 48 ends either mate, or can be joined by three straight pieces or fewer.
 - Each of the 189 entry numbers still means the same material, shape and ends, so a saved van keeps
   its fittings. Each word of a bookmarked job is still understood.
@@ -96,6 +115,8 @@ These are only tested:
 - Which look-alikes are picked, that each is alike in the way it's said to be, and that every entry
   has at least one.
 - Every answer between two ends, with no narrowing, is drawn as long as its dimensions say.
+  Across 120 in, every bridge's dimensions give its cut and its overall length, and mark the right
+  ends.
 - All that the page shows: counts against the lists that follow them, lengths and gaps, drawings, the
   address and the saved van. A test can only imitate a crash, so killing the browser was tried by
   hand.
@@ -106,7 +127,7 @@ Overflow and indexes are checked at run time wherever the compiler can't rule th
 
 - Every fitting has two ends, so there are no tees or caps.
 - Chains appear once both pipes have a kind, and one of them has its size and gender too. A count is
-  of single pieces and chains together, so "Any" kind can count fewer than a named kind.
+  of all the answers together, so "Any" kind can count fewer than a named kind.
 - A chain has two pieces, or three where every pair that you've allowed between the same ends has a
   drawback that the three don't. So a choice can raise a count as well as lower it.
 - A chain has one elbow at most. An assembly that fits either way round is listed once.
@@ -125,6 +146,15 @@ Overflow and indexes are checked at run time wherever the compiler can't rule th
   the entry's other end. So No. 253 gets no warning about hose swivels.
 - When the narrowing leaves two pipes with no single piece or no chain, and the whole book has one,
   the page says so.
+- A bridge has just one stub, so none of its other fittings is a stub.
+- The gap is read at Enter or on leaving its field. If that changes the answers, a press on one of
+  the old ones may miss. Refused text stays in the field, while the earlier gap stays in force.
+- A gap may also be typed as .375, 19/8 or 14 IN, but not as 14 9/8, 14-3/8 or 14". A gap in an
+  address that would be refused is passed over.
+- A sample job and "What goes on it" each start a new job, and so clear the gap as they do the
+  narrowing. "Allow any material, shape and stock" keeps it.
+- The least gap is for the material, shape and stock that you've chosen.
+- A bridge is drawn with 1 1/4 in of bare tube at most, and with a break if there's more.
 - With "Only what I carry" ticked, an entry that runs out keeps its row until that's ticked afresh.
 - In the van's search, 3/4 is a word like any other. So a 3 by itself finds the ⅜ and ¾ in entries as
   well as the 300s. The words needn't come from the same end: "1 in iron" finds any entry with both.
@@ -135,7 +165,8 @@ Overflow and indexes are checked at run time wherever the compiler can't rule th
 
 In site/src, rules/ has the catalog and the search, drawing/ turns fittings into SVG paths, and
 notes/ has the prose. None of those has a var or a view. book.stet and stock.stet hold the state,
-and views/ shows it. rules/search_lemmas.stet is proof alone, and can be skipped on a first reading.
+and views/ shows it. rules/search_lemmas.stet and rules/bridging_lemmas.stet are proof alone, and can
+be skipped on a first reading.
 
 Vans are saved by entry number, and a pattern's entries are numbered in order of size. So making a
 kind in a smaller or an in-between size would renumber entries that people have saved. A test catches
