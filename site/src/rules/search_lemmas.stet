@@ -112,6 +112,15 @@ proof fn a_row_laid_alike_is_as_good(row: [Piece], other: [Piece], query: Query,
   claim is_kept(other, query, van)
 
   prove every i in 0..row.size { other[i].outlet() == row[i].outlet() }
+
+  // The proof is slow without these two.
+  prove is_good_chain(row, query, van) and not gives_way(row, query) by {
+    unfold is_kept(row, query, van) 1
+  }
+
+  prove other.count(piece => piece.fitting.pattern.shape == :elbow)
+    == row.count(piece => piece.fitting.pattern.shape == :elbow)
+
   prove spelled(other) == spelled(row)
   prove spelled(end_for_end(other)) == spelled(end_for_end(row))
   prove every number: Int {
