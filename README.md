@@ -9,12 +9,13 @@ been tried only in Chromium.
 
 ## An open question for the owner
 
-**Should a gap bring back a chain that the book usually hides?** With a gap, only the job's usual
-chains are listed, as the ticket and its case 4 demand. Between two ½ in iron male threads, a gap of
-2 in then has no answer, though 102 + 212 + 202 fills it exactly. At 2 1/8 in the only answer is
-"Not for a galvanized pipe", though 102 + 212 + 102 is within 1/16 in and has no warning. So the
-earlier rule that corrosion is never forced holds with no gap, and among bridges, but doesn't reach
-these hidden chains.
+**Which stopgap should win a tie, when the two pipes disagree?** The ticket takes the lowest entry
+numbers, read from the wall. SPEC.md says that swapping the pipes gives the same answers reversed,
+and both can't always hold. From a ½ in iron male thread to a female one, across 2 1/16 in, they'd
+give 125 + 255, and after a swap 112 + 152. The swap rule is kept: the numbers are read from
+whichever pipe gives the lower, so that job gets 152 + 112, and its swap 112 + 152. Where both pipes
+pick the same chain, that's the one listed. They disagree on about a quarter of the stopgaps between
+unlike pipes, and then the two differ in no warning, number of pieces or closeness of fit.
 
 ## Using it
 
@@ -57,6 +58,15 @@ and no stub, whose own gap is within 1/8 in of yours. Then come the bridges, und
   on needless pieces and on pairs don't apply.
 - Bridges are in order of the first three of those, and then of the stub's number.
 - When no bridge fits, but an allowed one would fit a longer gap, the page gives the least such gap.
+
+If that leaves no answer, or only answers with a corrosion warning, the book looks for one stopgap.
+
+- A stopgap is a chain of two or three pieces, with no elbow and no stub, whose own gap is within
+  1/8 in of yours. Material, shape and stock apply. The rules on needless pieces and on pairs don't.
+- The best is listed: no corrosion warning, then no choke, then fewer pieces, then the closer fit,
+  over or short alike, then the lowest entry numbers (see the open question).
+- One that has a corrosion warning is listed only if there's no other answer.
+- It comes first under "Short chains", stamped "Stopgap", and is counted like any other chain.
 
 ## The rules that it keeps
 
