@@ -17,7 +17,7 @@ part bridging_lemmas
 const most_other_pieces = 4
 
 // The pieces that may stand beside a stub, by the end that they have toward the wall.
-type Rack { by_inlet: Map<End, List<Piece>> }
+pub type Rack { by_inlet: Map<End, List<Piece>> }
   claim every end, pieces in @by_inlet {
     every piece in pieces { piece.inlet() == end }
   }
@@ -170,7 +170,7 @@ fn stubs_for(query: Query, catalog: [Fitting], van: Van) -> List<Fitting> {
   })
 }
 
-fn rack_for(query: Query, catalog: [Fitting], van: Van) -> Rack {
+pub fn rack_for(query: Query, catalog: [Fitting], van: Van) -> Rack {
   claim is_rack_for(result, query, catalog, van)
 
   others = catalog.filter(fitting => not fitting.is_stub() and is_usable(fitting, query, van))
@@ -369,7 +369,7 @@ fn rows_round(
 }
 
 // Every row of `count` pieces from the rack that joins one open end to another.
-fn runs(from: End, to: End, count: Int, rack: Rack) -> List<List<Piece>> {
+pub fn runs(from: End, to: End, count: Int, rack: Rack) -> List<List<Piece>> {
   require count >= 0
   claim every row in result {
     row.size == count and every piece in row { is_racked(piece, rack) }

@@ -69,7 +69,7 @@ fn those_that_fill(gap: Int, chains: [Chain]) -> List<Chain> {
 }
 
 // A chain that has a stub is left to the bridges, which cut it to fit.
-fn fills(chain: Chain, gap: Int) -> Bool {
+pub fn fills(chain: Chain, gap: Int) -> Bool {
   claim result == nearly_fills(chain.pieces, gap)
 
   chain.elbows() == 0
