@@ -199,6 +199,7 @@ button.small:hover:enabled { background: var(--tint); }
   white-space: nowrap;
 }
 
+.stamp.stopgap { border-color: var(--red); color: var(--red); }
 .stamp.whole { color: var(--paper); background: var(--cloth); }
 .entry-number { color: var(--red); }
 

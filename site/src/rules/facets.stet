@@ -25,7 +25,8 @@ pub data Option { choice: Choice, leads_to: Query, count: Int, is_chosen: Bool }
 pub fn options(facet: Facet, query: Query, catalog: [Fitting], van: Van) -> List<Option> {
   claim every option in result {
     shown = answers(option.leads_to, catalog, van)
-    option.count == shown.singles.size + shown.chains.size + shown.bridges.size
+    stopgaps = if shown.stopgap is none { 0 } else { 1 }
+    option.count == shown.singles.size + stopgaps + shown.chains.size + shown.bridges.size
   }
 
   claim every option in result { option.leads_to == choose(query, option.choice) }

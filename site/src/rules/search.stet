@@ -1,4 +1,4 @@
-// Finds the single pieces, the short chains and the bridges that answer a query.
+// Finds the single pieces, the short chains, the bridges and the stopgap that answer a query.
 import ./bridge { Bridge }
 import ./bridging { bridges }
 import ./chain { Chain }
@@ -11,6 +11,7 @@ import ./promises {
   has_a_gap, nearly_fills, is_bridge, is_as_good, span, span_as_cut,
 }
 import ./query { Query, a_swap_accepts_the_reverse }
+import ./stopgap
 import ./van { Van }
 
 part search_lemmas
@@ -19,20 +20,45 @@ part search_lemmas
 const gap_tolerance = 2
 
 // A chain has two pieces, or three if no listed pair joins the same two ends and is no worse.
-pub data Answers { singles: List<Chain>, chains: List<Chain>, bridges: List<Bridge> = [] }
+pub data Answers {
+  singles: List<Chain>,
+  chains: List<Chain>,
+  bridges: List<Bridge> = [],
+  stopgap: Chain? = none,
+}
 
-pub fn Answers.count(self) -> Int { @singles.size + @chains.size + @bridges.size }
+pub fn Answers.count(self) -> Int { @singles.size + @short_chain_count() + @bridges.size }
+
+pub fn Answers.short_chain_count(self) -> Int {
+  @chains.size + if @stopgap is none { 0 } else { 1 }
+}
+
+fn Answers.are_all_corroding(self) -> Bool {
+  @singles.all(single => single.has_corrosion_warning())
+    and @chains.all(chain => chain.has_corrosion_warning())
+    and @bridges.all(bridge => bridge.chain.has_corrosion_warning())
+}
 
 pub fn Answers.reversed(self) -> Answers {
   Answers {
     singles: @singles.map(chain => chain.reversed()),
     chains: @chains.map(chain => chain.reversed()),
     bridges: @bridges.map(bridge => bridge.reversed()),
+    stopgap: @stopgap?.reversed(),
   }
 }
 
-// A gap thins out the pieces and chains that the job would otherwise have, and adds the bridges.
+// A stopgap is added only if the plumber is stuck, and only if it leaves him better off.
 pub fn answers(query: Query, catalog: [Fitting], van: Van) -> Answers {
+  found = without_a_stopgap(query, catalog, van)
+  if not found.are_all_corroding() { return found }
+  best = stopgap.best(query, catalog, van) else return found
+  if best.has_corrosion_warning() and found.count() > 0 { return found }
+  Answers { ..found, stopgap: best }
+}
+
+// A gap thins out the pieces and chains that the job would otherwise have, and adds the bridges.
+fn without_a_stopgap(query: Query, catalog: [Fitting], van: Van) -> Answers {
   claim every chain in result.singles { query.accepts(chain, van) and chain.pieces.size == 1 }
   claim every chain in result.chains { query.accepts(chain, van) and 2 <= chain.pieces.size <= 3 }
   claim every chain in result.singles { is_from(chain.pieces, catalog) }

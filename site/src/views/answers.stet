@@ -93,10 +93,10 @@ view Fillings(gap: Gap) {
   if found.singles.is_empty() {
     <NoneFills what="single piece" is_ruled_out={not @whole_book.singles.is_empty()}/>
   }
-  <h2 class="subhead">"Short chains " <span>"{found.chains.size}"</span></h2>
-  <Assemblies id="chains" chains={found.chains}/>
-  if found.chains.is_empty() {
-    <NoneFills what="chain" is_ruled_out={not @whole_book.chains.is_empty()}/>
+  <h2 class="subhead">"Short chains " <span>"{found.short_chain_count()}"</span></h2>
+  <Assemblies id="chains" stopgap={found.stopgap} chains={found.chains}/>
+  if found.short_chain_count() == 0 {
+    <NoneFills what="chain" is_ruled_out={@whole_book.short_chain_count() > 0}/>
   }
   <h2 class="subhead">"Cut to length " <span>"{found.bridges.size}"</span></h2>
   <ul id="bridges">
@@ -132,8 +132,11 @@ view RuledOut(what: Str, does: Str = "joins them") {
   <p class="nothing aside">"Your material, shape or stock rules out every {what} that {does}."</p>
 }
 
-view Assemblies(id: HtmlName, chains: [Chain]) {
+view Assemblies(id: HtmlName, chains: [Chain], stopgap: Chain? = none) {
   <ul id={id}>
+    if stopgap is some(chain) {
+      <Assembly chain={chain} gap={book.query.gap_to_fill()} is_stopgap={true}/>
+    }
     for i, chain in chains key i { <Assembly chain={chain} gap={book.query.gap_to_fill()}/> }
   </ul>
 }

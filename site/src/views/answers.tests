@@ -310,9 +310,9 @@ test "each piece or chain says how far over or short it is" {
 
 test "a gap that's too short for any bridge says how long it has to be" {
   tab = open_tab("{iron_to_iron}&gap=2.125")
-  expect shown(tab) == 1 and bridges(tab) == ["372 312 372"]
+  expect shown(tab) == 2 and bridges(tab) == ["372 312 372"]
   expect cuts(tab) == ["Cut No. 312 to 1 5/8 in"] and tab.count(css("#least-gap")) == 0
-  for (gap, count) in [("1", 3), ("0.875", 1), ("0.8125", 0), ("2", 0)] {
+  for (gap, count) in [("1", 3), ("0.875", 1), ("2", 1), ("0.8125", 0)] {
     tab.visit("{iron_to_iron}&gap={gap}")
     expect shown(tab) == count
     expect tab.texts(css("#least-gap")) == ["A bridge needs a gap of 2 1/8 in at the least."]
@@ -329,6 +329,10 @@ test "the least gap is for what's allowed, and the narrowing is blamed only for 
   tab = open_tab("{iron_to_iron}&gap=2.125&only=van")
   tab.store(:unsent, "van", `{"stock":[[312,1],[402,2]]}`)
   expect tab.texts(css("#least-gap b")) == ["3 5/8 in"]
+
+  // The whole book has a stopgap and a bridge for this gap, and then only bridges for the next.
+  expect tab.texts(css(".nothing")).map(text => text.contains("rules out")) == [false, true, true]
+  tab.visit("{iron_to_iron}&gap=2.875&only=van")
   expect tab.texts(css(".nothing")).map(text => text.contains("rules out")) == [false, false, true]
   tab.visit("{iron_to_iron}&gap=1&only=van")
   expect tab.texts(css(".nothing")).map(text => text.contains("rules out")) == [true, true, false]
@@ -355,4 +359,103 @@ test "a swap reverses the bridges and keeps their cuts, and so does a reload aft
   before = tab.screen()
   tab.reload()
   expect tab.screen() == before
+}
+
+// The numbers of the chain that's stamped "Stopgap", which has to be the first.
+fn stopgap(tab: BrowserTab) -> Text? {
+  stamps = tab.count(css(".stamp", text: "Stopgap"))
+  if stamps == 0 { return none }
+  expect stamps == 1 and tab.count(css("#chains > li:first-child .stamp", text: "Stopgap")) == 1
+  chains(tab)[0]
+}
+
+fn misfits(tab: BrowserTab) -> List<Text> { tab.texts(css("#chains .gap b")) }
+
+const not_for_galvanized = "Not for a galvanized pipe, which the copper would corrode."
+
+test "a gap that had no answer gets a stopgap, which is shown and counted like any chain" {
+  tab = open_tab("{iron_to_iron}&gap=2")
+  expect shown(tab) == 1 and stopgap(tab) == "102 212 202" and warnings(tab) == [""]
+  expect tab.texts(css("#total")) == ["1 answer"]
+  expect tab.texts(css(".subhead")) == ["Single pieces 0", "Short chains 1", "Cut to length 0"]
+  expect misfits(tab) == ["exact"] and tab.texts(css(".overall")) == ["3 1/8 in overall"]
+  expect tab.texts(css("#chains .measure")) == ["3 1/8 in"]
+  expect tab.texts(css("#least-gap")) == ["A bridge needs a gap of 2 1/8 in at the least."]
+  expect tab.texts(css(".nothing"))
+    == ["None of the usual single pieces fills the gap.", "No bridge fits."]
+
+  // These are Nipple, Reducer, Elbow and Union.
+  expect tab.texts(css("#shape .count"))[3..] == ["2", "1", "0", "0"]
+  choose(tab, "shape", "Reducer")
+  expect shown(tab) == 1 and stopgap(tab) == "102 243 233"
+  choose(tab, "shape", "Nipple")
+  expect shown(tab) == 2 and stopgap(tab) is none
+}
+
+test "a stopgap is listed beside a bridge that corrodes, until some bridge doesn't" {
+  tab = open_tab("{iron_to_iron}&gap=2.125")
+  expect shown(tab) == 2 and stopgap(tab) == "202 112 202" and misfits(tab) == ["exact"]
+  expect bridges(tab) == ["372 312 372"] and cuts(tab) == ["Cut No. 312 to 1 5/8 in"]
+  tab.visit("{iron_to_iron}&gap=2.8125")
+  expect stopgap(tab) == "102 212 152"
+  tab.visit("{iron_to_iron}&gap=2.875")
+  expect shown(tab) == 2 and stopgap(tab) is none
+  expect bridges(tab) == ["951 911 951", "372 312 372"]
+}
+
+test "a stopgap comes ahead of a usual chain that corrodes" {
+  tab = open_tab("{iron_to_iron}&gap=1.9375")
+  expect shown(tab) == 2 and stopgap(tab) == "152 222" and misfits(tab)[0] == "1/8 in short"
+  expect chains(tab)[1] == "382 402" and warnings(tab) == ["", not_for_galvanized]
+  expect tab.texts(css(".subhead"))[1] == "Short chains 2"
+}
+
+test "there's no stopgap if nothing fills the gap, if something good does, or with no gap" {
+  (gap, count) = each(("0.8125", 0), ("1", 3), ("", 10))
+  tab = open_tab("{iron_to_iron}&gap={gap}")
+  expect shown(tab) == count and stopgap(tab) is none
+}
+
+test "the van has to hold every piece of its stopgap" {
+  tab = open_tab("{iron_to_iron}&gap=2.125&only=van")
+  tab.store(:unsent, "van", `{"stock":[[102,2],[212,1]]}`)
+  expect shown(tab) == 1 and stopgap(tab) == "102 212 102" and misfits(tab) == ["1/16 in over"]
+  expect tab.texts(css("#chains .stamp")) == ["All in the van", "Stopgap"]
+  tab.store(:unsent, "van", `{"stock":[[102,1],[212,1]]}`)
+  expect shown(tab) == 0
+  tab.click("Allow any material, shape and stock")
+  tab.visit("{iron_to_iron}&gap=2")
+  expect tab.texts(css("#chains .stamp")) == ["Stopgap", "1 in the van", "1 in the van"]
+}
+
+test "a stopgap that corrodes is listed only if there's no other answer" {
+  tab = open_tab("{iron_to_iron}&gap=1.75&only=copper")
+  expect shown(tab) == 1 and stopgap(tab) == "382 302 382" and warnings(tab) == [not_for_galvanized]
+  tab.store(:unsent, "van", `{"stock":[[382,2],[302,1],[402,1]]}`)
+  choose(tab, "material", "Any")
+  choose(tab, "stock", "In the van")
+  expect shown(tab) == 1 and stopgap(tab) is none
+  expect chains(tab) == ["382 402"] and warnings(tab) == [not_for_galvanized]
+}
+
+test "iron reaches copper by a stopgap, and a swap reverses it" {
+  job = "/?wall=iron-half-male&reach=copper-half-male"
+  tab = open_tab("{job}&gap=1.6875")
+  expect shown(tab) == 1 and stopgap(tab) == "222 402" and misfits(tab) == ["1/8 in over"]
+  tab.visit("{job}&gap=2.0625")
+  expect shown(tab) == 3 and stopgap(tab) == "102 212 372" and misfits(tab)[0] == "exact"
+  expect chains(tab)[1] == "152 363"
+  expect warnings(tab) == ["", "Copper meets galvanized iron, which will corrode."]
+  expect bridges(tab) == ["372 312 302"] and cuts(tab) == ["Cut No. 312 to 1 11/16 in"]
+  tab.click("Swap the pipes")
+  expect stopgap(tab) == "372 212 102" and chains(tab) == ["372 212 102", "363 152"]
+}
+
+test "pipes that would mate get a stopgap too, even one that chokes" {
+  job = "/?wall=iron-half-male&reach=iron-half-female"
+  tab = open_tab("{job}&gap=1.1875")
+  expect shown(tab) == 1 and stopgap(tab) == "102 212" and misfits(tab) == ["1/16 in over"]
+  tab.visit("{job}&gap=0.75")
+  expect shown(tab) == 1 and stopgap(tab) == "241 231"
+  expect warnings(tab) == ["Steps down below both pipes, which costs flow."]
 }

@@ -10,11 +10,12 @@ import ../stock
 import ./cards { EntryName, VanStamp }
 import ./plate { Plate }
 
-pub view Assembly(chain: Chain, gap: Gap?) {
+pub view Assembly(chain: Chain, gap: Gap?, is_stopgap: Bool = false) {
   <li class="assembly">
     <Picture chain={chain} figure={assembly.of_chain(chain)}/>
     <div class="bill">
       <Overall chain={chain} length={chain.length()}/>
+      if is_stopgap { <span class="stamp stopgap">"Stopgap"</span> }
       <p class="gap aside">
         "Fills a gap of {inches.from_sixteenths(chain.gap())}"
         if gap is some(wanted) { ", which is " <b>{misfit(chain.gap() - wanted)}</b> }
