@@ -43,7 +43,7 @@ pub fn laid_on(open: End, book: [Fitting]) -> List<Laid> {
 }
 
 // Every row of up to `most` fittings that goes on the open end.
-fn rows_from(open: End, most: Int, book: [Fitting]) -> List<List<Laid>> {
+pub fn rows_from(open: End, most: Int, book: [Fitting]) -> List<List<Laid>> {
   var rows = List<List<Laid>>()
   if most == 0 { return rows }
   for laid in laid_on(open, book) {
@@ -118,7 +118,7 @@ pub const stub_numbers = [311, 312, 313, 314, 791, 792, 793, 891, 892, 911, 912]
 pub fn is_stub(laid: Laid) -> Bool { stub_numbers.has(laid.fitting.number) }
 
 // How much of the row lies between the two pipes' ends.
-fn span(row: [Laid]) -> Int {
+pub fn span(row: [Laid]) -> Int {
   row.sum(laid => laid.fitting.body) + row[1..].sum(laid => laid.near.depth())
 }
 
@@ -142,7 +142,7 @@ pub fn corrosion_warnings(row: [Laid]) -> Int {
   faults(row).count(fault => fault is :corrosion | :copper_on_a_pipe)
 }
 
-fn bends(row: [Laid]) -> Int { row.count(laid => laid.fitting.pattern.shape == :elbow) }
+pub fn bends(row: [Laid]) -> Int { row.count(laid => laid.fitting.pattern.shape == :elbow) }
 
 pub fn chokes(row: [Laid]) -> Bool {
   (near, far) = outer_ends(row)
