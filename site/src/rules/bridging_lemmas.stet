@@ -7,7 +7,7 @@ spec fn is_racked(piece: Piece, rack: Rack) -> Bool {
   rack.by_inlet.get(piece.inlet()) is some(pieces) and pieces.has(piece)
 }
 
-spec fn as_racked(piece: Piece) -> Piece {
+pub spec fn as_racked(piece: Piece) -> Piece {
   Piece { ..piece, is_flipped: piece.is_flipped and piece.fitting.first != piece.fitting.second }
 }
 
@@ -22,7 +22,7 @@ spec fn is_stub_for(stub: Fitting, query: Query, catalog: [Fitting], van: Van) -
     and is_usable(stub, query, van)
 }
 
-spec fn is_rack_for(rack: Rack, query: Query, catalog: [Fitting], van: Van) -> Bool {
+pub spec fn is_rack_for(rack: Rack, query: Query, catalog: [Fitting], van: Van) -> Bool {
   every piece: Piece {
     (if is_racked(piece, rack) { is_spare(piece.fitting, query, catalog, van) })
       and (if is_spare(piece.fitting, query, catalog, van) { is_racked(as_racked(piece), rack) })
@@ -34,7 +34,7 @@ spec fn links(from: End, row: [Piece], to: End) -> Bool {
   from.mates(row[0].inlet()) and joints_mate(row) and row[row.size - 1].outlet().mates(to)
 }
 
-spec fn is_run(row: [Piece], from: End, to: End, rack: Rack) -> Bool {
+pub spec fn is_run(row: [Piece], from: End, to: End, rack: Rack) -> Bool {
   links(from, row, to) and every piece in row { is_racked(piece, rack) }
 }
 
@@ -117,7 +117,7 @@ pub spec fn holds_the_best(found: [Bridge], stub: Fitting, row: [Piece]) -> Bool
   }
 }
 
-spec fn ranks_alike(a: [Piece], b: [Piece]) -> Bool {
+pub spec fn ranks_alike(a: [Piece], b: [Piece]) -> Bool {
   risks_corrosion(a) == risks_corrosion(b)
     and chokes(a) == chokes(b)
     and a.size == b.size
@@ -175,7 +175,7 @@ pub proof fn turning_keeps_the_span(row: [Piece]) {
   }
 }
 
-proof fn turning_keeps_the_rank(row: [Piece]) {
+pub proof fn turning_keeps_the_rank(row: [Piece]) {
   require 1 <= row.size <= 5 and joints_mate(row)
   claim ranks_alike(end_for_end(row), row)
 

@@ -258,3 +258,25 @@ pub spec fn is_as_good(listed: [Piece], row: [Piece]) -> Bool {
   if listed.size != row.size { return listed.size < row.size }
   span(listed) <= span(row)
 }
+
+// Three allowed pieces or fewer, with no elbow and no stub, that fill the gap to within 1/8 in.
+pub spec fn would_fill(row: [Piece], query: Query, catalog: [Fitting], van: Van) -> Bool {
+  has_a_gap(query)
+    and row.size <= 3
+    and is_from(row, catalog)
+    and joints_mate(row)
+    and does_the_job(row, query, van)
+    and nearly_fills(row, query.gap else 0)
+}
+
+pub spec fn is_stopgap(row: [Piece], query: Query, catalog: [Fitting], van: Van) -> Bool {
+  row.size >= 2 and would_fill(row, query, catalog, van)
+}
+
+// No corrosion warning, then no choke, then fewer pieces, then the closer fit.
+pub spec fn is_as_good_a_stopgap(listed: [Piece], row: [Piece], gap: Int) -> Bool {
+  if risks_corrosion(listed) != risks_corrosion(row) { return risks_corrosion(row) }
+  if chokes(listed) != chokes(row) { return chokes(row) }
+  if listed.size != row.size { return listed.size < row.size }
+  (span(listed) - gap).abs() <= (span(row) - gap).abs()
+}
