@@ -8,7 +8,8 @@ import ./promises {
   calls_for_chains, does_as_well, does_the_job, drawbacks, end_for_end, has_ends, has_the_shape,
   is_aboard, is_from, is_good_chain, is_laid_alike, is_needless, is_no_worse, is_worth_making,
   joints_mate, prefers_pairs, risks_corrosion, spans_the_pipes, stands_for, will_do, without,
-  has_a_gap, nearly_fills, is_bridge, is_as_good, span, span_as_cut,
+  has_a_gap, nearly_fills, is_bridge, is_as_good, span, span_as_cut, would_fill, is_stopgap,
+  is_as_good_a_stopgap,
 }
 import ./query { Query, a_swap_accepts_the_reverse }
 import ./stopgap
@@ -48,23 +49,15 @@ pub fn Answers.reversed(self) -> Answers {
   }
 }
 
-// A stopgap is added only if the plumber is stuck, and only if it leaves him better off.
-pub fn answers(query: Query, catalog: [Fitting], van: Van) -> Answers {
-  found = without_a_stopgap(query, catalog, van)
-  if not found.are_all_corroding() { return found }
-  best = stopgap.best(query, catalog, van) else return found
-  if best.has_corrosion_warning() and found.count() > 0 { return found }
-  Answers { ..found, stopgap: best }
-}
-
 // A gap thins out the pieces and chains that the job would otherwise have, and adds the bridges.
-fn without_a_stopgap(query: Query, catalog: [Fitting], van: Van) -> Answers {
+pub fn answers(query: Query, catalog: [Fitting], van: Van) -> Answers {
   claim every chain in result.singles { query.accepts(chain, van) and chain.pieces.size == 1 }
   claim every chain in result.chains { query.accepts(chain, van) and 2 <= chain.pieces.size <= 3 }
   claim every chain in result.singles { is_from(chain.pieces, catalog) }
   claim every chain in result.chains { is_from(chain.pieces, catalog) }
   claim every fitting in catalog {
-    if not has_a_gap(query) and will_do(fitting, query, van) {
+    fits = not has_a_gap(query) or nearly_fills([Piece { fitting }], query.gap else 0)
+    if fits and will_do(fitting, query, van) {
       any one in result.singles { one.pieces[0].fitting == fitting }
     }
   }
@@ -74,6 +67,7 @@ fn without_a_stopgap(query: Query, catalog: [Fitting], van: Van) -> Answers {
   claim every chain in result.chains { is_worth_making(chain.pieces, query) }
   claim prefers_pairs(result.chains)
   claim has_a_gap(query) or result.bridges.is_empty()
+  claim if result.stopgap is some(chain) { is_stopgap(chain.pieces, query, catalog, van) }
 
   found = at_any_distance(Query { ..query, gap: none }, catalog, van)
 
@@ -81,11 +75,20 @@ fn without_a_stopgap(query: Query, catalog: [Fitting], van: Van) -> Answers {
   prove every chain in found.chains { is_worth_making(chain.pieces, query) }
 
   gap = query.gap_to_fill() else return found
-  Answers {
+  others = Answers {
     singles: those_that_fill(gap, found.singles),
     chains: those_that_fill(gap, found.chains),
     bridges: bridges(query, catalog, van),
   }
+
+  Answers { ..others, stopgap: stopgap_beside(others, query, catalog, van) }
+}
+
+// A stopgap is listed only if the plumber is stuck, and only if it leaves him better off.
+fn stopgap_beside(others: Answers, query: Query, catalog: [Fitting], van: Van) -> Chain? {
+  if not others.are_all_corroding() { return none }
+  best = try stopgap.best(query, catalog, van)
+  if best.has_corrosion_warning() and others.count() > 0 { none } else { best }
 }
 
 fn those_that_fill(gap: Int, chains: [Chain]) -> List<Chain> {
@@ -119,7 +122,7 @@ fn at_any_distance(query: Query, catalog: [Fitting], van: Van) -> Answers {
   // No chain is listed that shouldn't be.
   claim calls_for_chains(query) or result.chains.is_empty()
   claim every chain in result.chains { is_worth_making(chain.pieces, query) }
-  claim prefers_pairs(result.chains) and result.bridges.is_empty()
+  claim prefers_pairs(result.chains) and result.bridges.is_empty() and result.stopgap is none
 
   if not query.is_backward() { return search(query, catalog, van) }
   found = search(query.swapped(), catalog, van)
@@ -164,6 +167,9 @@ pub proof fn swapping_reverses_the_answers(query: Query, catalog: [Fitting], van
     prove theirs.singles == ours.reversed().singles
     prove theirs.chains == ours.reversed().chains
     prove theirs.bridges == ours.reversed().bridges
+    stopgap.swapping_reverses_the_best(query, catalog, van)
+    reversing_keeps_the_corrosion(ours)
+    prove theirs.stopgap == ours.reversed().stopgap
   }
 }
 
@@ -198,6 +204,8 @@ pub proof fn reversing_keeps_the_order(found: Answers) {
     turned.bridges[i].chain == found.bridges[i].chain.reversed()
       and turned.bridges[i].cut == found.bridges[i].cut
   }
+
+  claim turned.stopgap == found.stopgap?.reversed()
 }
 
 // The plumber is never sent for something that won't go on his pipes.
@@ -217,6 +225,13 @@ pub proof fn answers_mate_with_both_pipes(query: Query, catalog: [Fitting], van:
       and query.reach.end() is some(reach)
       and reach.mates(bridge.chain.outlet())
   }
+
+  claim if found.stopgap is some(chain) {
+    query.wall.end() is some(wall)
+      and wall.mates(chain.inlet())
+      and query.reach.end() is some(reach)
+      and reach.mates(chain.outlet())
+  }
 }
 
 // Nor is he sent for a piece that isn't in the book, that he ruled out, or that he has too few of.
@@ -229,6 +244,10 @@ pub proof fn answers_are_what_was_asked_for(query: Query, catalog: [Fitting], va
   claim every bridge in found.bridges {
     is_bridge(bridge.chain.pieces, bridge.stub_at, query, catalog, van)
   }
+
+  claim if found.stopgap is some(chain) {
+    does_the_job(chain.pieces, query, van) and is_from(chain.pieces, catalog)
+  }
 }
 
 // Every bridge, cut as shown, fills the gap exactly, and every other answer to within 1/8 in.
@@ -239,6 +258,7 @@ pub proof fn answers_fill_the_gap(query: Query, catalog: [Fitting], van: Van) {
   spec gap = query.gap else 0
   claim every bridge in found.bridges { span_as_cut(bridge) == gap }
   claim every chain in found.singles + found.chains { nearly_fills(chain.pieces, gap) }
+  claim if found.stopgap is some(chain) { nearly_fills(chain.pieces, gap) }
 }
 
 // A gap takes away just the usual answers that don't fill it, and does nothing until it applies.
@@ -250,6 +270,53 @@ pub proof fn a_gap_only_thins_the_usual_answers(query: Query, catalog: [Fitting]
   claim if has_a_gap(query) {
     found.singles == usual.singles.filter(chain => nearly_fills(chain.pieces, gap))
       and found.chains == usual.chains.filter(chain => nearly_fills(chain.pieces, gap))
+  }
+}
+
+// The plumber gets a stopgap only when he's stuck, and one that corrodes only if he has nothing
+// else.
+pub proof fn a_stopgap_is_a_last_resort(query: Query, catalog: [Fitting], van: Van) {
+  spec found = answers(query, catalog, van)
+  claim if found.stopgap is not none { not has_a_safe_answer(Answers { ..found, stopgap: none }) }
+  claim if found.stopgap is some(chain) and risks_corrosion(chain.pieces) {
+    found.singles.is_empty() and found.chains.is_empty() and found.bridges.is_empty()
+  }
+}
+
+// Some answer has no corrosion warning.
+spec fn has_a_safe_answer(found: Answers) -> Bool {
+  (any chain in found.singles + found.chains { not risks_corrosion(chain.pieces) })
+    or (any bridge in found.bridges { not risks_corrosion(bridge.chain.pieces) })
+    or (found.stopgap is some(chain) and not risks_corrosion(chain.pieces))
+}
+
+pub proof fn no_better_stopgap_is_hidden(row: [Piece], query: Query, catalog: [Fitting], van: Van) {
+  require is_stopgap(row, query, catalog, van)
+  claim if answers(query, catalog, van).stopgap is some(listed) {
+    is_as_good_a_stopgap(listed.pieces, row, query.gap else 0)
+  }
+
+  stopgap.the_best_is_found(row, query, catalog, van)
+}
+
+// If three allowed pieces or fewer would fill his gap, he's never left with no answer, nor with
+// only answers that corrode when those pieces wouldn't.
+pub proof fn no_filling_is_missed(row: [Piece], query: Query, catalog: [Fitting], van: Van) {
+  require would_fill(row, query, catalog, van)
+
+  spec found = answers(query, catalog, van)
+  claim found.singles.size + found.chains.size + found.bridges.size > 0 or found.stopgap is not none
+  claim risks_corrosion(row) or has_a_safe_answer(found)
+
+  if row.size == 1 {
+    fitting = row[0].fitting
+    prove will_do(fitting, query, van) and nearly_fills([Piece { fitting }], query.gap else 0)
+    prove any one in found.singles { one.pieces[0].fitting == fitting }
+    prove every one in found.singles {
+      if one.pieces[0].fitting == fitting { risks_corrosion(one.pieces) == risks_corrosion(row) }
+    }
+  } else {
+    stopgap.the_best_is_found(row, query, catalog, van)
   }
 }
 
@@ -351,8 +418,8 @@ pub proof fn no_better_chain_is_hidden(row: [Piece], query: Query, catalog: [Fit
 }
 
 // The plumber is never left with only answers that corrode, if what he has allowed could join the
-// pipes safely. This holds of any row, whatever the book thinks needless or worth making. A gap
-// rules out all but the usual chains, and then `no_bridge_forces_corrosion` is what holds.
+// pipes safely. This holds of any row, whatever the book thinks needless or worth making. With a
+// gap, `no_filling_is_missed` and `no_bridge_forces_corrosion` say the same.
 pub proof fn corrosion_is_never_forced(row: [Piece], query: Query, catalog: [Fitting], van: Van) {
   require query.wall.end() is some(wall)
     and query.reach.end() is some(reach)
@@ -407,7 +474,7 @@ fn search(query: Query, catalog: [Fitting], van: Van) -> Answers {
   }
 
   claim every chain in result.chains { is_good_chain(chain.pieces, query, van) }
-  claim prefers_pairs(result.chains) and result.bridges.is_empty()
+  claim prefers_pairs(result.chains) and result.bridges.is_empty() and result.stopgap is none
 
   singles = catalog.filter_map(fitting => single(fitting, query, van))
   Answers {

@@ -238,3 +238,12 @@ proof fn thinning_ignores_the_way_round(chains: [Chain], turned: [Chain], gap: I
     prove nearly_fills(turned[last].pieces, gap) == nearly_fills(chains[last].pieces, gap)
   }
 }
+
+// A swap can't change whether a stopgap is listed.
+proof fn reversing_keeps_the_corrosion(found: Answers) {
+  claim found.reversed().are_all_corroding() == found.are_all_corroding()
+
+  prove every chain: Chain {
+    risks_corrosion(chain.reversed().pieces) == risks_corrosion(chain.pieces)
+  }
+}
