@@ -85,13 +85,16 @@ These are proved for any query, catalog and van, for calls that return:
 | Take two fully described pipes that don't mate, with no gap. If three allowed pieces or fewer would join them, with one elbow at most and no corrosion warning, then some listed answer has no corrosion warning. | search.stet |
 | Every bridge, cut as shown, fills the gap exactly, and every other answer fills it to within 1/8 in. | search.stet |
 | A gap leaves just those of the usual pieces and chains that have no elbow and no stub and are within 1/8 in, in their usual order. It changes no answer until both pipes are fully described. | search.stet |
+| If three allowed pieces or fewer, with no elbow and no stub, would fill the gap to within 1/8 in, there's an answer. If they have no corrosion warning, some listed answer has none. | search.stet |
+| A stopgap has two or three pieces, with no elbow and no stub, and is listed only where a gap applies. It's never beside an answer that has no corrosion warning, and if it has one itself, it's the only answer. | search.stet |
+| No allowed stopgap is better than the listed one, by corrosion, choke, number of pieces and fit. | search.stet |
 | A bridge has one stub, no larger than the larger pipe, four other pieces at most, and no elbow. | search.stet |
 | A stub is never cut shorter than its entry, and a bridge's overall length is the gap that it fills and its two outer joints. | bridge.stet |
 | If an allowed bridge fits, its stub has a listed bridge, and every one listed on that stub is at least as good. So if it has no corrosion warning, some listed bridge has none. | search.stet |
 | The least gap is the least that an allowed bridge fits, so a bridge is listed just when the gap is that long or longer. | search.stet, bridging.stet |
 | A chain is found to choke just when a joint is of a smaller size than both pipes, and to corrode just when a copper piece touches a galvanized one. | chain.stet |
 | Swapping the pipes gives the same answers in the same order, each one reversed, with the same cuts. | search.stet |
-| A facet's count is the number of answers to the query that choosing it leads to, bridges included. | facets.stet |
+| A facet's count is the number of answers to the query that choosing it leads to, with its bridges and its stopgap. | facets.stet |
 | A facet offers all of its options. Choosing one keeps the gap and changes no other choice, except that a kind may drop a size that it isn't made in. | facets.stet |
 | A chain's overall length counts each joint's depth just once. | chain.stet |
 | A look-alike is in the catalog, and neither of its ends mates with either end of its entry. | look_alikes.stet |
@@ -115,6 +118,9 @@ These are only tested:
 - All the bridges that tie are listed, each just once, and the bridges are in their order. They're
   compared with a plain model (plain_bridging.tests) on every pair of ends across 3 in and 30 in,
   and on generated jobs that mix all the choices.
+- Which of the stopgaps that tie is listed. The stopgap is compared with a plain model
+  (plain_stopgap.tests) on every pair of ends across 1 1/4, 2 and 2 3/4 in, and on generated jobs
+  that mix all the choices.
 - Reading a typed gap, and which entries are the stubs.
 - Any two of the book's 48 ends either mate, or can be joined by three straight pieces or fewer.
 - Each of the 189 entry numbers still means the same material, shape and ends, so a saved van keeps
@@ -155,7 +161,7 @@ Overflow and indexes are checked at run time wherever the compiler can't rule th
 - An end shows three look-alikes at most, with one fitting for each wrong end, and none that goes on
   the entry's other end. So No. 253 gets no warning about hose swivels.
 - When the narrowing leaves two pipes with no single piece or no chain, and the whole book has one,
-  the page says so.
+  the page says so. The whole book's stopgap counts as a chain for that.
 - A bridge has just one stub, so none of its other fittings is a stub.
 - The gap is read at Enter or on leaving its field. If that changes the answers, a press on one of
   the old ones may miss. Refused text stays in the field, while the earlier gap stays in force.
@@ -163,6 +169,8 @@ Overflow and indexes are checked at run time wherever the compiler can't rule th
   address that would be refused is passed over.
 - A sample job and "What goes on it" each start a new job, and so clear the gap as they do the
   narrowing. "Allow any material, shape and stock" keeps it.
+- If a stopgap's numbers fit in either order, the same assembly is listed whichever pipe is in the
+  wall. Between like pipes it starts from its lower number, until you swap them.
 - The least gap is for the material, shape and stock that you've chosen.
 - A bridge is drawn with 1 1/4 in of bare tube at most, and with a break if there's more.
 - With "Only what I carry" ticked, an entry that runs out keeps its row until that's ticked afresh.

@@ -16,6 +16,7 @@ test "nothing runs off the side of a phone" {
   for address in [
     "/", "/?wall=lead-half-female&reach=iron-one-male", "/?entry=404", "/?chapter=guide",
     "/?chapter=van", "/?wall=lead-three_quarters-male&reach=pvc-one-female&gap=119.9375",
+    "/?wall=iron-half-male&reach=iron-half-male&gap=2.8125",
   ] {
     tab.visit(address)
     expect not tab.overflows_horizontally(css("html"))
