@@ -72,42 +72,67 @@ If that leaves no answer, or only answers with a corrosion warning, the book loo
 
 Two ends mate only if they have the same kind, the same size and opposite genders.
 
-These are proved for any query, catalog and van, for calls that return:
+The rules below use these words:
 
-| Rule | In site/src/rules |
+- An *answer* is a single piece, a chain, a bridge or a stopgap.
+- Pieces are *allowed* if they're in the catalog and all of the material that you chose, and one has
+  the shape that you chose. With "In the van" chosen, the van also has to hold enough of each.
+- A *choke* is a joint of a smaller size than both pipes.
+- A *corrosion warning* is for a copper piece that touches a galvanized one, or that's screwed to one
+  of your pipes. The book doesn't know what your pipes are made of, so a galvanized piece on a copper
+  pipe's thread gets no warning.
+- A piece is *needless* if it could simply be left out, unless it supplies your shape or keeps
+  copper off iron.
+
+These are proved for any job, catalog and van. The files are in site/src/rules.
+
+| For every job | Proved in |
 |-|-|
-| Every joint in a chain or a bridge mates in kind, size and gender. Sharing a size is never enough. | chain.stet |
-| Every answer mates with both pipes, in all that's been said of them. | search.stet |
-| Every piece of an answer is in the catalog and of the chosen material, and one has the chosen shape. With "In the van" chosen, the van holds enough of each. | search.stet |
-| With no gap, no single fitting that would do the job is left out. | search.stet |
-| With no gap, once chains appear, no chain of two or three that would do the job is left out, unless it has two elbows or needless pieces, or has three pieces where a listed pair joins the same ends and is no worse. Those are never listed. | search.stet |
-| A pair counts as no worse only if it has no drawback that the three pieces lack. The drawbacks are a choke, copper on a galvanized piece, copper screwed to a pipe, and a bend. | search.stet |
-| Take two fully described pipes that don't mate, with no gap. If three allowed pieces or fewer would join them, with one elbow at most and no corrosion warning, then some listed answer has no corrosion warning. | search.stet |
-| Every bridge, cut as shown, fills the gap exactly, and every other answer fills it to within 1/8 in. | search.stet |
-| A gap leaves just those of the usual pieces and chains that have no elbow and no stub and are within 1/8 in, in their usual order. It changes no answer until both pipes are fully described. | search.stet |
-| If three allowed pieces or fewer, with no elbow and no stub, would fill the gap to within 1/8 in, there's an answer. If they have no corrosion warning, some listed answer has none. | search.stet |
-| A stopgap has two or three pieces, with no elbow and no stub, and is listed only where a gap applies. It's never beside an answer that has no corrosion warning, and if it has one itself, it's the only answer. | search.stet |
-| No allowed stopgap is better than the listed one, by corrosion, choke, number of pieces and fit. | search.stet |
-| A bridge has one stub, no larger than the larger pipe, four other pieces at most, and no elbow. | search.stet |
-| A stub is never cut shorter than its entry, and a bridge's overall length is the gap that it fills and its two outer joints. | bridge.stet |
-| If an allowed bridge fits, its stub has a listed bridge, and every one listed on that stub is at least as good. So if it has no corrosion warning, some listed bridge has none. | search.stet |
-| The least gap is the least that an allowed bridge fits, so a bridge is listed just when the gap is that long or longer. | search.stet, bridging.stet |
-| A chain is found to choke just when a joint is of a smaller size than both pipes, and to corrode just when a copper piece touches a galvanized one. | chain.stet |
+| Every joint in an answer mates in kind, size and gender. Sharing a size is never enough. | chain.stet |
+| Every answer mates with both pipes, as far as you've described them, and its pieces are allowed. | search.stet |
+| The book finds every choke and every cause for a corrosion warning, and none that isn't there. | chain.stet |
+| An overall length counts each joint's depth just once. | chain.stet, bridge.stet |
 | Swapping the pipes gives the same answers in the same order, each one reversed, with the same cuts. | search.stet |
-| A facet's count is the number of answers to the query that choosing it leads to, with its bridges and its stopgap. | facets.stet |
-| A facet offers all of its options. Choosing one keeps the gap and changes no other choice, except that a kind may drop a size that it isn't made in. | facets.stet |
-| A chain's overall length counts each joint's depth just once. | chain.stet |
+| The count beside an option is the number of answers that choosing it gives. | facets.stet |
+| Every option is offered. Choosing one keeps the gap and your other choices, except that a kind may drop a size that it isn't made in. | facets.stet |
+| A gap changes no answer until both pipes are fully described. | search.stet |
+
+| With no gap | Proved in |
+|-|-|
+| Every allowed single piece that joins the pipes is listed. | search.stet |
+| Once you've said enough for chains to appear, every allowed chain of two or three is listed, except those in the next two rules. | search.stet |
+| A chain with a needless piece, or with more than one elbow, is never listed. | search.stet |
+| Any other chain of three is left out just when a listed pair joins the same ends and adds no choke, no bend and neither kind of corrosion warning. | search.stet |
+| Take two fully described pipes that don't mate. If three allowed pieces or fewer would join them, with one elbow at most and no corrosion warning, then some answer has no corrosion warning. | search.stet |
+
+| Across a gap | Proved in |
+|-|-|
+| Every bridge, once it's cut, fills the gap exactly. Every other answer fills it to within 1/8 in. | search.stet |
+| The pieces and chains that you'd get with no gap stay, in the same order, just when they have no elbow and no stub and are within 1/8 in. | search.stet |
+| If three allowed pieces or fewer, with no elbow and no stub, would fill the gap to within 1/8 in, there's an answer. If they have no corrosion warning, some answer has none. | search.stet |
+| A stopgap has two or three pieces, with no elbow and no stub, and appears only across a gap. | search.stet |
+| A stopgap is never listed beside an answer that has no corrosion warning. If it has a warning itself, it's the only answer. | search.stet |
+| No allowed stopgap beats the listed one on corrosion, then choke, then number of pieces, then fit. | search.stet |
+| A bridge has one stub, four other pieces at most, and no elbow. The stub is no larger than the larger pipe, and is never cut shorter than its entry. | search.stet, bridge.stet |
+| If an allowed bridge fits, a bridge on the same stub is listed, and all those listed on that stub are at least as good. So if it has no corrosion warning, some listed bridge has none. | search.stet |
+| The least gap that a bridge needs is exact: a bridge is listed at that gap or any longer one, and at no shorter one. That bridge may have a corrosion warning or a choke. | search.stet, bridging.stet |
+
+| Entries and the van | Proved in |
+|-|-|
 | A look-alike is in the catalog, and neither of its ends mates with either end of its entry. | look_alikes.stet |
-| Loading or unloading the van changes that entry by one, never below none, and changes no other. | van.stet |
+| Counting a piece into or out of the van changes that entry by one, never below none, and changes no other. | van.stet |
+| Emptying the van waits for a yes in a dialog. Nothing else saves the van but counting and the starter kit. This rests on Stet's experimental model of a page. | ../app.stet |
 
-promises.stet spells out what the claims on answers mean, apart from the search's own code. Both rest
-on the rule for mating, and on which end of a piece faces the wall. No proof says that the catalog's
-tables are right, or that the page passes the right query and van to these rules and draws what they
-return.
+The proofs stop short of these things:
 
-app.stet also proves that no handler calls `stock.empty` until a dialog has been confirmed, and that
-nothing else saves the van but loading, unloading and the starter kit. That rests on Stet's
-experimental model of a page. That those three keep the rest of the saved van is only tested.
+- **The catalog's facts.** They take each entry's ends, material and length as given, and each
+  joint's depth.
+- **The page.** They don't say that it hands these rules the right job and van, or shows what comes
+  back. Nor do they cover its notices, such as why a list is empty. REVIEWS.md has two that go wrong.
+- **Finishing.** They say what a search gives if it finishes, and not that it will, or how soon.
+
+promises.stet spells out what the rules on answers mean, apart from the search's own code. The two
+share the rule for mating, and which end of a piece faces the wall.
 
 These are only tested:
 
@@ -122,6 +147,7 @@ These are only tested:
   (plain_stopgap.tests) on every pair of ends across 1 1/4, 2 and 2 3/4 in, and on generated jobs
   that mix all the choices.
 - Reading a typed gap, and which entries are the stubs.
+- Counting and the starter kit keep the rest of the van when they save it.
 - Any two of the book's 48 ends either mate, or can be joined by three straight pieces or fewer.
 - Each of the 189 entry numbers still means the same material, shape and ends, so a saved van keeps
   its fittings. Each word of a bookmarked job is still understood.
