@@ -60,3 +60,48 @@ Each of these keeps to the rules as they're written, and could still cost a plum
 
 README.md's question on stopgaps that tie is still open. In 39 of the 252 stopgaps, the one listed
 wasn't the lowest read from the wall, which is what the ticket asks for.
+
+## 2027-01-08, second review, at 7c827bd
+
+No new bug. The code hasn't changed since the review above, so its two bugs and its questions stand.
+
+### What was tried
+
+That review checked the search's answers, so this one looked at what's round them. All of it was on
+the released page, in Chromium. Phones were emulated.
+
+- **Drawings and notes.** All 189 cutaways by eye, the reason given for every look-alike, and the
+  table of diameters. About 4,400 drawings at 320, 390, 970 and 1,400 px wide: no figure was cut off
+  or lay on another, and nothing ran off the side.
+- **Stale pages.** About 1,300 random steps: choices, gaps, entries, counting, Back and Forward.
+  After every fifth, the options, answers, open entry and drawings matched a fresh load of the
+  same address.
+- **Saving the van.** With storage full or blocked, the page says that it couldn't save. A tab that
+  was frozen, or that came back by Back, had another tab's counts and lost none.
+- **The van's table.** Every sort, at 10 and 100 rows a page, shows each entry once. "Only what I
+  carry" from the last page, a search kept across an entry, and Back while asked to empty the van.
+- **Other ways of using it.** The keyboard, 200 double presses on entries' names, printing, dark and
+  high-contrast themes, and a slow script. With the processor slowed six times, the slowest of seven
+  jobs took 1.7 s.
+
+### For the owner to decide
+
+None of these breaks a written rule. The likeliest to cost something come first.
+
+1. **Should a single piece carry its corrosion warning before chains appear?** Describe just the
+   wall, as a ½ in iron male thread. No. 372 is among the answers with no warning, and its entry has
+   none. Once the other pipe is a copper tube, the same piece on the same thread is "Not for a
+   galvanized pipe". "What goes on it" always leads to the list that has no warnings.
+2. **Should "Empty it" open away from the finger?** On a small phone it opens on top of "Empty the
+   van". At 360 × 640, a second tap in the same place, 0.7 s later, emptied the van, and that can't
+   be undone. The same happened at 320 × 568 and 375 × 667. A tap within 0.25 s did no harm, and
+   from 390 px wide the buttons didn't overlap at any size tried.
+3. **Should an answer repeat a limit from its pieces' notes?** Between two ½ in copper tubes, across
+   14 in, 372 + 831 + 791 + 831 + 372 has no warning. Only No. 831's entry says "Cold water only".
+4. **Should the page work in a high-contrast theme?** With forced colors, nothing marks the chosen
+   options. At `?wall=iron-half-male&reach=iron-half-male&gap=14&only=copper`, every answer corrodes
+   a galvanized pipe, and he can't see that Copper is chosen.
+5. **Should an entry print by itself?** Printing `?wall=iron-half-male&reach=iron-half-male&entry=102`
+   gives the entry, and then five sheets of the job behind it, inked dark all over. A job prints well.
+6. **Should the arrow keys keep the size?** Going up from Copper sweat to Flare passes Garden hose,
+   which drops ½ in, though both kinds are made in it. Any gap then stops applying.
