@@ -1,6 +1,10 @@
 // What the page says beside its lists has to be true of the job.
+import random
 import test_tabs { BrowserTab, css, open_tab }
 import ../reader { bridges, chains, choose }
+import ../rules/catalog { fittings }
+import ../rules/ends { End, all_ends }
+import ../rules/gap
 
 with test_tabs
 
@@ -40,4 +44,54 @@ test "the gap that avoids corrosion is for the material and the stock, and there
 test "nothing is added to a least gap whose bridge doesn't corrode" {
   tab = open_tab("/?wall=copper-half-male&reach=copper-half-male&gap=0.125")
   expect least_gap(tab) == "A bridge needs a gap of 1 7/8 in at the least."
+}
+
+fn one_of<T: Copy>(choices: [T], edit dice: random.Rng) -> T { choices[dice.below(choices.size)] }
+
+fn in_address(end: End) -> Text { "{end.kind.name}-{end.size.name}-{end.gender.name}" }
+
+fn stock_at_random(tab: BrowserTab, edit dice: random.Rng) {
+  carried = fittings.filter(_ => dice.below(3) > 0)
+  counts = carried.map(fitting => "[{fitting.number},{1 + dice.below(2)}]")
+  tab.store(:unsent, "van", "\{\"stock\":[{counts.join(",")}]}")
+}
+
+// Whether any bridge is listed at this gap, and whether one of them has no corrosion warning.
+fn bridges_at(tab: BrowserTab, job: Str, sixteenths: Int) -> (Bool, Bool) {
+  tab.visit("{job}&gap={F64(sixteenths) / 16.0}")
+  count = tab.count(css("#bridges > li"))
+  (count > 0, tab.count(css("#bridges > li"), showing: "corrode") < count)
+}
+
+test "cutting back to any gap that the page gives brings just what it said" {
+  set_time_limit(120s)
+  var dice = random.new(u64(each(0..6)))
+  tab = open_tab("/?chapter=van")
+  stock_at_random(tab, edit dice)
+
+  // Corrosion needs an iron thread, and the shortest bridges have copper in them.
+  walls = all_ends.filter(end => end.kind == :iron)
+  reaches = all_ends.filter(end => end.kind is :iron | :copper | :lead | :pex)
+  for only in ["", "copper", "van", "reducer-van"] {
+    (wall, reach) = (one_of(walls, edit dice), one_of(reaches, edit dice))
+    job = "/?wall={in_address(wall)}&reach={in_address(reach)}&only={only}"
+    tab.visit("{job}&gap=0.0625")
+    said = least_gap(tab)
+    gaps = tab.texts(css("#least-gap b")).map(text => gap.read(text) else panic("it's a gap"))
+    least = gaps.first() else {
+      expect bridges_at(tab, job, gap.longest) == (false, false)
+      continue
+    }
+
+    is_warned = said.contains("That comes with a corrosion warning.")
+    expect bridges_at(tab, job, least - 1) == (false, false)
+    expect (job, bridges_at(tab, job, least)) == (job, (true, not is_warned))
+    expect said.contains("So does any longer gap.")
+      == (bridges_at(tab, job, gap.longest) == (true, false))
+    expect gaps.size == if is_warned and not said.contains("any longer gap") { 2 } else { 1 }
+    if gaps.get(1) is some(safe) {
+      expect bridges_at(tab, job, safe - 1) == (true, false)
+      expect bridges_at(tab, job, safe) == (true, true)
+    }
+  }
 }
