@@ -58,6 +58,8 @@ and no stub, whose own gap is within 1/8 in of yours. Then come the bridges, und
   on needless pieces and on pairs don't apply.
 - Bridges are in order of the first three of those, and then of the stub's number.
 - When no bridge fits, but an allowed one would fit a longer gap, the page gives the least such gap.
+  If every allowed bridge that fits that gap has a corrosion warning, it says so. It then gives the
+  least gap for a bridge with none, or says that any longer gap has a warning too.
 
 If that leaves no answer, or only answers with a corrosion warning, the book looks for one stopgap.
 
@@ -197,7 +199,7 @@ Overflow and indexes are checked at run time wherever the compiler can't rule th
   narrowing. "Allow any material, shape and stock" keeps it.
 - If a stopgap's numbers fit in either order, the same assembly is listed whichever pipe is in the
   wall. Between like pipes it starts from its lower number, until you swap them.
-- The least gap is for the material, shape and stock that you've chosen.
+- Both least gaps are for the material, shape and stock that you've chosen.
 - A bridge is drawn with 1 1/4 in of bare tube at most, and with a break if there's more.
 - With "Only what I carry" ticked, an entry that runs out keeps its row until that's ticked afresh.
 - In the van's search, 3/4 is a word like any other. So a 3 by itself finds the ⅜ and ¾ in entries as

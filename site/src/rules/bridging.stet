@@ -1,4 +1,4 @@
-// Finds the best bridges across a gap, and the least gap that any bridge would fit.
+// Finds the best bridges across a gap, and the least gaps that a bridge would fit.
 import ./bridge { Bridge }
 import ./chain { Chain }
 import ./ends { End }
@@ -44,20 +44,52 @@ pub fn bridges(query: Query, catalog: [Fitting], van: Van) -> List<Bridge> {
   found.map(bridge => bridge.reversed())
 }
 
-// The least gap that an allowed bridge would fit, whatever gap was asked for. It's none if no
-// bridge would fit even the longest.
-pub fn least_gap(query: Query, catalog: [Fitting], van: Van) -> Int? {
-  claim if result is some(least) {
+// The least gap that an allowed bridge would fit, and the least for one that has no corrosion
+// warning. Each is none if no such bridge would fit even the longest gap.
+pub data LeastGaps { of_all: Int?, without_corrosion: Int? }
+
+// These are the same whatever gap was asked for.
+pub fn least_gaps(query: Query, catalog: [Fitting], van: Van) -> LeastGaps {
+  claim if result.of_all is some(least) {
     any bridge: Bridge {
       is_bridge(bridge.chain.pieces, bridge.stub_at, query, catalog, van)
         and span(bridge.chain.pieces) == least
     }
   }
 
+  claim if result.without_corrosion is some(least) {
+    any bridge: Bridge {
+      is_bridge(bridge.chain.pieces, bridge.stub_at, query, catalog, van)
+        and span(bridge.chain.pieces) == least
+        and not risks_corrosion(bridge.chain.pieces)
+    }
+  }
+
   claim every row: List<Piece> {
     every at in 0..row.size {
       if has_a_gap(query) and is_bridge(row, at, query, catalog, van) and span(row) <= longest {
-        result is some(least) and least <= span(row)
+        (result.of_all is some(least) and least <= span(row))
+          and (risks_corrosion(row)
+            or (result.without_corrosion is some(safe) and safe <= span(row)))
+      }
+    }
+  }
+
+  found = at_longest_gap(query, catalog, van)
+  harmless = found.filter(bridge => not bridge.chain.has_corrosion_warning())
+  LeastGaps {
+    of_all: found.map(bridge => bridge.chain.gap()).min(),
+    without_corrosion: harmless.map(bridge => bridge.chain.gap()).min(),
+  }
+}
+
+// Every allowed bridge, and not just the best on each stub.
+fn at_longest_gap(query: Query, catalog: [Fitting], van: Van) -> List<Bridge> {
+  claim are_bridges(result, longest, query, catalog, van)
+  claim every row: List<Piece> {
+    every at in 0..row.size {
+      if fits(row, at, longest, query, catalog, van) {
+        any bridge in result { ranks_alike(bridge.chain.pieces, row) }
       }
     }
   }
@@ -70,7 +102,7 @@ pub fn least_gap(query: Query, catalog: [Fitting], van: Van) -> Int? {
     invariant every row: List<Piece> {
       every at in 0..row.size {
         if fits(row, at, longest, query, catalog, van) and stubs[..done].has(row[at].fitting) {
-          any bridge in found { span(bridge.chain.pieces) == span(row) }
+          any bridge in found { ranks_alike(bridge.chain.pieces, row) }
         }
       }
     }
@@ -80,7 +112,7 @@ pub fn least_gap(query: Query, catalog: [Fitting], van: Van) -> Int? {
     prove every row: List<Piece> {
       every at in 0..row.size {
         if fits(row, at, longest, query, catalog, van) and row[at].fitting == stub {
-          any bridge in more { span(bridge.chain.pieces) == span(row) }
+          any bridge in more { ranks_alike(bridge.chain.pieces, row) }
         }
       }
     } by {
@@ -92,7 +124,7 @@ pub fn least_gap(query: Query, catalog: [Fitting], van: Van) -> Int? {
     found.append(more)
   }
 
-  found.map(bridge => bridge.chain.gap()).min()
+  found
 }
 
 fn search(query: Query, catalog: [Fitting], van: Van) -> List<Bridge> {

@@ -96,7 +96,9 @@ test "a stub may be of the larger pipe's size, whichever pipe that is" {
 
 test "the least gap is that of the shortest bridge that's allowed" {
   query = Query { ..iron, is_van_only: true }
-  expect least_gap(iron, fittings, Van()) == 34
-  expect least_gap(query, fittings, van_of([312, 372, 402])) == 46
-  expect least_gap(query, fittings, van_of([372, 372, 402])) is none
+  expect least_gaps(iron, fittings, Van()) == LeastGaps { of_all: 34, without_corrosion: 46 }
+  expect least_gaps(query, fittings, van_of([312, 372, 402]))
+    == LeastGaps { of_all: 46, without_corrosion: none }
+  expect least_gaps(query, fittings, van_of([372, 372, 402]))
+    == LeastGaps { of_all: none, without_corrosion: none }
 }

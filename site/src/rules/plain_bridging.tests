@@ -2,7 +2,7 @@
 // that leads out from the wall, and then strikes out those that break a rule. It calls none of the
 // search's helpers, and mustn't, or one slip could change both.
 import random
-import ./bridging { bridges, least_gap }
+import ./bridging { bridges, least_gaps }
 import ./catalog { fittings }
 import ./ends { End, all_ends }
 import ./fitting { Fitting }
@@ -46,6 +46,8 @@ fn cut_for(row: [Laid], gap: Int) -> Int {
   gap - joints - bodies + 2 * stub_of(row).first.depth()
 }
 
+fn tightest_gap(row: [Laid]) -> Int { stub_of(row).length() - cut_for(row, 0) }
+
 fn standing(row: [Laid]) -> (Bool, Bool, Int) {
   (corrosion_warnings(row) > 0, chokes(row), row.size)
 }
@@ -81,8 +83,11 @@ fn expect_right_bridges(rows: [List<Laid>], query: Query, book: [Fitting], carri
 
   places = listed.map(row => (standing(row), stub_of(row).number))
   expect places == places.sorted()
-  expect least_gap(query, book, van)
-    == allowed.map(row => stub_of(row).length() - cut_for(row, 0)).min()
+
+  least = least_gaps(query, book, van)
+  expect least.of_all == allowed.map(row => tightest_gap(row)).min()
+  expect least.without_corrosion
+    == allowed.filter(row => corrosion_warnings(row) == 0).map(row => tightest_gap(row)).min()
 }
 
 test "every pair of ends gets the model's bridges, across a long gap and a short one" {
@@ -112,11 +117,10 @@ test "jobs that mix every kind of choice get the model's bridges" (seed: u64) {
     row = rows[dice.below(rows.size)..].first_where(row => row.size <= size) else continue
     reach = outer_ends(row).1.partner()
     pattern = row[dice.below(row.size)].fitting.pattern
-    tightest = stub_of(row).length() - cut_for(row, 0)
     query = Query {
       wall: Pipe.of(wall),
       reach: Pipe.of(reach),
-      gap: Gap(tightest + [-1, 0, 1, 12, 1000][dice.below(5)]),
+      gap: Gap(tightest_gap(row) + [-1, 0, 1, 12, 1000][dice.below(5)]),
       material: if dice.below(4) == 0 { pattern.material } else { none },
       shape: if dice.below(2) == 0 { Shape.all[dice.below(6)] } else { none },
       is_van_only: dice.below(2) == 0,

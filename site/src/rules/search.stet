@@ -365,7 +365,7 @@ pub proof fn no_bridge_forces_corrosion(
 pub proof fn the_least_gap_is_just_enough(query: Query, catalog: [Fitting], van: Van) {
   require has_a_gap(query)
   claim answers(query, catalog, van).bridges.is_empty()
-    != (bridging.least_gap(query, catalog, van) is some(least) and least <= (query.gap else 0))
+    != (bridging.least_gaps(query, catalog, van).of_all is some(least) and least <= (query.gap else 0))
 
   gap = query.gap else 0
   if answers(query, catalog, van).bridges.first() is some(first) {

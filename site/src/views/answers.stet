@@ -114,16 +114,24 @@ view NoneFills(what: Str, is_ruled_out: Bool) {
 }
 
 view NoBridge() {
-  live least = bridging.least_gap(book.query, catalog.fittings, stock.van)
+  live least = bridging.least_gaps(book.query, catalog.fittings, stock.van)
 
   if @whole_book.bridges.is_empty() {
     <p class="nothing aside">"No bridge fits."</p>
   } else {
     <RuledOut what="bridge" does="fills the gap"/>
   }
-  if @least is some(needed) {
+  if @least.of_all is some(needed) {
     <p id="least-gap" class="preface">
       "A bridge needs a gap of " <b>{inches.from_sixteenths(needed)}</b> " at the least."
+      if @least.without_corrosion != needed {
+        " That comes with a corrosion warning. "
+        if @least.without_corrosion is some(safe) {
+          "A bridge with none needs " <b>{inches.from_sixteenths(safe)}</b> "."
+        } else {
+          "So does any longer gap."
+        }
+      }
     </p>
   }
 }

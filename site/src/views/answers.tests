@@ -218,6 +218,8 @@ test "an elbow's two legs add up to its overall length" {
 
 const iron_to_iron = "/?wall=iron-half-male&reach=iron-half-male"
 
+const iron_to_iron_needs = "A bridge needs a gap of 2 1/8 in at the least. That comes with a corrosion warning. A bridge with none needs 2 7/8 in."
+
 // Between like pipes a bridge may be shown either way round, so this reads from the lower number.
 fn either_way(tab: BrowserTab) -> List<Text> {
   bridges(tab).map(row => min(row, row.split(' ').list().reversed().join(" ")))
@@ -315,7 +317,7 @@ test "a gap that's too short for any bridge says how long it has to be" {
   for (gap, count) in [("1", 3), ("0.875", 1), ("2", 1), ("0.8125", 0)] {
     tab.visit("{iron_to_iron}&gap={gap}")
     expect shown(tab) == count
-    expect tab.texts(css("#least-gap")) == ["A bridge needs a gap of 2 1/8 in at the least."]
+    expect tab.texts(css("#least-gap")) == [iron_to_iron_needs]
   }
 
   expect tab.texts(css(".nothing")) == [
@@ -380,7 +382,7 @@ test "a gap that had no answer gets a stopgap, which is shown and counted like a
   expect tab.texts(css(".subhead")) == ["Single pieces 0", "Short chains 1", "Cut to length 0"]
   expect misfits(tab) == ["exact"] and tab.texts(css(".overall")) == ["3 1/8 in overall"]
   expect tab.texts(css("#chains .measure")) == ["3 1/8 in"]
-  expect tab.texts(css("#least-gap")) == ["A bridge needs a gap of 2 1/8 in at the least."]
+  expect tab.texts(css("#least-gap")) == [iron_to_iron_needs]
   expect tab.texts(css(".nothing"))
     == ["None of the usual single pieces fills the gap.", "No bridge fits."]
 
