@@ -118,6 +118,7 @@ These are proved for any job, catalog and van. The files are in site/src/rules.
 | A bridge has one stub, four other pieces at most, and no elbow. The stub is no larger than the larger pipe, and is never cut shorter than its entry. | search.stet, bridge.stet |
 | If an allowed bridge fits, a bridge on the same stub is listed, and all those listed on that stub are at least as good. So if it has no corrosion warning, some listed bridge has none. | search.stet |
 | The least gap that a bridge needs is exact: a bridge is listed at that gap or any longer one, and at no shorter one. That bridge may have a corrosion warning or a choke. | search.stet, bridging.stet |
+| The least gap for a bridge with no corrosion warning is exact in the same way, though that bridge may choke. If there's no such gap, every bridge at every gap has a warning. | search.stet, bridging.stet |
 
 | Entries and the van | Proved in |
 |-|-|

@@ -4,6 +4,7 @@ import ./bridging { bridges }
 import ./chain { Chain }
 import ./ends { End }
 import ./fitting { Fitting, Piece }
+import ./gap { Gap }
 import ./promises {
   calls_for_chains, does_as_well, does_the_job, drawbacks, end_for_end, has_ends, has_the_shape,
   is_aboard, is_from, is_good_chain, is_laid_alike, is_needless, is_no_worse, is_worth_making,
@@ -360,23 +361,57 @@ pub proof fn no_bridge_forces_corrosion(
   no_better_bridge_is_hidden(row, at, query, catalog, van)
 }
 
-// He never cuts back in vain, or further than he has to. Some bridge is listed just when his gap is
-// at least the one that he's told a bridge needs.
-pub proof fn the_least_gap_is_just_enough(query: Query, catalog: [Fitting], van: Van) {
-  require has_a_gap(query)
-  claim answers(query, catalog, van).bridges.is_empty()
-    != (bridging.least_gaps(query, catalog, van).of_all is some(least) and least <= (query.gap else 0))
+// He never cuts back in vain, or further than he has to. Whatever gap he `asked` about, some bridge
+// is listed at his new `gap` just when that's at least the one that he was told a bridge needs.
+pub proof fn the_least_gap_is_just_enough(asked: Query, gap: Gap, catalog: [Fitting], van: Van) {
+  require has_a_gap(asked)
 
-  gap = query.gap else 0
+  spec query = Query { ..asked, gap }
+  claim answers(query, catalog, van).bridges.is_empty()
+    != (bridging.least_gaps(asked, catalog, van).of_all is some(least) and least <= gap)
+
   if answers(query, catalog, van).bridges.first() is some(first) {
-    prove is_bridge(first.chain.pieces, first.stub_at, query, catalog, van)
+    prove is_bridge(first.chain.pieces, first.stub_at, asked, catalog, van)
       and span(first.chain.pieces) <= gap
   } else {
     prove every bridge: Bridge {
-      not (is_bridge(bridge.chain.pieces, bridge.stub_at, query, catalog, van)
+      not (is_bridge(bridge.chain.pieces, bridge.stub_at, asked, catalog, van)
         and span(bridge.chain.pieces) <= gap)
     } by {
-      if is_bridge(bridge.chain.pieces, bridge.stub_at, query, catalog, van)
+      if is_bridge(bridge.chain.pieces, bridge.stub_at, asked, catalog, van)
+          and span(bridge.chain.pieces) <= gap {
+        no_better_bridge_is_hidden(bridge.chain.pieces, bridge.stub_at, query, catalog, van)
+      }
+    }
+  }
+}
+
+// Nor does he cut back to a gap that he was told is free of corrosion, and find that it isn't. If
+// he was told of no such gap, every bridge at every gap has a warning.
+pub proof fn the_gap_without_corrosion_is_just_enough(
+  asked: Query,
+  gap: Gap,
+  catalog: [Fitting],
+  van: Van,
+) {
+  require has_a_gap(asked)
+
+  spec query = Query { ..asked, gap }
+  spec listed = answers(query, catalog, van).bridges
+  claim (any bridge in listed { not risks_corrosion(bridge.chain.pieces) })
+    == (bridging.least_gaps(asked, catalog, van).without_corrosion is some(least) and least <= gap)
+
+  if listed.first_where(bridge => not risks_corrosion(bridge.chain.pieces)) is some(first) {
+    prove is_bridge(first.chain.pieces, first.stub_at, asked, catalog, van)
+      and span(first.chain.pieces) <= gap
+  } else {
+    prove every bridge: Bridge {
+      if is_bridge(bridge.chain.pieces, bridge.stub_at, asked, catalog, van)
+          and span(bridge.chain.pieces) <= gap {
+        risks_corrosion(bridge.chain.pieces)
+      }
+    } by {
+      if is_bridge(bridge.chain.pieces, bridge.stub_at, asked, catalog, van)
           and span(bridge.chain.pieces) <= gap {
         no_better_bridge_is_hidden(bridge.chain.pieces, bridge.stub_at, query, catalog, van)
       }
