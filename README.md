@@ -82,7 +82,8 @@ The rules below use these words:
 - A *choke* is a joint of a smaller size than both pipes.
 - A *corrosion warning* is for a copper piece that touches a galvanized one, or that's screwed to one
   of your pipes. The book doesn't know what your pipes are made of, so a galvanized piece on a copper
-  pipe's thread gets no warning.
+  pipe's thread gets no warning. A copper piece with an iron thread has the warning wherever it's
+  listed as a single piece, however little you've described, and in its entry. Look-alikes have none.
 - A piece is *needless* if it could simply be left out, unless it supplies your shape or keeps
   copper off iron.
 
@@ -93,6 +94,7 @@ These are proved for any job, catalog and van. The files are in site/src/rules.
 | Every joint in an answer mates in kind, size and gender. Sharing a size is never enough. | chain.stet |
 | Every answer mates with both pipes, as far as you've described them, and its pieces are allowed. | search.stet |
 | The book finds every choke and every cause for a corrosion warning, and none that isn't there. | chain.stet |
+| A single piece has a corrosion warning just when it's copper and has an iron thread, whatever the pipes, and whichever way round it is. | chain.stet |
 | An overall length counts each joint's depth just once. | chain.stet, bridge.stet |
 | Swapping the pipes gives the same answers in the same order, each one reversed, with the same cuts. | search.stet |
 | The count beside an option is the number of answers that choosing it gives. | facets.stet |

@@ -105,6 +105,14 @@ pub fn Chain.has_corrosion_warning(self) -> Bool {
   @has_copper_on_iron() or @ends_in_threaded_copper()
 }
 
+// A single piece's warning goes by its fitting alone. So it's the same whichever way round it's
+// held, on a card or between two pipes.
+pub proof fn a_single_piece_has_the_warning_of_its_fitting(single: Chain) {
+  require single.pieces.size == 1
+  claim single.ends_in_threaded_copper() == single.pieces[0].fitting.is_threaded_copper()
+  claim not single.has_copper_on_iron()
+}
+
 // Whether `other` has every drawback that this has.
 pub fn Chain.is_no_worse_than(self, other: Chain) -> Bool {
   claim result == is_no_worse(@pieces, other.pieces)

@@ -15,6 +15,11 @@ pub fn Fitting.is_stub(self) -> Bool {
   @pattern is :copper_stub | :pvc_stub | :cpvc_stub | :pex_stub
 }
 
+// Copper with an iron thread would corrode a galvanized pipe that it was screwed to.
+pub fn Fitting.is_threaded_copper(self) -> Bool {
+  @pattern.material == :copper and (@first.kind == :iron or @second.kind == :iron)
+}
+
 // A piece's inlet faces the wall. That's the fitting's first end, unless it's flipped.
 pub data Piece { fitting: Fitting, is_flipped: Bool = false }
 

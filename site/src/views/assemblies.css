@@ -21,7 +21,7 @@
 .bill { flex: 2 1 18rem; }
 .overall { display: inline; font-size: 1.25rem; }
 .cut { color: var(--red); font-size: 1.25rem; font-weight: 700; }
-.gap, .ends, .caution, .proviso { font-size: 0.88rem; line-height: 1.3; }
+.gap, .ends, .caution { font-size: 0.88rem; line-height: 1.3; }
 
 ol { counter-reset: piece; }
 ol li { position: relative; margin-top: 0.4rem; line-height: 1.3; counter-increment: piece; }
@@ -39,7 +39,6 @@ ol li { position: relative; margin-top: 0.4rem; line-height: 1.3; counter-increm
   text-align: center;
 }
 
-.proviso { margin-top: 0.4rem; }
 .caution { margin-top: 0.4rem; color: var(--red); font-style: italic; }
 .caution::before { content: "Caution. "; font-style: normal; font-weight: 600; }
 

@@ -7,7 +7,7 @@ import ../rules/fitting { Piece }
 import ../rules/gap { Gap }
 import ../rules/inches
 import ../stock
-import ./cards { EntryName, VanStamp }
+import ./cards { EntryName, NotForGalvanized, VanStamp }
 import ./plate { Plate }
 
 pub view Assembly(chain: Chain, gap: Gap?, is_stopgap: Bool = false) {
@@ -67,9 +67,7 @@ view Parts(chain: Chain) {
   if chain.has_copper_on_iron() {
     <p class="caution">"Copper meets galvanized iron, which will corrode."</p>
   }
-  if chain.ends_in_threaded_copper() {
-    <p class="proviso aside">"Not for a galvanized pipe, which the copper would corrode."</p>
-  }
+  if chain.ends_in_threaded_copper() { <NotForGalvanized/> }
 }
 
 view Line(piece: Piece, shows_stock: Bool) {

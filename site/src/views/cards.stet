@@ -5,7 +5,7 @@ import ../rules/fitting { Fitting, Piece }
 import ../stock
 import ./plate { Plate }
 
-pub view Card(piece: Piece, remark: Str) {
+pub view Card(piece: Piece, remark: Str, is_look_alike: Bool = false) {
   <li class="fitting">
     <div class="picture">
       <Plate figure={figure.of_piece(piece)} label="Cutaway of No. {piece.fitting.number}"/>
@@ -14,6 +14,7 @@ pub view Card(piece: Piece, remark: Str) {
       <p class="title"><EntryName fitting={piece.fitting}/></p>
       <p class="ends">{piece.inlet().label()}<br/>" × {piece.outlet().label()}"</p>
       <p class="remark aside">{remark}</p>
+      if piece.fitting.is_threaded_copper() and not is_look_alike { <NotForGalvanized/> }
       <VanStamp fitting={piece.fitting}/>
     </div>
   </li>
@@ -24,6 +25,10 @@ pub view EntryName(fitting: Fitting) {
   <button class="entry-name" on.click={book.open_entry(fitting)}>
     <span class="entry-number">"{fitting.number}"</span>" {fitting.pattern.label}"
   </button>
+}
+
+pub view NotForGalvanized() {
+  <p class="proviso aside">"Not for a galvanized pipe, which the copper would corrode."</p>
 }
 
 pub view VanStamp(fitting: Fitting) {

@@ -11,7 +11,7 @@ import ../rules/fitting { Fitting, Piece }
 import ../rules/inches
 import ../rules/look_alikes { look_alikes }
 import ../rules/query { Pipe, Query }
-import ./cards { Card }
+import ./cards { Card, NotForGalvanized }
 import ./plate { Plate }
 import ./van_list { Quantity }
 
@@ -49,6 +49,7 @@ view Notes(fitting: Fitting) {
 
   <div class="notes">
     <p class="note">{note_on(fitting.pattern)}</p>
+    if fitting.is_threaded_copper() { <NotForGalvanized/> }
     <dl>
       <dt>"Material"</dt><dd>{fitting.pattern.material.label}</dd>
       <dt>"Shape"</dt><dd>{fitting.pattern.shape.label}</dd>
@@ -91,7 +92,9 @@ view EndSection(fitting: Fitting, end: End, place: Str) {
     if not alikes.is_empty() {
       <h4>"Look-alikes that won’t mate"</h4>
       <ul class="gallery look-alikes">
-        for i, alike in alikes key i { <Card piece={alike.piece} remark={why_not(end, alike)}/> }
+        for i, alike in alikes key i {
+          <Card piece={alike.piece} remark={why_not(end, alike)} is_look_alike={true}/>
+        }
       </ul>
     }
   </section>
