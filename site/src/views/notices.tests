@@ -95,3 +95,31 @@ test "cutting back to any gap that the page gives brings just what it said" {
     }
   }
 }
+
+fn empty_list_notices(tab: BrowserTab) -> List<Text> { tab.texts(css(".nothing")) }
+
+fn book_lists(what: Str) -> Text { "With any material, shape and stock, the book lists {what}." }
+
+test "the stock isn't blamed for a chain that the van holds" {
+  tab = open_tab("/?wall=iron-half-female&reach=copper-half-male&gap=2.125&only=van&chapter=van")
+  tab.click("Load a starter kit")
+  tab.click("Fittings")
+  expect tab.texts(css("#total")) == ["1 answer"] and bridges(tab) == ["363 312 302"]
+  expect empty_list_notices(tab)
+    == ["None of the usual single pieces fills the gap.", book_lists("2 chains")]
+}
+
+test "a list that the narrowing has emptied says how many the whole book has" {
+  tab = open_tab("/?wall=iron-half-male&reach=copper-half-male&only=pvc")
+  expect empty_list_notices(tab) == [book_lists("3 single pieces"), book_lists("8 chains")]
+  tab.visit("/?wall=copper-half-male&reach=copper-half-male&gap=14&only=galvanized")
+  expect empty_list_notices(tab) == [
+    "None of the usual single pieces fills the gap.",
+    "None of the usual chains fills the gap.",
+    book_lists("5 bridges"),
+  ]
+
+  tab.visit("{iron_to_cup}&gap=1&only=copper")
+  expect empty_list_notices(tab)
+    == ["None of the usual single pieces fills the gap.", book_lists("1 chain"), "No bridge fits."]
+}
