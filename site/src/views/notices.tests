@@ -5,6 +5,7 @@ import ../reader { bridges, chains, choose }
 import ../rules/catalog { fittings }
 import ../rules/ends { End, all_ends }
 import ../rules/gap
+import ../rules/patterns { Material, Shape }
 
 with test_tabs
 
@@ -122,4 +123,55 @@ test "a list that the narrowing has emptied says how many the whole book has" {
   tab.visit("{iron_to_cup}&gap=1&only=copper")
   expect empty_list_notices(tab)
     == ["None of the usual single pieces fills the gap.", book_lists("1 chain"), "No bridge fits."]
+}
+
+fn list_sizes(tab: BrowserTab) -> List<Int> {
+  ["singles", "chains", "bridges"].map(list => tab.count(css("#{list} > li")))
+}
+
+// Each of these can be checked by lifting the narrowing, and the page may say nothing else.
+fn true_notices(sizes: [Int], whole: [Int], has_gap: Bool) -> List<Text> {
+  denials: List<Text> = if has_gap {
+    [
+      "None of the usual single pieces fills the gap.",
+      "None of the usual chains fills the gap.",
+      "No bridge fits.",
+    ]
+  } else {
+    ["No single piece joins them.", "There’s no chain of two or three worth making."]
+  }
+
+  var notices = List<Text>()
+  for i, denial in denials {
+    if sizes[i] > 0 { continue }
+    what =
+      "{whole[i]} {["single piece", "chain", "bridge"][i]}{if whole[i] == 1 { "" } else { "s" }}"
+    notices.push(if whole[i] == 0 { denial } else { book_lists(what) })
+  }
+
+  if not has_gap and sizes[1] > 0 {
+    notices.push("A chain of three is listed only where no chain of two does as well.")
+  }
+
+  notices
+}
+
+test "an empty list says only what lifting the narrowing would show" {
+  set_time_limit(120s)
+  var dice = random.new(u64(each(0..4)))
+  tab = open_tab("/?chapter=van")
+  stock_at_random(tab, edit dice)
+  for gap in ["", "0.25", "1.25", "2.125", "14"] {
+    // A job that one fitting would do has the most to list.
+    fitting = one_of(fittings, edit dice)
+    (wall, reach) = (fitting.first.partner(), fitting.second.partner())
+    job = "/?wall={in_address(wall)}&reach={in_address(reach)}&gap={gap}"
+    tab.visit(job)
+    whole = list_sizes(tab)
+    expect empty_list_notices(tab) == true_notices(whole, whole, gap != "")
+    for only in ["van", one_of(Material.all, edit dice).name, one_of(Shape.all, edit dice).name] {
+      tab.visit("{job}&only={only}")
+      expect empty_list_notices(tab) == true_notices(list_sizes(tab), whole, gap != "")
+    }
+  }
 }
