@@ -191,8 +191,8 @@ Overflow and indexes are checked at run time wherever the compiler can't rule th
 - Choosing a kind drops a size that the kind isn't made in.
 - An end shows three look-alikes at most, with one fitting for each wrong end, and none that goes on
   the entry's other end. So No. 253 gets no warning about hose swivels.
-- When the narrowing leaves two pipes with no single piece or no chain, and the whole book has one,
-  the page says so. The whole book's stopgap counts as a chain for that.
+- When a heading's list is empty, and wouldn't be with any material, shape and stock, the page says
+  how many it would then show, counting a stopgap as a chain. It doesn't say why the list is empty.
 - A bridge has just one stub, so none of its other fittings is a stub.
 - The gap is read at Enter or on leaving its field. If that changes the answers, a press on one of
   the old ones may miss. Refused text stays in the field, while the earlier gap stays in force.

@@ -69,14 +69,14 @@ view Joins() {
   if @whole_book.singles.is_empty() {
     <p class="nothing aside">"No single piece joins them."</p>
   } else if singles.is_empty() {
-    <RuledOut what="single piece"/>
+    <InWholeBook count={@whole_book.singles.size} what="single piece"/>
   }
   <h2 class="subhead">"Short chains " <span>"{chains.size}"</span></h2>
   <Assemblies id="chains" chains={chains}/>
   if chains.is_empty() and @whole_book.chains.is_empty() {
     <p class="nothing aside">"There’s no chain of two or three worth making."</p>
   } else if chains.is_empty() {
-    <RuledOut what="chain"/>
+    <InWholeBook count={@whole_book.chains.size} what="chain"/>
   } else {
     <p class="nothing aside">
       "A chain of three is listed only where no chain of two does as well."
@@ -91,12 +91,12 @@ view Fillings(gap: Gap) {
   <h2 class="subhead">"Single pieces " <span>"{found.singles.size}"</span></h2>
   <Assemblies id="singles" chains={found.singles}/>
   if found.singles.is_empty() {
-    <NoneFills what="single piece" is_ruled_out={not @whole_book.singles.is_empty()}/>
+    <NoneFills what="single piece" in_whole_book={@whole_book.singles.size}/>
   }
   <h2 class="subhead">"Short chains " <span>"{found.short_chain_count()}"</span></h2>
   <Assemblies id="chains" stopgap={found.stopgap} chains={found.chains}/>
   if found.short_chain_count() == 0 {
-    <NoneFills what="chain" is_ruled_out={@whole_book.short_chain_count() > 0}/>
+    <NoneFills what="chain" in_whole_book={@whole_book.short_chain_count()}/>
   }
   <h2 class="subhead">"Cut to length " <span>"{found.bridges.size}"</span></h2>
   <ul id="bridges">
@@ -105,9 +105,9 @@ view Fillings(gap: Gap) {
   if found.bridges.is_empty() { <NoBridge/> }
 }
 
-view NoneFills(what: Str, is_ruled_out: Bool) {
-  if is_ruled_out {
-    <RuledOut what={what} does="fills the gap"/>
+view NoneFills(what: Str, in_whole_book: Int) {
+  if in_whole_book > 0 {
+    <InWholeBook count={in_whole_book} what={what}/>
   } else {
     <p class="nothing aside">"None of the usual {what}s fills the gap."</p>
   }
@@ -119,7 +119,7 @@ view NoBridge() {
   if @whole_book.bridges.is_empty() {
     <p class="nothing aside">"No bridge fits."</p>
   } else {
-    <RuledOut what="bridge" does="fills the gap"/>
+    <InWholeBook count={@whole_book.bridges.size} what="bridge"/>
   }
   if @least.of_all is some(needed) {
     <p id="least-gap" class="preface">
@@ -136,8 +136,11 @@ view NoBridge() {
   }
 }
 
-view RuledOut(what: Str, does: Str = "joins them") {
-  <p class="nothing aside">"Your material, shape or stock rules out every {what} that {does}."</p>
+// This gives no cause, since an allowed chain may be left out for other reasons than the narrowing.
+view InWholeBook(count: Int, what: Str) {
+  <p class="nothing aside">
+    "With any material, shape and stock, the book lists {count.with_noun(what, "{what}s")}."
+  </p>
 }
 
 view Assemblies(id: HtmlName, chains: [Chain], stopgap: Chain? = none) {

@@ -114,10 +114,10 @@ test "a piece that's only missing from the van isn't said not to exist" {
   choose(tab, "stock", "In the van")
   expect singles(tab).is_empty() and chains(tab) == ["711 372"]
   expect tab.texts(css(".nothing"))[0]
-    == "Your material, shape or stock rules out every single piece that joins them."
+    == "With any material, shape and stock, the book lists 1 single piece."
 }
 
-test "an empty list blames the narrowing just when the whole book has an answer" {
+test "an empty list points to the whole book just when the whole book has an answer" {
   set_time_limit(120s)
 
   // The whole book has singles and chains for the first job, then just one of those, then neither.
@@ -128,14 +128,15 @@ test "an empty list blames the narrowing just when the whole book has an answer"
     "wall=lead-half-male&reach=lead-half-female",
   )
   tab = open_tab("/?{job}")
-  (has_singles, has_chains) = (not singles(tab).is_empty(), not chains(tab).is_empty())
+  (all_singles, all_chains) = (singles(tab).size, chains(tab).size)
+  (has_singles, has_chains) = (all_singles > 0, all_chains > 0)
   for only in ["", "van", "brass", "pvc", "elbow", "adapter"] {
     tab.visit("/?{job}&only={only}")
     said = tab.texts(css(".nothing")).join(" ")
     expect said.contains("No single piece") == not has_singles
-    expect said.contains("rules out every single") == (has_singles and singles(tab).is_empty())
+    expect said.contains("lists {all_singles} single") == (has_singles and singles(tab).is_empty())
     expect said.contains("There’s no chain") == (not has_chains and chains(tab).is_empty())
-    expect said.contains("rules out every chain") == (has_chains and chains(tab).is_empty())
+    expect said.contains("lists {all_chains} chain") == (has_chains and chains(tab).is_empty())
   }
 }
 
@@ -289,7 +290,7 @@ test "the van's bridge is the best that it holds, and is stamped" {
 
   tab.store(:unsent, "van", `{"stock":[[372,1],[402,2],[222,1]]}`)
   expect shown(tab) == 0 and tab.count(css("#least-gap")) == 0
-  expect tab.is_visible("Your material, shape or stock rules out every bridge that fills the gap.")
+  expect tab.is_visible("With any material, shape and stock, the book lists 5 bridges.")
   tab.click("Allow any material, shape and stock")
   expect bridges(tab).size == 5
   expect tab.texts(css("#bridges > li:first-child .stamp")) == ["2 in the van", "2 in the van"]
@@ -327,17 +328,17 @@ test "a gap that's too short for any bridge says how long it has to be" {
   ]
 }
 
-test "the least gap is for what's allowed, and the narrowing is blamed only for what fills the gap" {
+test "the least gap is for what's allowed, and the whole book is cited only for what fills the gap" {
   tab = open_tab("{iron_to_iron}&gap=2.125&only=van")
   tab.store(:unsent, "van", `{"stock":[[312,1],[402,2]]}`)
   expect tab.texts(css("#least-gap b")) == ["3 5/8 in"]
 
   // The whole book has a stopgap and a bridge for this gap, and then only bridges for the next.
-  expect tab.texts(css(".nothing")).map(text => text.contains("rules out")) == [false, true, true]
+  expect tab.texts(css(".nothing")).map(text => text.contains("book lists")) == [false, true, true]
   tab.visit("{iron_to_iron}&gap=2.875&only=van")
-  expect tab.texts(css(".nothing")).map(text => text.contains("rules out")) == [false, false, true]
+  expect tab.texts(css(".nothing")).map(text => text.contains("book lists")) == [false, false, true]
   tab.visit("{iron_to_iron}&gap=1&only=van")
-  expect tab.texts(css(".nothing")).map(text => text.contains("rules out")) == [true, true, false]
+  expect tab.texts(css(".nothing")).map(text => text.contains("book lists")) == [true, true, false]
 }
 
 test "pipes that would mate still need their gap filled" {
