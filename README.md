@@ -207,7 +207,8 @@ Overflow and indexes are checked at run time wherever the compiler can't rule th
 - With "Only what I carry" ticked, an entry that runs out keeps its row until that's ticked afresh.
 - In the van's search, 3/4 is a word like any other. So a 3 by itself finds the ⅜ and ¾ in entries as
   well as the 300s. The words needn't come from the same end: "1 in iron" finds any entry with both.
-- A saved van that can't be read gets a notice in its chapter, and its text is kept in the browser.
+- A saved van that can't be read gets a notice in its chapter and in every entry, and its text is kept
+  in the browser. The notice stays in that tab until it's reloaded, whichever tab counts meanwhile.
 - Two tabs that count at the same instant may lose a press.
 
 ## The code

@@ -18,17 +18,43 @@ live saved = storage.slot("van", @first_edition.value, area: :unsent)
 
 pub live van = @saved.value
 
-pub live is_unreadable =
-  @saved.is_unreadable or (@saved.found is none and @first_edition.is_unreadable)
+live is_unreadable = @saved.is_unreadable or (@saved.found is none and @first_edition.is_unreadable)
 
-pub fn load(fitting: Fitting) { @saved.change(held => held.load(fitting)) }
+// A save from any tab makes the van readable again, but doesn't bring back what it held.
+var was_unreadable = false
 
-pub fn unload(fitting: Fitting) { @saved.change(held => held.unload(fitting)) }
+pub live needs_checking = @is_unreadable or @was_unreadable
 
-pub fn empty() { @saved.set(Van()) }
+task remember_damage {
+  run while @is_unreadable
+
+  @was_unreadable = true
+}
+
+// This comes before every save, since a tab that was frozen may not have heard of the damage.
+fn look_for_damage() {
+  @saved.read_again()
+  if @is_unreadable { @was_unreadable = true }
+}
+
+pub fn load(fitting: Fitting) {
+  look_for_damage()
+  @saved.change(held => held.load(fitting))
+}
+
+pub fn unload(fitting: Fitting) {
+  look_for_damage()
+  @saved.change(held => held.unload(fitting))
+}
+
+pub fn empty() {
+  look_for_damage()
+  @saved.set(Van())
+}
 
 // This only tops the van up, so doing it twice is harmless.
 pub fn load_starter_kit() {
+  look_for_damage()
   @saved.change(held => {
     for number in starter_kit {
       fitting = catalog.find(number) else panic("the kit names an entry that isn't in the book")

@@ -13,7 +13,7 @@ import ../rules/look_alikes { look_alikes }
 import ../rules/query { Pipe, Query }
 import ./cards { Card, NotForGalvanized }
 import ./plate { Plate }
-import ./van_list { Quantity }
+import ./van_list { Quantity, UnreadNotice }
 
 pub view Entry(fitting: Fitting) {
   <dialog.Dialog id="entry" aria-label="No. {fitting.number}" on.close={book.close_entry()}>
@@ -56,6 +56,7 @@ view Notes(fitting: Fitting) {
       <dt>"Overall"</dt><dd>{inches.from_sixteenths(fitting.length())}</dd>
       <dt>"Between pipes"</dt><dd>{inches.from_sixteenths(fitting.body)}</dd>
     </dl>
+    <UnreadNotice id="entry-unread"/>
     <p class="carrying">"In the van" <Quantity fitting={fitting}/></p>
     if not others.is_empty() {
       <p class="sizes">

@@ -21,9 +21,6 @@ pub view VanList() {
   // An entry keeps its row when it runs out, or the next row would slide under the finger.
   var kept_rows = Set<Int>()
 
-  // The rows would move too if the first press took this notice away.
-  var was_unreadable = stock.is_unreadable
-
   live carried = catalog.fittings.filter(fitting => stock.van.quantity_of(fitting) > 0)
   live found = lookup.matching(@query.search)
   live listed =
@@ -70,11 +67,7 @@ pub view VanList() {
   <p class="preface">
     "Count in what you carry. Choose “In the van” under Stock, and the book shows only what you have enough pieces to build. The list stays in this browser."
   </p>
-  if @was_unreadable or stock.is_unreadable {
-    <p id="unread" role="alert">
-      "The list that was saved here couldn’t be read, so check these counts against the van."
-    </p>
-  }
+  <UnreadNotice id="unread"/>
   <div class="row tools">
     <data_table.Search table={@table} label="Search the entries"/>
     <label>
@@ -107,6 +100,15 @@ fn row_for(fitting: Fitting, found_by: Str) -> Row {
     material: fitting.pattern.material.label,
     fitting_number: fitting.number,
     found_by,
+  }
+}
+
+// This goes wherever the van can be counted.
+pub view UnreadNotice(id: HtmlName) {
+  if stock.needs_checking {
+    <p id={id} class="unread" role="alert">
+      "The list that was saved here couldn’t be read, so check these counts against the van."
+    </p>
   }
 }
 
