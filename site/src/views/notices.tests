@@ -1,7 +1,7 @@
 // What the page says beside its lists has to be true of the job.
 import random
 import test_tabs { BrowserTab, css, open_tab }
-import ../reader { bridges, chains, choose }
+import ../reader { bridges, chains, choose, describe }
 import ../rules/catalog { fittings }
 import ../rules/ends { End, all_ends }
 import ../rules/gap
@@ -173,5 +173,40 @@ test "an empty list says only what lifting the narrowing would show" {
       tab.visit("{job}&only={only}")
       expect empty_list_notices(tab) == true_notices(list_sizes(tab), whole, gap != "")
     }
+  }
+}
+
+const no_inch_hose = "The book has no Garden hose in 1 in."
+
+const they_mate = "These two pipes mate as they are, and need no fitting."
+
+// All that the right-hand page says, but for the two lines that only introduce its lists.
+fn all_notices(tab: BrowserTab) -> List<Text> {
+  tab.texts(css("#answers .preface, #answers .nothing")).filter(text => {
+    not text.starts_with("Across a gap of") and not text.starts_with("These are single pieces only")
+  })
+}
+
+test "pipes of a size that isn't made aren't said to mate" {
+  tab = open_tab("/")
+  describe(tab, "wall", "Garden hose", "1 in", "Male")
+  describe(tab, "reach", "Garden hose", "1 in", "Female")
+  expect tab.texts(css("#total")) == ["0 answers"] and all_notices(tab) == [no_inch_hose]
+  choose(tab, "size-wall", "¾ in")
+  choose(tab, "size-reach", "¾ in")
+  expect tab.is_visible(they_mate) and not tab.screen().contains("The book has no")
+}
+
+test "a size that isn't made is given as the reason why nothing fits" {
+  tab = open_tab("/?wall=hose-one-male&reach=lead-three_eighths-male")
+  expect all_notices(tab) == [no_inch_hose, "The book has no Lead in ⅜ in."]
+  for job in [
+    "wall=hose-one",
+    "wall=hose-one-female",
+    "wall=hose-one-male&reach=iron-half-female",
+    "wall=hose-one-male&reach=iron-half-female&gap=14",
+  ] {
+    tab.visit("/?{job}")
+    expect all_notices(tab) == [no_inch_hose]
   }
 }
