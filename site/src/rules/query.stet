@@ -1,7 +1,7 @@
 // What the plumber has asked for: the two pipes, the gap between them, and how he has narrowed the
 // book.
 import ./chain { Chain }
-import ./ends { End, Gender, Kind, Nominal }
+import ./ends { End, Gender, Kind, Nominal, gauge }
 import ./fitting { Fitting, Piece }
 import ./gap { Gap }
 import ./patterns { Material, Shape }
@@ -75,6 +75,10 @@ pub fn Query.gap_to_fill(self) -> Gap? {
 }
 
 pub fn Query.pipes_mate(self) -> Bool {
+  // The book vouches only for a joint that it knows.
+  claim result
+    == (@wall.end() is some(own) and @reach.end() == own.partner() and gauge(own.kind, own.size) is not none)
+
   @wall.end() is some(wall) and @reach.end() is some(reach) and wall.mates(reach)
 }
 

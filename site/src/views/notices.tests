@@ -3,7 +3,7 @@ import random
 import test_tabs { BrowserTab, css, open_tab }
 import ../reader { bridges, chains, choose, describe }
 import ../rules/catalog { fittings }
-import ../rules/ends { End, all_ends }
+import ../rules/ends { End, Kind, Nominal, all_ends }
 import ../rules/gap
 import ../rules/patterns { Material, Shape }
 
@@ -208,5 +208,37 @@ test "a size that isn't made is given as the reason why nothing fits" {
   ] {
     tab.visit("/?{job}")
     expect all_notices(tab) == [no_inch_hose]
+  }
+}
+
+fn is_in_the_catalog(kind: Kind, size: Nominal) -> Bool {
+  fittings.any(fitting => {
+    [fitting.first, fitting.second].any(end => end.kind == kind and end.size == size)
+  })
+}
+
+test "the page names just the sizes that the catalog lacks, once each, and then says no more" {
+  set_time_limit(120s)
+  kind = each(Kind.all)
+  var dice = random.new(u64(Int(kind)))
+  tab = open_tab("/?chapter=van")
+  for size in Nominal.all {
+    drawn = (one_of(Kind.all, edit dice), one_of(Nominal.all, edit dice))
+    for other in [(kind, size), drawn] {
+      // With no genders the page is a gallery, with one it lists chains, and with two a gap
+      // applies.
+      genders = one_of([("", ""), ("male", ""), ("male", "female"), ("female", "male")], edit dice)
+      rest = one_of(["", "gap=14", "only=van", "gap=1&only=copper"], edit dice)
+      wall = "{kind.name}-{size.name}-{genders.0}"
+      tab.visit("/?wall={wall}&reach={other.0.name}-{other.1.name}-{genders.1}&{rest}")
+      lacking = Set.of([(kind, size), other]).keys().filter(it => not is_in_the_catalog(it.0, it.1))
+      if lacking.is_empty() {
+        expect not tab.screen().contains("The book has no")
+      } else {
+        expect all_notices(tab)
+          == lacking.map(it => "The book has no {it.0.label} in {it.1.label}.")
+        expect list_sizes(tab) == [0, 0, 0]
+      }
+    }
   }
 }
