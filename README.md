@@ -99,6 +99,8 @@ These are proved for any job, catalog and van. The files are in site/src/rules.
 | Swapping the pipes gives the same answers in the same order, each one reversed, with the same cuts. | search.stet |
 | The count beside an option is the number of answers that choosing it gives. | facets.stet |
 | Every option is offered. Choosing one keeps the gap and your other choices, except that a kind may drop a size that it isn't made in. | facets.stet |
+| Two pipes mate as they are just when they're fully described, they mate, and their kind is made in their size. | query.stet |
+| Each kind and size that you give and that isn't made is picked out just once, and no other is. | query.stet |
 | A gap changes no answer until both pipes are fully described. | search.stet |
 
 | With no gap | Proved in |
@@ -188,7 +190,8 @@ Overflow and indexes are checked at run time wherever the compiler can't rule th
 - Chains that choke the flow, or that screw a copper piece to a galvanized one, get a caution and
   come last. Otherwise straight comes before bent, and short before long.
 - Lengths run along the center line, and through an elbow they go via its corner.
-- Choosing a kind drops a size that the kind isn't made in.
+- Choosing a kind drops a size that the kind isn't made in. If you choose such a size afterward, the
+  page says that the book has none, in place of the notices that the pipes mate or that nothing fits.
 - An end shows three look-alikes at most, with one fitting for each wrong end, and none that goes on
   the entry's other end. So No. 253 gets no warning about hose swivels.
 - When a heading's list is empty, and wouldn't be with any material, shape and stock, the page says

@@ -18,6 +18,17 @@ pub fn Pipe.end(self) -> End? {
   End { kind: try @kind, size: try @size, gender: try @gender }
 }
 
+// The pipe's end, if it's fully described and there is such a thing.
+pub fn Pipe.made_end(self) -> End? {
+  if @unmade_size() is none { @end() } else { none }
+}
+
+// Its kind and size, if both are given and that kind isn't made in that size.
+fn Pipe.unmade_size(self) -> (Kind, Nominal)? {
+  (kind, size) = (try @kind, try @size)
+  if gauge(kind, size) is none { (kind, size) } else { none }
+}
+
 // Whether a fitting's end would go on a pipe of this description.
 pub fn Pipe.takes(self, end: End) -> Bool {
   claim if @end() is some(own) { result == own.mates(end) }
@@ -77,9 +88,28 @@ pub fn Query.gap_to_fill(self) -> Gap? {
 pub fn Query.pipes_mate(self) -> Bool {
   // The book vouches only for a joint that it knows.
   claim result
-    == (@wall.end() is some(own) and @reach.end() == own.partner() and gauge(own.kind, own.size) is not none)
+    == (@wall.end() is some(own)
+      and @reach.end() == own.partner()
+      and gauge(own.kind, own.size) is not none)
 
-  @wall.end() is some(wall) and @reach.end() is some(reach) and wall.mates(reach)
+  @wall.made_end() is some(wall) and @reach.made_end() is some(reach) and wall.mates(reach)
+}
+
+// Each kind and size that a pipe has been given and the book doesn't have, with the wall's first.
+pub fn Query.unmade_sizes(self) -> List<(Kind, Nominal)> {
+  claim every kind: Kind {
+    every size: Nominal {
+      is_given =
+        (@wall.kind == kind and @wall.size == size) or (@reach.kind == kind and @reach.size == size)
+      result.count(it => it == (kind, size))
+        == if is_given and gauge(kind, size) is none { 1 } else { 0 }
+    }
+  }
+
+  var unmade = List<(Kind, Nominal)>()
+  if @wall.unmade_size() is some(size) { unmade.push(size) }
+  if @reach.unmade_size() is some(size) and not unmade.has(size) { unmade.push(size) }
+  unmade
 }
 
 pub fn Query.is_joined_by(self, chain: Chain) -> Bool {

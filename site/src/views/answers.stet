@@ -23,6 +23,9 @@ pub view AnswerList() {
     </h2>
     <p id="total" role="status">{book.answers.count().with_noun("answer", "answers")}</p>
   </header>
+  for i, (kind, size) in book.query.unmade_sizes() key i {
+    <p class="preface">"The book has no {kind.label} in {size.label}."</p>
+  }
   if book.query.gap_to_fill() is some(gap) {
     <Fillings gap={gap}/>
   } else if book.query.wants_chains() {
@@ -54,7 +57,7 @@ view Gallery() {
     }
   </ul>
   if book.answers.singles.is_empty() {
-    <p class="nothing aside">"No single piece fits that description."</p>
+    <NothingFits>"No single piece fits that description."</NothingFits>
   }
 }
 
@@ -67,14 +70,14 @@ view Joins() {
   <h2 class="subhead">"Single pieces " <span>"{singles.size}"</span></h2>
   <Assemblies id="singles" chains={singles}/>
   if @whole_book.singles.is_empty() {
-    <p class="nothing aside">"No single piece joins them."</p>
+    <NothingFits>"No single piece joins them."</NothingFits>
   } else if singles.is_empty() {
     <InWholeBook count={@whole_book.singles.size} what="single piece"/>
   }
   <h2 class="subhead">"Short chains " <span>"{chains.size}"</span></h2>
   <Assemblies id="chains" chains={chains}/>
   if chains.is_empty() and @whole_book.chains.is_empty() {
-    <p class="nothing aside">"There’s no chain of two or three worth making."</p>
+    <NothingFits>"There’s no chain of two or three worth making."</NothingFits>
   } else if chains.is_empty() {
     <InWholeBook count={@whole_book.chains.size} what="chain"/>
   } else {
@@ -109,7 +112,7 @@ view NoneFills(what: Str, in_whole_book: Int) {
   if in_whole_book > 0 {
     <InWholeBook count={in_whole_book} what={what}/>
   } else {
-    <p class="nothing aside">"None of the usual {what}s fills the gap."</p>
+    <NothingFits>"None of the usual {what}s fills the gap."</NothingFits>
   }
 }
 
@@ -117,7 +120,7 @@ view NoBridge() {
   live least = bridging.least_gaps(book.query, catalog.fittings, stock.van)
 
   if @whole_book.bridges.is_empty() {
-    <p class="nothing aside">"No bridge fits."</p>
+    <NothingFits>"No bridge fits."</NothingFits>
   } else {
     <InWholeBook count={@whole_book.bridges.size} what="bridge"/>
   }
@@ -134,6 +137,11 @@ view NoBridge() {
       }
     </p>
   }
+}
+
+// With a size that isn't made nothing could fit, and the top of the page has said why.
+view NothingFits(children: view()) {
+  if book.query.unmade_sizes().is_empty() { <p class="nothing aside">children()</p> }
 }
 
 // This gives no cause, since an allowed chain may be left out for other reasons than the narrowing.

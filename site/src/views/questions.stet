@@ -56,7 +56,7 @@ view PipeQuestions(side: Side, title: Str) {
 
   <section id={side.name} aria-label={title}>
     <h3>{title}</h3>
-    <div class="stub" data-end={pipe.kind} class.vague={made_end(pipe) is none}>
+    <div class="stub" data-end={pipe.kind} class.vague={pipe.made_end() is none}>
       <Plate figure={figure.of_pipe(likely_end(pipe), side)} label={caption(pipe)}/>
     </div>
     <p class="caption" aria-hidden="true">{caption(pipe)}</p>
@@ -96,12 +96,6 @@ fn label(choice: Choice, query: Query) -> Text {
     :shape(shape) => shape?.label else "Any"
     :stock(is_van_only) => if is_van_only { "In the van" } else { "Whole book" }
   }
-}
-
-// The pipe's end, if it's fully described and there is such a thing.
-fn made_end(pipe: Pipe) -> End? {
-  end = try pipe.end()
-  if gauge(end.kind, end.size) is none { none } else { end }
 }
 
 // Something to draw, faintly, while the description is unfinished.
