@@ -7,16 +7,6 @@ plumb a house from it.
 It's a web page with no server, written in Stet. Stet's pages are experimental, and this one has
 been tried only in Chromium.
 
-## An open question for the owner
-
-**Which stopgap should win a tie, when the two pipes disagree?** The ticket takes the lowest entry
-numbers, read from the wall. SPEC.md says that swapping the pipes gives the same answers reversed,
-and both can't always hold. From a ½ in iron male thread to a female one, across 2 1/16 in, they'd
-give 125 + 255, and after a swap 112 + 152. The swap rule is kept: the numbers are read from
-whichever pipe gives the lower, so that job gets 152 + 112, and its swap 112 + 152. Where both pipes
-pick the same chain, that's the one listed. They disagree on about a quarter of the stopgaps between
-unlike pipes, and then the two differ in no warning, number of pieces or closeness of fit.
-
 ## Using it
 
 - **On the left page,** describe the pipe that comes out of the wall and the one you must reach.
@@ -66,7 +56,9 @@ If that leaves no answer, or only answers with a corrosion warning, the book loo
 - A stopgap is a chain of two or three pieces, with no elbow and no stub, whose own gap is within
   1/8 in of yours. Material, shape and stock apply. The rules on needless pieces and on pairs don't.
 - The best is listed: no corrosion warning, then no choke, then fewer pieces, then the closer fit,
-  over or short alike, then the lowest entry numbers (see the open question).
+  over or short alike, then the lowest entry numbers.
+- Those numbers are read from whichever pipe gives the lower, so that a swap only reverses the
+  stopgap. From a ½ in iron male thread to a female one, across 2 1/16 in, it's 152 + 112.
 - One that has a corrosion warning is listed only if there's no other answer.
 - It comes first under "Short chains", stamped "Stopgap", and is counted like any other chain.
 
@@ -99,8 +91,8 @@ These are proved for any job, catalog and van. The files are in site/src/rules.
 | Swapping the pipes gives the same answers in the same order, each one reversed, with the same cuts. | search.stet |
 | The count beside an option is the number of answers that choosing it gives. | facets.stet |
 | Every option is offered. Choosing one keeps the gap and your other choices, except that a kind may drop a size that it isn't made in. | facets.stet |
-| Two pipes mate as they are just when they're fully described, they mate, and their kind is made in their size. | query.stet |
-| Each kind and size that you give and that isn't made is picked out just once, and no other is. | query.stet |
+| The book finds that two pipes mate as they are just when both are fully described, their ends mate, and their kind is made in their size. | query.stet |
+| The book finds each kind and size that you've given and that isn't made, once each, and no other. | query.stet |
 | A gap changes no answer until both pipes are fully described. | search.stet |
 
 | With no gap | Proved in |
@@ -135,7 +127,7 @@ The proofs stop short of these things:
 - **The catalog's facts.** They take each entry's ends, material and length as given, and each
   joint's depth.
 - **The page.** They don't say that it hands these rules the right job and van, or shows what comes
-  back. Nor do they cover its notices, such as why a list is empty. REVIEWS.md has two that go wrong.
+  back. Nor do they cover its notices, or where it draws a warning.
 - **Finishing.** They say what a search gives if it finishes, and not that it will, or how soon.
 
 promises.stet spells out what the rules on answers mean, apart from the search's own code. The two
@@ -166,6 +158,12 @@ These are only tested:
 - Every answer between two ends, with no narrowing, is drawn as long as its dimensions say.
   Across 120 in, every bridge's dimensions give its cut and its overall length, and mark the right
   ends.
+- The notices. On drawn jobs, each gap that the page gives is cut back to, and what an empty list
+  says is compared with the whole book's lists. Every kind is tried in every size.
+- That a single piece shows its corrosion warning at each stage of a description, and that just the
+  15 entries for copper with an iron thread show one.
+- That a van that can't be read gets its notice and keeps its text, on drawn runs of damage,
+  counting, a second tab and reloads.
 - All that the page shows: counts against the lists that follow them, lengths and gaps, drawings, the
   address and the saved van. A test can only imitate a crash, so killing the browser was tried by
   hand.
@@ -196,6 +194,9 @@ Overflow and indexes are checked at run time wherever the compiler can't rule th
   the entry's other end. So No. 253 gets no warning about hose swivels.
 - When a heading's list is empty, and wouldn't be with any material, shape and stock, the page says
   how many it would then show, counting a stopgap as a chain. It doesn't say why the list is empty.
+- Before chains appear there are no headings, and "No single piece fits that description" takes in
+  your material, shape and stock as well as your pipes.
+- "None of the usual" pieces or chains leaves out those with an elbow or a stub, as a gap does.
 - A bridge has just one stub, so none of its other fittings is a stub.
 - The gap is read at Enter or on leaving its field. If that changes the answers, a press on one of
   the old ones may miss. Refused text stays in the field, while the earlier gap stays in force.
@@ -213,6 +214,19 @@ Overflow and indexes are checked at run time wherever the compiler can't rule th
 - A saved van that can't be read gets a notice in its chapter and in every entry, and its text is kept
   in the browser. The notice stays in that tab until it's reloaded, whichever tab counts meanwhile.
 - Two tabs that count at the same instant may lose a press.
+
+## Limits
+
+- A choke brings no stopgap. Between two ½ in iron female threads, across 1 in, the only answer is
+  231 + 251, which chokes, though 212 + 222 is just 1/8 in over.
+- A missed space in a gap isn't caught, so 11/2 is taken as 5 1/2 in. The field shows what it took.
+- An answer doesn't repeat its pieces' notes. Only No. 831's entry says "Cold water only".
+- On a phone under 390 px wide, "Empty it" may open on top of "Empty the van". A slow second tap then
+  empties the van, which can't be undone.
+- In a high-contrast theme, nothing marks the chosen options.
+- Printing an entry also prints the job behind it, inked dark.
+- The arrow keys choose each kind that they pass. So passing Garden hose drops any size but ¾ in, and
+  a gap then stops applying.
 
 ## The code
 
