@@ -221,8 +221,8 @@ Overflow and indexes are checked at run time wherever the compiler can't rule th
   231 + 251, which chokes, though 212 + 222 is just 1/8 in over.
 - A missed space in a gap isn't caught, so 11/2 is taken as 5 1/2 in. The field shows what it took.
 - An answer doesn't repeat its pieces' notes. Only No. 831's entry says "Cold water only".
-- On a phone under 390 px wide, "Empty it" may open on top of "Empty the van". A slow second tap then
-  empties the van, which can't be undone.
+- On a phone under 390 px wide, "Empty it" may open on top of "Empty the van". A slow second tap
+  then empties the van, which can't be undone.
 - In a high-contrast theme, nothing marks the chosen options.
 - Printing an entry also prints the job behind it, inked dark.
 - The arrow keys choose each kind that they pass. So passing Garden hose drops any size but ¾ in, and

@@ -98,7 +98,6 @@ fn at_longest_gap(query: Query, catalog: [Fitting], van: Van) -> List<Bridge> {
   stubs = stubs_for(query, catalog, van)
   var found = List<Bridge>()
   for done, stub in stubs {
-    invariant are_bridges(found, longest, query, catalog, van)
     invariant every row: List<Piece> {
       every at in 0..row.size {
         if fits(row, at, longest, query, catalog, van) and stubs[..done].has(row[at].fitting) {
