@@ -217,6 +217,14 @@ test "an elbow's two legs add up to its overall length" {
   expect tab.texts(css("#singles .measure")) == ["1 1/4 in", "1 5/16 in"]
 }
 
+test "an elbow's gap is measured via its corner, and each chain has an elbow if that's asked" {
+  tab = open_tab("/?wall=iron-half-male&reach=copper-half-male&only=elbow")
+  expect tab.texts(css("#total")) == ["7 answers"] and singles(tab) == ["392"]
+  expect tab.texts(css("#singles .gap"))
+    == ["Fills a gap of 1 1/2 in. Both are measured via the corner."]
+  expect chains(tab) == ["372 352", "382 342", "402 352", "142 402", "142 372", "132 363"]
+}
+
 const iron_to_iron = "/?wall=iron-half-male&reach=iron-half-male"
 
 const iron_to_iron_needs = "A bridge needs a gap of 2 1/8 in at the least. That comes with a corrosion warning. A bridge with none needs 2 7/8 in."
@@ -461,4 +469,25 @@ test "pipes that would mate get a stopgap too, even one that chokes" {
   tab.visit("{job}&gap=0.75")
   expect shown(tab) == 1 and stopgap(tab) == "241 231"
   expect warnings(tab) == ["Steps down below both pipes, which costs flow."]
+}
+
+test "a choke brings no stopgap" {
+  tab = open_tab("/?wall=iron-half-female&reach=iron-half-female&gap=1")
+  expect shown(tab) == 1 and chains(tab) == ["231 251"] and stopgap(tab) is none
+  expect misfits(tab) == ["1/16 in short"]
+  expect warnings(tab) == ["Steps down below both pipes, which costs flow."]
+  choose(tab, "shape", "Adapter")
+  expect shown(tab) == 1 and chains(tab) == ["212 222"] and stopgap(tab) is none
+  expect misfits(tab) == ["1/8 in over"] and warnings(tab) == [""]
+}
+
+test "between like pipes a swap reverses the stopgap, and a reload keeps it so" {
+  tab = open_tab("{iron_to_iron}&gap=2")
+  expect stopgap(tab) == "102 212 202"
+  tab.click("Swap the pipes")
+  expect stopgap(tab) == "202 212 102"
+  tab.reload()
+  expect stopgap(tab) == "202 212 102"
+  tab.click("Swap the pipes")
+  expect stopgap(tab) == "102 212 202"
 }

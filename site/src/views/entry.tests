@@ -62,6 +62,16 @@ test "an entry leads to its other sizes, its look-alikes and what goes on it" {
   expect tab.count(css("#entry")) == 0 and singles(tab) == ["641", "642"]
 }
 
+test "what goes on an entry is a new job, with no gap and no narrowing" {
+  tab = open_tab("/?wall=iron-half-male&reach=iron-half-male&gap=14&only=copper")
+  tab.click(css("#bridges > li:first-child li:nth-of-type(2) .entry-name"))
+  tab.click("What goes on it: ½ in copper tube")
+  expect tab.texts(css(".caption")) == ["½ in copper tube", "What kind of end?"]
+  expect tab.texts(css("#reach .chosen .choice")) == ["Any", "Any", "Any"]
+  expect tab.value("The gap") == "" and tab.texts(css("#material .chosen .choice")) == ["Any"]
+  expect tab.texts(css("#total")) == ["15 answers"]
+}
+
 test "an address that names no entry opens none" {
   tab = open_tab(each("/?entry=9999", "/?entry=tap"))
   expect tab.count(css("#entry")) == 0 and singles(tab).size == 189

@@ -38,6 +38,16 @@ test "anything else is refused beside the field, and changes nothing" {
   expect not is_refused(tab) and tab.address() == address
 }
 
+test "a missed space is taken as it's typed, and a hyphen for a space is refused" {
+  tab = open_tab("/?wall=copper-half-male&reach=copper-half-male")
+  give(tab, "11/2")
+  expect tab.value("The gap") == "5 1/2" and tab.texts(css("#total")) == ["5 answers"]
+  expect bridges(tab)[0] == "302 312 302" and tab.texts(css(".cut"))[0] == "Cut No. 312 to 5 1/4 in"
+  before = answers(tab)
+  give(tab, "14-3/8")
+  expect is_refused(tab) and answers(tab) == before
+}
+
 test "an empty field means no gap" {
   tab = open_tab(iron_to_iron)
   before = answers(tab)
@@ -62,6 +72,15 @@ test "Back, Swap, a choice and a reload keep the gap, and Start over clears it" 
     and tab.texts(css(".cut"))[0] == "Cut No. 312 to 13 7/8 in"
   tab.click("Start over")
   expect tab.value("The gap") == "" and tab.is_disabled("Start over")
+}
+
+test "a sample job clears the gap and the narrowing" {
+  tab = open_tab("/")
+  choose(tab, "material", "Brass")
+  give(tab, "14")
+  tab.click("A lead main to PEX")
+  expect tab.value("The gap") == "" and tab.texts(css("#material .chosen .choice")) == ["Any"]
+  expect tab.texts(css("#total")) == ["2 answers"] and chains(tab) == ["712 243 951", "712 123 941"]
 }
 
 test "refused text goes when the job starts over, or when Back brings another gap" {

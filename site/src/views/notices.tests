@@ -1,7 +1,7 @@
 // What the page says beside its lists has to be true of the job.
 import random
 import test_tabs { BrowserTab, css, open_tab }
-import ../reader { bridges, chains, choose, describe }
+import ../reader { bridges, chains, choose, describe, singles }
 import ../rules/catalog { fittings }
 import ../rules/ends { End, Kind, Nominal, all_ends }
 import ../rules/gap
@@ -123,6 +123,23 @@ test "a list that the narrowing has emptied says how many the whole book has" {
   tab.visit("{iron_to_cup}&gap=1&only=copper")
   expect empty_list_notices(tab)
     == ["None of the usual single pieces fills the gap.", book_lists("1 chain"), "No bridge fits."]
+}
+
+test "before chains appear, a description takes in the material too" {
+  tab = open_tab("/?chapter=van")
+  describe(tab, "wall", "Lead", "½ in", "Male (pipe)")
+  choose(tab, "material", "PVC")
+  expect tab.texts(css("#total")) == ["0 answers"]
+  expect empty_list_notices(tab) == ["No single piece fits that description."]
+  tab.click("Allow any material, shape and stock")
+  expect singles(tab) == ["701", "711", "721"]
+}
+
+test "a stub of just the right length isn't one of the usual single pieces" {
+  tab = open_tab("/?wall=copper-half-female&reach=copper-half-female&gap=0.625")
+  expect tab.texts(css("#total")) == ["1 answer"] and bridges(tab) == ["312"]
+  expect tab.texts(css("#bridges .cut")) == ["Cut No. 312 to 1 5/8 in"]
+  expect tab.is_visible("None of the usual single pieces fills the gap.")
 }
 
 fn list_sizes(tab: BrowserTab) -> List<Int> {
