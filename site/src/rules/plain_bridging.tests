@@ -2,17 +2,17 @@
 // that leads out from the wall, and then strikes out those that break a rule. It calls none of the
 // search's helpers, and mustn't, or one slip could change both.
 import random
-import ./bridging { bridges, least_gaps }
 import ./catalog { fittings }
 import ./ends { End, all_ends }
 import ./fitting { Fitting }
 import ./gap { Gap }
 import ./patterns { Shape }
 import ./plain_search {
-  Carried, Laid, assembly, chokes, corrosion_warnings, go_together, is_allowed, is_stub,
-  stub_numbers, laid_on, outer_ends, row_of, van_with,
+  Carried, Laid, assembly, chokes, corrosion_warnings, go_together, is_allowed, is_stub, laid_on,
+  outer_ends, row_of, stub_numbers, van_with,
 }
 import ./query { Pipe, Query }
+import ./searches/bridging { bridges, least_gaps }
 
 fn stub_of(row: [Laid]) -> Fitting {
   row.first_where(is_stub)?.fitting else panic("a bridge has a stub")

@@ -1,25 +1,22 @@
 // Finds the single pieces, the short chains, the bridges and the stopgap that answer a query.
 import ./bridge { Bridge }
-import ./bridging { bridges }
 import ./chain { Chain }
 import ./ends { End }
 import ./fitting { Fitting, Piece }
 import ./gap { Gap }
 import ./promises {
-  calls_for_chains, does_as_well, does_the_job, drawbacks, end_for_end, has_ends, has_the_shape,
-  is_aboard, is_from, is_good_chain, is_laid_alike, is_needless, is_no_worse, is_worth_making,
-  joints_mate, prefers_pairs, risks_corrosion, spans_the_pipes, stands_for, will_do, without,
-  has_a_gap, nearly_fills, is_bridge, is_as_good, span, span_as_cut, would_fill, is_stopgap,
-  is_as_good_a_stopgap,
+  calls_for_chains, does_as_well, does_the_job, drawbacks, end_for_end, has_a_gap, has_ends,
+  is_as_good, is_as_good_a_stopgap, is_bridge, is_from, is_good_chain, is_laid_alike, is_needless,
+  is_no_worse, is_stopgap, is_worth_making, joints_mate, nearly_fills, prefers_pairs,
+  risks_corrosion, span, span_as_cut, spans_the_pipes, stands_for, will_do, without, would_fill,
 }
 import ./query { Query, a_swap_accepts_the_reverse }
-import ./stopgap
+import ./searches/bridging { bridges }
+import ./searches/rows { both_ways_round, fills, spelling }
+import ./searches/stopgap
 import ./van { Van }
 
 part search_lemmas
-
-// A single piece or a chain may miss the gap by this many sixteenths of an inch, either way.
-const gap_tolerance = 2
 
 // A chain has two pieces, or three if no listed pair joins the same two ends and is no worse.
 pub data Answers {
@@ -96,15 +93,6 @@ fn those_that_fill(gap: Int, chains: [Chain]) -> List<Chain> {
   claim result == chains.filter(chain => nearly_fills(chain.pieces, gap))
 
   chains.filter(chain => fills(chain, gap))
-}
-
-// A chain that has a stub is left to the bridges, which cut it to fit.
-pub fn fills(chain: Chain, gap: Int) -> Bool {
-  claim result == nearly_fills(chain.pieces, gap)
-
-  chain.elbows() == 0
-    and not chain.pieces.any(piece => piece.fitting.is_stub())
-    and (chain.gap() - gap).abs() <= gap_tolerance
 }
 
 // The search always starts from the same one of the two pipes, whichever of them is in the wall.
@@ -628,23 +616,6 @@ fn merit(chain: Chain) -> (Bool, Int, Int) {
   (chain.is_choked() or chain.has_copper_on_iron(), chain.elbows(), chain.length())
 }
 
-// A fitting whose ends are alike is the same either way round, so it's tried only once.
-pub fn both_ways_round(catalog: [Fitting]) -> List<Piece> {
-  claim every piece in result { catalog.has(piece.fitting) }
-  claim every fitting in catalog {
-    result.has(Piece { fitting })
-      and (fitting.first == fitting.second or result.has(Piece { fitting, is_flipped: true }))
-  }
-
-  var pieces = List<Piece>()
-  for fitting in catalog {
-    pieces.push(Piece { fitting })
-    if fitting.first != fitting.second { pieces.push(Piece { fitting, is_flipped: true }) }
-  }
-
-  pieces
-}
-
 fn pairs(firsts: [Piece], lasts: [Piece]) -> List<[Piece; 2]> {
   claim every row in result { firsts.has(row[0]) and lasts.has(row[1]) }
   claim every first in firsts {
@@ -751,8 +722,4 @@ fn is_listed_reversed(chain: Chain, query: Query) -> Bool {
   claim result == gives_way(chain.pieces, query)
 
   query.swapped().is_joined_by(chain) and spelling(chain.reversed()) < spelling(chain)
-}
-
-pub fn spelling(chain: Chain) -> List<(Int, Bool)> {
-  chain.pieces.map(piece => (piece.fitting.number, piece.inlet() != piece.fitting.first))
 }

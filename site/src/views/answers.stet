@@ -1,12 +1,12 @@
 // The right-hand page, which shows what answers the query.
 import ../book
-import ../rules/bridging
 import ../rules/catalog
 import ../rules/chain { Chain }
 import ../rules/gap { Gap }
 import ../rules/inches
 import ../rules/query { Pipe, Query }
 import ../rules/search
+import ../rules/searches/bridging
 import ../stock
 import ./assemblies { Assembly, CutAssembly }
 import ./cards { Card }

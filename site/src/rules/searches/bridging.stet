@@ -1,26 +1,21 @@
 // Finds the best bridges across a gap, and the least gaps that a bridge would fit.
-import ./bridge { Bridge }
-import ./chain { Chain }
-import ./ends { End }
-import ./fitting { Fitting, Piece }
-import ./gap { Gap, longest }
-import ./promises {
-  bends, chokes, does_the_job, end_for_end, has_a_gap, is_as_good, is_bridge, is_described,
-  is_laid_alike, is_tube, joints_mate, risks_corrosion, span, span_as_cut, suits_the_pipes,
+import ../bridge { Bridge }
+import ../chain { Chain }
+import ../fitting { Fitting, Piece }
+import ../gap { Gap, longest }
+import ../promises {
+  chokes, does_the_job, end_for_end, has_a_gap, is_as_good, is_bridge, is_described, is_tube,
+  joints_mate, risks_corrosion, span, span_as_cut, suits_the_pipes,
 }
-import ./query { Query }
-import ./search { both_ways_round, spelling }
-import ./van { Van }
+import ../query { Query }
+import ../van { Van }
+import ./rows {
+  Rack, as_racked, is_rack_for, is_racked, is_run, is_usable, links, rack_for, runs, spelling,
+}
 
 part bridging_lemmas
 
 const most_other_pieces = 4
-
-// The pieces that may stand beside a stub, by the end that they have toward the wall.
-pub type Rack { by_inlet: Map<End, List<Piece>> }
-  claim every end, pieces in @by_inlet {
-    every piece in pieces { piece.inlet() == end }
-  }
 
 // As with chains, the search always starts from the same one of the two pipes.
 pub fn bridges(query: Query, catalog: [Fitting], van: Van) -> List<Bridge> {
@@ -182,13 +177,6 @@ fn search(query: Query, catalog: [Fitting], van: Van) -> List<Bridge> {
   found
 }
 
-// Whether a fitting could be any part of a bridge.
-fn is_usable(fitting: Fitting, query: Query, van: Van) -> Bool {
-  fitting.pattern.shape != :elbow
-    and (query.material is none or query.material == fitting.pattern.material)
-    and (not query.is_van_only or van.quantity_of(fitting) > 0)
-}
-
 fn stubs_for(query: Query, catalog: [Fitting], van: Van) -> List<Fitting> {
   claim every stub: Fitting { result.has(stub) == is_stub_for(stub, query, catalog, van) }
 
@@ -199,31 +187,6 @@ fn stubs_for(query: Query, catalog: [Fitting], van: Van) -> List<Fitting> {
       and fitting.first.size.eighths <= max(wall.eighths, reach.eighths)
       and is_usable(fitting, query, van)
   })
-}
-
-pub fn rack_for(query: Query, catalog: [Fitting], van: Van) -> Rack {
-  claim is_rack_for(result, query, catalog, van)
-
-  others = catalog.filter(fitting => not fitting.is_stub() and is_usable(fitting, query, van))
-  var by_inlet = Map<End, List<Piece>>()
-  pieces = both_ways_round(others)
-  for done, piece in pieces {
-    invariant every end, held in by_inlet {
-      every other in held { other.inlet() == end and pieces.has(other) }
-    }
-
-    invariant every other in pieces[..done] {
-      by_inlet.get(other.inlet()) is some(held) and held.has(other)
-    }
-
-    by_inlet.get_or_insert(piece.inlet(), []).push(piece)
-  }
-
-  prove every piece: Piece {
-    if is_spare(piece.fitting, query, catalog, van) { pieces.has(as_racked(piece)) }
-  }
-
-  Rack { by_inlet }
 }
 
 fn all_on(stub: Fitting, rack: Rack, query: Query, van: Van) -> List<Bridge> {
@@ -397,51 +360,6 @@ fn rows_round(
   if tails.is_empty() { return [] }
   heads = runs(wall, stub.first, before, rack)
   heads.flat_map(head => tails.map(tail => head + [Piece { fitting: stub }] + tail))
-}
-
-// Every row of `count` pieces from the rack that joins one open end to another.
-pub fn runs(from: End, to: End, count: Int, rack: Rack) -> List<List<Piece>> {
-  require count >= 0
-  claim every row in result {
-    row.size == count and every piece in row { is_racked(piece, rack) }
-  }
-
-  claim every row: List<Piece> {
-    if row.size == count and is_run(row, from, to, rack) { result.has(row) }
-  }
-
-  if count == 0 {
-    return if from.mates(to) { [[]] } else { [] }
-  }
-
-  firsts = rack.by_inlet.get(from.partner()) else return []
-
-  // Nearly all of the search is spent on the last piece, and this spares it a call for each.
-  if count == 1 {
-    return firsts.filter(only => only.outlet().mates(to)).map(only => [only])
-  }
-
-  prove every row: List<Piece> {
-    if row.size == count and is_run(row, from, to, rack) {
-      firsts.has(row[0])
-        and is_run(row[1..], row[0].outlet(), to, rack)
-        and row == [row[0]] + row[1..]
-    }
-  }
-
-  var rows = List<List<Piece>>()
-  for done, first in firsts {
-    invariant every row: List<Piece> {
-      if row.size == count and is_run(row, from, to, rack) and firsts[..done].has(row[0]) {
-        rows.has(row)
-      }
-    }
-
-    rests = runs(first.outlet(), to, count - 1, rack)
-    rows.append(rests.map(rest => [first] + rest))
-  }
-
-  rows
 }
 
 // On one stub, the least of these is the best bridge. The less of the gap that a chain fills by

@@ -1,6 +1,6 @@
-import ./catalog { fittings }
-import ./query { Pipe }
-import ./samples { pipe, van_of }
+import ../catalog { fittings }
+import ../query { Pipe }
+import ../samples { pipe, van_of }
 
 const male_to_male = Query { wall: pipe(:iron, :half, :male), reach: pipe(:iron, :half, :male) }
 const male_to_female = Query { ..male_to_male, reach: pipe(:iron, :half, :female) }

@@ -1,6 +1,6 @@
-import ./catalog { fittings }
-import ./inches
-import ./samples { pipe, van_of }
+import ../catalog { fittings }
+import ../inches
+import ../samples { pipe, van_of }
 
 const iron = Query {
   wall: pipe(:iron, :half, :male),

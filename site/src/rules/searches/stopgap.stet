@@ -1,14 +1,14 @@
 // Finds the best stopgap, which may be any two or three straight pieces that fill a gap, however
 // needless the book would otherwise think them.
-import ./bridging { Rack, as_racked, is_rack_for, is_run, rack_for, ranks_alike, runs }
-import ./chain { Chain }
-import ./fitting { Fitting, Piece }
-import ./promises {
+import ../chain { Chain }
+import ../fitting { Fitting, Piece }
+import ../promises {
   does_the_job, end_for_end, is_as_good_a_stopgap, is_stopgap, joints_mate, nearly_fills,
 }
-import ./query { Query }
-import ./search { fills }
-import ./van { Van }
+import ../query { Query }
+import ../van { Van }
+import ./bridging { ranks_alike }
+import ./rows { Rack, as_racked, fills, is_rack_for, is_run, rack_for, runs }
 
 // As with chains, the search always starts from the same one of the two pipes.
 pub fn best(query: Query, catalog: [Fitting], van: Van) -> Chain? {
