@@ -17,7 +17,6 @@ part bridging_lemmas
 
 const most_other_pieces = 4
 
-// As with chains, the search always starts from the same one of the two pipes.
 pub fn bridges(query: Query, catalog: [Fitting], van: Van) -> List<Bridge> {
   claim has_a_gap(query) or result.is_empty()
   claim every bridge in result {

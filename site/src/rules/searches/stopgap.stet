@@ -10,7 +10,6 @@ import ../van { Van }
 import ./bridging { ranks_alike }
 import ./rows { Rack, as_racked, fills, is_rack_for, is_run, rack_for, runs }
 
-// As with chains, the search always starts from the same one of the two pipes.
 pub fn best(query: Query, catalog: [Fitting], van: Van) -> Chain? {
   claim if result is some(chain) { is_stopgap(chain.pieces, query, catalog, van) }
 
