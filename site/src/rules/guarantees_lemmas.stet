@@ -1,5 +1,5 @@
 // Steps toward the proofs about the answers as a whole.
-part of search
+part of guarantees
 
 proof fn the_rest_does_the_job(
   row: [Piece],
