@@ -1,7 +1,9 @@
 // A chain is one piece, or a few that are joined end to end, in order from the wall.
 import ./ends { End }
 import ./fitting { Fitting, Piece }
-import ./promises { chokes, corrodes, is_no_worse, may_corrode_a_pipe, risks_corrosion, span }
+import ./promises {
+  chokes, corrodes, end_for_end, is_no_worse, may_corrode_a_pipe, risks_corrosion, span,
+}
 
 // Only this file can make a Chain, so no other code can show one that has a bad joint.
 pub type Chain { pub readonly pieces: List<Piece> }
@@ -39,6 +41,7 @@ pub fn Chain.reversed(self) -> Chain {
   claim result.pieces.size == @pieces.size
   claim every i in 0..@pieces.size { result.pieces[i] == @pieces[@pieces.size - 1 - i].flipped() }
   claim result.inlet() == @outlet() and result.outlet() == @inlet()
+  claim result.pieces == end_for_end(@pieces)
 
   Chain { pieces: @pieces.reversed().map(piece => piece.flipped()) }
 }

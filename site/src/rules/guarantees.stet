@@ -15,6 +15,7 @@ import ./query { Query }
 import ./search { Answers, answers }
 import ./searches/bridging
 import ./searches/chaining
+import ./searches/rows { turning_keeps_the_span }
 import ./searches/single_pieces
 import ./searches/stopgap
 import ./van { Van }

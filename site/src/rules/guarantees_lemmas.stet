@@ -40,7 +40,7 @@ proof fn thinning_ignores_the_way_round(chains: [Chain], turned: [Chain], gap: I
   if chains.size > 0 {
     last = chains.size - 1
     thinning_ignores_the_way_round(chains[..last], turned[..last], gap)
-    bridging.turning_keeps_the_span(chains[last].pieces)
+    turning_keeps_the_span(chains[last].pieces)
     prove nearly_fills(turned[last].pieces, gap) == nearly_fills(chains[last].pieces, gap)
   }
 }

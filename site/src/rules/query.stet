@@ -2,7 +2,7 @@
 // book.
 import ./chain { Chain }
 import ./ends { End, Gender, Kind, Nominal, gauge }
-import ./fitting { Fitting, Piece }
+import ./fitting { Piece }
 import ./gap { Gap }
 import ./patterns { Material, Shape }
 import ./promises { does_the_job, has_a_gap }
@@ -129,13 +129,4 @@ pub fn Query.accepts(self, chain: Chain, van: Van) -> Bool {
     and (@material is none
       or chain.pieces.all(piece => piece.fitting.pattern.material == @material))
     and (not @is_van_only or van.can_build(chain))
-}
-
-pub proof fn a_swap_accepts_the_reverse(query: Query, chain: Chain, van: Van) {
-  require query.swapped().accepts(chain, van)
-  claim query.accepts(chain.reversed(), van)
-
-  prove every fitting: Fitting {
-    chain.reversed().quantity_of(fitting) == chain.quantity_of(fitting)
-  }
 }

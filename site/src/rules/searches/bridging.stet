@@ -4,13 +4,14 @@ import ../chain { Chain }
 import ../fitting { Fitting, Piece }
 import ../gap { Gap, longest }
 import ../promises {
-  chokes, does_the_job, end_for_end, has_a_gap, is_as_good, is_bridge, is_described, is_tube,
-  joints_mate, risks_corrosion, span, span_as_cut, suits_the_pipes,
+  does_the_job, end_for_end, has_a_gap, is_as_good, is_bridge, is_described, is_tube, joints_mate,
+  risks_corrosion, span, span_as_cut, suits_the_pipes,
 }
 import ../query { Query }
 import ../van { Van }
 import ./rows {
-  Rack, as_racked, is_rack_for, is_racked, is_run, is_usable, links, rack_for, runs, spelling,
+  Rack, a_row_laid_alike_does_the_job, as_tried, is_rack_for, is_racked, is_run, is_usable, links,
+  rack_for, ranks_alike, runs, spelling, turning_keeps_the_rank, turning_suits_the_swap,
 }
 
 part bridging_lemmas

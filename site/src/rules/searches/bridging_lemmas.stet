@@ -1,6 +1,4 @@
-// The proof that no better bridge is missed. The search tries a fitting with like ends only one way
-// round, and may start from either pipe. These lemmas show that neither changes what a row is
-// worth.
+// The proof that no better bridge is missed.
 part of bridging
 
 spec fn is_stub_for(stub: Fitting, query: Query, catalog: [Fitting], van: Van) -> Bool {
@@ -89,13 +87,6 @@ pub spec fn holds_the_best(found: [Bridge], stub: Fitting, row: [Piece]) -> Bool
   }
 }
 
-pub spec fn ranks_alike(a: [Piece], b: [Piece]) -> Bool {
-  risks_corrosion(a) == risks_corrosion(b)
-    and chokes(a) == chokes(b)
-    and a.size == b.size
-    and span(a) == span(b)
-}
-
 proof fn what_is_built_is_a_bridge(
   found: [Bridge],
   stub: Fitting,
@@ -123,46 +114,18 @@ proof fn a_bridge_is_tried(
     and is_bridge(row, at, query, catalog, van)
     and is_rack_for(rack, query, catalog, van)
 
-  spec tried = row.map(as_racked)
+  spec tried = row.map(as_tried)
   claim is_stub_for(row[at].fitting, query, catalog, van)
   claim is_built(tried, at, row[at].fitting, rack, query, van) and ranks_alike(tried, row)
 
-  prove every number: Int {
-    tried.count(piece => piece.fitting.number == number)
-      == row.count(piece => piece.fitting.number == number)
-  }
+  a_row_laid_alike_does_the_job(row, tried, query, van)
 }
 
-pub proof fn turning_keeps_the_span(row: [Piece]) {
-  require 1 <= row.size <= 5 and joints_mate(row)
-  claim span(end_for_end(row)) == span(row)
-
-  if row.size > 1 {
-    turning_keeps_the_span(row[1..])
-    prove end_for_end(row) == end_for_end(row[1..]) + [row[0].flipped()]
-    prove row[0].outlet().depth() == row[1].inlet().depth()
-    prove span(row) == row[0].fitting.body + row[1].inlet().depth() + span(row[1..])
-    prove span(end_for_end(row))
-      == span(end_for_end(row[1..])) + row[1].inlet().depth() + row[0].fitting.body
-  }
-}
-
-pub proof fn turning_keeps_the_rank(row: [Piece]) {
-  require 1 <= row.size <= 5 and joints_mate(row)
-  claim ranks_alike(end_for_end(row), row)
-
-  turning_keeps_the_span(row)
-}
-
-proof fn turning_suits_the_swap(row: [Piece], at: Int, query: Query, catalog: [Fitting], van: Van) {
+proof fn turning_keeps_a_bridge(row: [Piece], at: Int, query: Query, catalog: [Fitting], van: Van) {
   require is_bridge(row, at, query, catalog, van)
   claim is_bridge(end_for_end(row), row.size - 1 - at, query.swapped(), catalog, van)
 
-  turned = end_for_end(row)
-  prove every number: Int {
-    turned.count(piece => piece.fitting.number == number)
-      == row.count(piece => piece.fitting.number == number)
-  }
+  turning_suits_the_swap(row, query, van)
 }
 
 proof fn the_reverse_is_a_bridge(bridge: Bridge, query: Query, catalog: [Fitting], van: Van) {
@@ -173,8 +136,7 @@ proof fn the_reverse_is_a_bridge(bridge: Bridge, query: Query, catalog: [Fitting
   claim span_as_cut(turned) == span_as_cut(bridge)
     and ranks_alike(turned.chain.pieces, bridge.chain.pieces)
 
-  prove turned.chain.pieces == end_for_end(bridge.chain.pieces)
-  turning_suits_the_swap(bridge.chain.pieces, bridge.stub_at, query.swapped(), catalog, van)
+  turning_keeps_a_bridge(bridge.chain.pieces, bridge.stub_at, query.swapped(), catalog, van)
   turning_keeps_the_rank(bridge.chain.pieces)
 }
 
@@ -192,7 +154,7 @@ pub proof fn the_best_are_listed(
 
   if query.is_backward() {
     found = search(query.swapped(), catalog, van)
-    turning_suits_the_swap(row, at, query, catalog, van)
+    turning_keeps_a_bridge(row, at, query, catalog, van)
     turning_keeps_the_rank(row)
     prove holds_the_best(found, row[at].fitting, end_for_end(row))
     prove every bridge in found {

@@ -5,11 +5,14 @@ import ../fitting { Fitting, Piece }
 import ../promises {
   calls_for_chains, does_as_well, drawbacks, end_for_end, has_ends, is_from, is_good_chain,
   is_laid_alike, is_needless, is_no_worse, is_worth_making, joints_mate, prefers_pairs,
-  spans_the_pipes, stands_for,
+  risks_corrosion, spans_the_pipes, stands_for, without,
 }
-import ../query { Query, a_swap_accepts_the_reverse }
+import ../query { Query }
 import ../van { Van }
-import ./rows { both_ways_round, spelling }
+import ./rows {
+  a_row_laid_alike_does_the_job, a_swap_accepts_the_reverse, as_tried, both_ways_round, spelling,
+  turning_suits_the_swap,
+}
 
 part chaining_lemmas
 

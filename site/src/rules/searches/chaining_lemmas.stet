@@ -3,11 +3,6 @@
 // and that they all have the same drawbacks.
 part of chaining
 
-// A fitting whose ends are alike is never tried flipped.
-spec fn as_tried(piece: Piece) -> Piece {
-  Piece { ..piece, is_flipped: piece.is_flipped and piece.fitting.first != piece.fitting.second }
-}
-
 spec fn is_tried(piece: Piece, catalog: [Fitting]) -> Bool {
   catalog.has(piece.fitting) and piece == as_tried(piece)
 }
@@ -81,7 +76,6 @@ proof fn reversing_keeps_the_drawbacks(chain: Chain) {
   claim drawbacks(chain.reversed().pieces) == drawbacks(chain.pieces)
 
   turning_keeps_the_drawbacks(chain.pieces)
-  prove chain.reversed().pieces == end_for_end(chain.pieces)
 }
 
 proof fn a_row_laid_alike_has_the_same_drawbacks(row: [Piece], other: [Piece]) {
@@ -89,14 +83,20 @@ proof fn a_row_laid_alike_has_the_same_drawbacks(row: [Piece], other: [Piece]) {
   claim if is_laid_alike(other, row) { drawbacks(other) == drawbacks(row) }
 }
 
-proof fn turning_suits_the_swap(row: [Piece], query: Query, van: Van) {
+proof fn turning_keeps_a_chain_good(row: [Piece], query: Query, van: Van) {
   require 2 <= row.size <= 3 and is_good_chain(row, query, van)
   claim is_good_chain(end_for_end(row), query.swapped(), van)
 
+  turning_suits_the_swap(row, query, van)
   turned = end_for_end(row)
-  prove every number: Int {
-    turned.count(piece => piece.fitting.number == number)
-      == row.count(piece => piece.fitting.number == number)
+
+  // The proof is unsteady without these two.
+  prove risks_corrosion(turned) == risks_corrosion(row)
+  prove every from in 0..row.size {
+    every to in from..row.size {
+      risks_corrosion(without(turned, from, to))
+        == risks_corrosion(without(row, row.size - 1 - to, row.size - 1 - from))
+    }
   }
 
   prove every from in 0..row.size {
@@ -123,10 +123,8 @@ proof fn a_row_laid_alike_is_as_good(row: [Piece], other: [Piece], query: Query,
 
   prove spelled(other) == spelled(row)
   prove spelled(end_for_end(other)) == spelled(end_for_end(row))
-  prove every number: Int {
-    other.count(piece => piece.fitting.number == number)
-      == row.count(piece => piece.fitting.number == number)
-  }
+
+  a_row_laid_alike_does_the_job(row, other, query, van)
 
   prove every from in 0..row.size {
     every to in from..row.size {
@@ -139,7 +137,7 @@ proof fn one_way_round_is_kept(row: [Piece], query: Query, van: Van) {
   require 2 <= row.size <= 3 and is_good_chain(row, query, van)
   claim is_kept(row, query, van) or is_kept(end_for_end(row), query, van)
 
-  turning_suits_the_swap(row, query, van)
+  turning_keeps_a_chain_good(row, query, van)
   prove end_for_end(end_for_end(row)) == row
   prove is_worth_making(end_for_end(row), query)
 }
@@ -191,8 +189,7 @@ proof fn the_reverse_is_worth_making(chain: Chain, query: Query, van: Van) {
   require 2 <= chain.pieces.size <= 3 and is_good_chain(chain.pieces, query.swapped(), van)
   claim is_worth_making(chain.reversed().pieces, query)
 
-  turning_suits_the_swap(chain.pieces, query.swapped(), van)
-  prove chain.reversed().pieces == end_for_end(chain.pieces)
+  turning_keeps_a_chain_good(chain.pieces, query.swapped(), van)
 }
 
 pub proof fn a_good_chain_is_listed(row: [Piece], query: Query, catalog: [Fitting], van: Van) {
@@ -202,7 +199,7 @@ pub proof fn a_good_chain_is_listed(row: [Piece], query: Query, catalog: [Fittin
 
   if query.is_backward() {
     found = search(query.swapped(), catalog, van)
-    turning_suits_the_swap(row, query, van)
+    turning_keeps_a_chain_good(row, query, van)
     a_good_chain_is_covered(end_for_end(row), found, query.swapped(), catalog, van)
     prove every chain in found {
       if stands_for(chain.pieces, end_for_end(row)) { stands_for(chain.reversed().pieces, row) }

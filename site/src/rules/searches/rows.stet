@@ -2,7 +2,10 @@
 import ../chain { Chain }
 import ../ends { End }
 import ../fitting { Fitting, Piece }
-import ../promises { is_tube, joints_mate, nearly_fills }
+import ../promises {
+  chokes, does_the_job, end_for_end, is_aboard, is_laid_alike, is_tube, joints_mate, nearly_fills,
+  risks_corrosion, span,
+}
 import ../query { Query }
 import ../van { Van }
 
@@ -75,7 +78,7 @@ pub fn rack_for(query: Query, catalog: [Fitting], van: Van) -> Rack {
   }
 
   prove every piece: Piece {
-    if is_spare(piece.fitting, query, catalog, van) { pieces.has(as_racked(piece)) }
+    if is_spare(piece.fitting, query, catalog, van) { pieces.has(as_tried(piece)) }
   }
 
   Rack { by_inlet }

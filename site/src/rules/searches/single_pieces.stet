@@ -2,8 +2,9 @@
 import ../chain { Chain }
 import ../fitting { Fitting, Piece }
 import ../promises { is_from, will_do }
-import ../query { Query, a_swap_accepts_the_reverse }
+import ../query { Query }
 import ../van { Van }
+import ./rows { a_swap_accepts_the_reverse }
 
 pub fn singles(query: Query, catalog: [Fitting], van: Van) -> List<Chain> {
   claim every chain in result { query.accepts(chain, van) and chain.pieces.size == 1 }

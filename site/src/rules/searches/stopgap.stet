@@ -7,8 +7,10 @@ import ../promises {
 }
 import ../query { Query }
 import ../van { Van }
-import ./bridging { ranks_alike }
-import ./rows { Rack, as_racked, fills, is_rack_for, is_run, rack_for, runs }
+import ./rows {
+  Rack, a_row_laid_alike_does_the_job, as_tried, fills, is_rack_for, is_run, rack_for, ranks_alike,
+  runs, turning_keeps_the_rank, turning_suits_the_swap,
+}
 
 pub fn best(query: Query, catalog: [Fitting], van: Van) -> Chain? {
   claim if result is some(chain) { is_stopgap(chain.pieces, query, catalog, van) }
@@ -73,7 +75,7 @@ pub proof fn the_best_is_found(row: [Piece], query: Query, catalog: [Fitting], v
     and is_as_good_a_stopgap(chain.pieces, row, query.gap else 0)
 
   if query.is_backward() {
-    turning_suits_the_swap(row, query, catalog, van)
+    turning_keeps_a_stopgap(row, query, catalog, van)
     if search(query.swapped(), catalog, van) is some(found) {
       the_reverse_is_a_stopgap(found, query, catalog, van)
     }
@@ -88,29 +90,23 @@ pub proof fn swapping_reverses_the_best(query: Query, catalog: [Fitting], van: V
 proof fn a_stopgap_is_tried(row: [Piece], rack: Rack, query: Query, catalog: [Fitting], van: Van) {
   require is_stopgap(row, query, catalog, van) and is_rack_for(rack, query, catalog, van)
 
-  spec tried = row.map(as_racked)
+  spec tried = row.map(as_tried)
   claim is_stopgap(tried, query, catalog, van) and ranks_alike(tried, row)
   claim query.wall.end() is some(wall)
     and query.reach.end() is some(reach)
     and is_run(tried, wall, reach, rack)
 
-  prove every number: Int {
-    tried.count(piece => piece.fitting.number == number)
-      == row.count(piece => piece.fitting.number == number)
-  }
+  a_row_laid_alike_does_the_job(row, tried, query, van)
 }
 
-proof fn turning_suits_the_swap(row: [Piece], query: Query, catalog: [Fitting], van: Van) {
+proof fn turning_keeps_a_stopgap(row: [Piece], query: Query, catalog: [Fitting], van: Van) {
   require is_stopgap(row, query, catalog, van)
 
   spec turned = end_for_end(row)
   claim is_stopgap(turned, query.swapped(), catalog, van) and ranks_alike(turned, row)
 
-  bridging.turning_keeps_the_rank(row)
-  prove every number: Int {
-    turned.count(piece => piece.fitting.number == number)
-      == row.count(piece => piece.fitting.number == number)
-  }
+  turning_keeps_the_rank(row)
+  turning_suits_the_swap(row, query, van)
 }
 
 proof fn the_reverse_is_a_stopgap(chain: Chain, query: Query, catalog: [Fitting], van: Van) {
@@ -119,6 +115,5 @@ proof fn the_reverse_is_a_stopgap(chain: Chain, query: Query, catalog: [Fitting]
   spec turned = chain.reversed().pieces
   claim is_stopgap(turned, query, catalog, van) and ranks_alike(turned, chain.pieces)
 
-  prove turned == end_for_end(chain.pieces)
-  turning_suits_the_swap(chain.pieces, query.swapped(), catalog, van)
+  turning_keeps_a_stopgap(chain.pieces, query.swapped(), catalog, van)
 }
