@@ -6,10 +6,10 @@ import ./chain { Chain }
 import ./fitting { Fitting, Piece }
 import ./gap { Gap }
 import ./promises {
-  calls_for_chains, does_the_job, end_for_end, has_a_gap, is_as_good, is_as_good_a_stopgap,
-  is_bridge, is_from, is_good_chain, is_needless, is_no_worse, is_stopgap, is_worth_making,
-  joints_mate, nearly_fills, risks_corrosion, span, span_as_cut, stands_for, will_do, without,
-  would_fill,
+  bridge_fits, calls_for_chains, does_the_job, end_for_end, has_a_gap, is_as_good,
+  is_as_good_a_stopgap, is_bridge, is_from, is_good_chain, is_needless, is_no_worse, is_stopgap,
+  is_worth_making, joints_mate, nearly_fills, risks_corrosion, span_as_cut, stands_for, will_do,
+  without, would_fill,
 }
 import ./query { Query }
 import ./search { Answers, answers }
@@ -241,9 +241,7 @@ pub proof fn no_better_bridge_is_hidden(
   catalog: [Fitting],
   van: Van,
 ) {
-  require has_a_gap(query)
-    and is_bridge(row, at, query, catalog, van)
-    and span(row) <= (query.gap else 0)
+  require bridge_fits(row, at, query.gap else 0, query, catalog, van)
 
   spec listed = answers(query, catalog, van).bridges
   claim any bridge in listed { bridge.stub() == row[at].fitting }
@@ -262,9 +260,7 @@ pub proof fn no_bridge_forces_corrosion(
   catalog: [Fitting],
   van: Van,
 ) {
-  require has_a_gap(query)
-    and is_bridge(row, at, query, catalog, van)
-    and span(row) <= (query.gap else 0)
+  require bridge_fits(row, at, query.gap else 0, query, catalog, van)
   require not risks_corrosion(row)
   claim any bridge in answers(query, catalog, van).bridges {
     not risks_corrosion(bridge.chain.pieces)
@@ -282,20 +278,7 @@ pub proof fn the_least_gap_is_just_enough(asked: Query, gap: Gap, catalog: [Fitt
   claim answers(query, catalog, van).bridges.is_empty()
     != (bridging.least_gaps(asked, catalog, van).of_all is some(least) and least <= gap)
 
-  if answers(query, catalog, van).bridges.first() is some(first) {
-    prove is_bridge(first.chain.pieces, first.stub_at, asked, catalog, van)
-      and span(first.chain.pieces) <= gap
-  } else {
-    prove every bridge: Bridge {
-      not (is_bridge(bridge.chain.pieces, bridge.stub_at, asked, catalog, van)
-        and span(bridge.chain.pieces) <= gap)
-    } by {
-      if is_bridge(bridge.chain.pieces, bridge.stub_at, asked, catalog, van)
-          and span(bridge.chain.pieces) <= gap {
-        no_better_bridge_is_hidden(bridge.chain.pieces, bridge.stub_at, query, catalog, van)
-      }
-    }
-  }
+  the_listed_bridges_are_the_best_that_fit(asked, gap, catalog, van)
 }
 
 // Nor does he cut back to a gap that he was told is free of corrosion, and find that it isn't. If
@@ -313,20 +296,5 @@ pub proof fn the_gap_without_corrosion_is_just_enough(
   claim (any bridge in listed { not risks_corrosion(bridge.chain.pieces) })
     == (bridging.least_gaps(asked, catalog, van).without_corrosion is some(least) and least <= gap)
 
-  if listed.first_where(bridge => not risks_corrosion(bridge.chain.pieces)) is some(first) {
-    prove is_bridge(first.chain.pieces, first.stub_at, asked, catalog, van)
-      and span(first.chain.pieces) <= gap
-  } else {
-    prove every bridge: Bridge {
-      if is_bridge(bridge.chain.pieces, bridge.stub_at, asked, catalog, van)
-          and span(bridge.chain.pieces) <= gap {
-        risks_corrosion(bridge.chain.pieces)
-      }
-    } by {
-      if is_bridge(bridge.chain.pieces, bridge.stub_at, asked, catalog, van)
-          and span(bridge.chain.pieces) <= gap {
-        no_better_bridge_is_hidden(bridge.chain.pieces, bridge.stub_at, query, catalog, van)
-      }
-    }
-  }
+  the_listed_bridges_are_the_best_that_fit(asked, gap, catalog, van)
 }

@@ -53,3 +53,27 @@ proof fn reversing_keeps_the_corrosion(found: Answers) {
     risks_corrosion(chain.reversed().pieces) == risks_corrosion(chain.pieces)
   }
 }
+
+// The least gaps are found for the gap that he `asked` about, and the bridges for his new `gap`.
+proof fn the_listed_bridges_are_the_best_that_fit(
+  asked: Query,
+  gap: Gap,
+  catalog: [Fitting],
+  van: Van,
+) {
+  require has_a_gap(asked)
+
+  spec query = Query { ..asked, gap }
+  spec listed = answers(query, catalog, van).bridges
+  claim every bridge in listed {
+    bridge_fits(bridge.chain.pieces, bridge.stub_at, gap, asked, catalog, van)
+  }
+
+  claim every other: Bridge {
+    if bridge_fits(other.chain.pieces, other.stub_at, gap, asked, catalog, van) {
+      any bridge in listed { is_as_good(bridge.chain.pieces, other.chain.pieces) }
+    }
+  } by {
+    no_better_bridge_is_hidden(other.chain.pieces, other.stub_at, query, catalog, van)
+  }
+}

@@ -242,6 +242,18 @@ pub spec fn is_bridge(row: [Piece], at: Int, query: Query, catalog: [Fitting], v
     and suits_the_pipes(row[at].fitting, query)
 }
 
+// The row is an allowed bridge for a job that has a gap, and it can be cut to fit this `gap`.
+pub spec fn bridge_fits(
+  row: [Piece],
+  at: Int,
+  gap: Int,
+  query: Query,
+  catalog: [Fitting],
+  van: Van,
+) -> Bool {
+  has_a_gap(query) and is_bridge(row, at, query, catalog, van) and span(row) <= gap
+}
+
 // The stub has like ends, and is no larger than the larger pipe.
 pub spec fn suits_the_pipes(stub: Fitting, query: Query) -> Bool {
   stub.first == stub.second

@@ -4,8 +4,8 @@ import ../chain { Chain }
 import ../fitting { Fitting, Piece }
 import ../gap { Gap, longest }
 import ../promises {
-  does_the_job, end_for_end, has_a_gap, is_as_good, is_bridge, is_described, is_tube, joints_mate,
-  risks_corrosion, span, span_as_cut, suits_the_pipes,
+  bridge_fits, does_the_job, end_for_end, has_a_gap, is_as_good, is_bridge, is_described, is_tube,
+  joints_mate, risks_corrosion, span, span_as_cut, suits_the_pipes,
 }
 import ../query { Query }
 import ../van { Van }
@@ -62,7 +62,7 @@ pub fn least_gaps(query: Query, catalog: [Fitting], van: Van) -> LeastGaps {
 
   claim every row: List<Piece> {
     every at in 0..row.size {
-      if has_a_gap(query) and is_bridge(row, at, query, catalog, van) and span(row) <= longest {
+      if bridge_fits(row, at, longest, query, catalog, van) {
         (result.of_all is some(least) and least <= span(row))
           and (risks_corrosion(row)
             or (result.without_corrosion is some(safe) and safe <= span(row)))
@@ -83,7 +83,7 @@ fn at_longest_gap(query: Query, catalog: [Fitting], van: Van) -> List<Bridge> {
   claim are_bridges(result, longest, query, catalog, van)
   claim every row: List<Piece> {
     every at in 0..row.size {
-      if fits(row, at, longest, query, catalog, van) {
+      if bridge_fits(row, at, longest, query, catalog, van) {
         any bridge in result { ranks_alike(bridge.chain.pieces, row) }
       }
     }
@@ -95,7 +95,8 @@ fn at_longest_gap(query: Query, catalog: [Fitting], van: Van) -> List<Bridge> {
   for done, stub in stubs {
     invariant every row: List<Piece> {
       every at in 0..row.size {
-        if fits(row, at, longest, query, catalog, van) and stubs[..done].has(row[at].fitting) {
+        if bridge_fits(row, at, longest, query, catalog, van)
+            and stubs[..done].has(row[at].fitting) {
           any bridge in found { ranks_alike(bridge.chain.pieces, row) }
         }
       }
@@ -105,14 +106,12 @@ fn at_longest_gap(query: Query, catalog: [Fitting], van: Van) -> List<Bridge> {
     proof what_is_built_is_a_bridge(more, stub, longest, rack, query, catalog, van)
     prove every row: List<Piece> {
       every at in 0..row.size {
-        if fits(row, at, longest, query, catalog, van) and row[at].fitting == stub {
+        if bridge_fits(row, at, longest, query, catalog, van) and row[at].fitting == stub {
           any bridge in more { ranks_alike(bridge.chain.pieces, row) }
         }
       }
     } by {
-      if fits(row, at, longest, query, catalog, van) {
-        a_bridge_is_tried(row, at, rack, query, catalog, van)
-      }
+      a_bridge_is_tried(row, at, rack, query, catalog, van)
     }
 
     found.append(more)
@@ -130,9 +129,7 @@ fn search(query: Query, catalog: [Fitting], van: Van) -> List<Bridge> {
   claim every bridge in result { span_as_cut(bridge) == (query.gap else 0) }
   claim every row: List<Piece> {
     every at in 0..row.size {
-      if has_a_gap(query)
-          and is_bridge(row, at, query, catalog, van)
-          and span(row) <= (query.gap else 0) {
+      if bridge_fits(row, at, query.gap else 0, query, catalog, van) {
         holds_the_best(result, row[at].fitting, row)
       }
     }
@@ -147,7 +144,7 @@ fn search(query: Query, catalog: [Fitting], van: Van) -> List<Bridge> {
     invariant every bridge in found { is_the_best(bridge, gap, query, catalog, van) }
     invariant every row: List<Piece> {
       every at in 0..row.size {
-        if fits(row, at, gap, query, catalog, van) and stubs[..done].has(row[at].fitting) {
+        if bridge_fits(row, at, gap, query, catalog, van) and stubs[..done].has(row[at].fitting) {
           any bridge in found { bridge.stub() == row[at].fitting }
         }
       }
@@ -157,16 +154,14 @@ fn search(query: Query, catalog: [Fitting], van: Van) -> List<Bridge> {
     proof what_is_built_is_a_bridge(best, stub, gap, rack, query, catalog, van)
     prove every row: List<Piece> {
       every at in 0..row.size {
-        if fits(row, at, gap, query, catalog, van) and row[at].fitting == stub {
+        if bridge_fits(row, at, gap, query, catalog, van) and row[at].fitting == stub {
           best.size > 0
             and best[0].stub() == stub
             and every bridge in best { is_as_good(bridge.chain.pieces, row) }
         }
       }
     } by {
-      if fits(row, at, gap, query, catalog, van) {
-        a_bridge_is_tried(row, at, rack, query, catalog, van)
-      }
+      a_bridge_is_tried(row, at, rack, query, catalog, van)
     }
 
     prove every bridge in best { is_the_best(bridge, gap, query, catalog, van) }

@@ -58,10 +58,6 @@ spec fn has_every_row(
   }
 }
 
-spec fn fits(row: [Piece], at: Int, gap: Int, query: Query, catalog: [Fitting], van: Van) -> Bool {
-  has_a_gap(query) and is_bridge(row, at, query, catalog, van) and span(row) <= gap
-}
-
 spec fn are_bridges(found: [Bridge], gap: Int, query: Query, catalog: [Fitting], van: Van) -> Bool {
   every bridge in found {
     is_bridge(bridge.chain.pieces, bridge.stub_at, query, catalog, van)
@@ -73,7 +69,7 @@ spec fn is_the_best(bridge: Bridge, gap: Int, query: Query, catalog: [Fitting], 
   opaque
   every row: List<Piece> {
     every at in 0..row.size {
-      if fits(row, at, gap, query, catalog, van) and row[at].fitting == bridge.stub() {
+      if bridge_fits(row, at, gap, query, catalog, van) and row[at].fitting == bridge.stub() {
         is_as_good(bridge.chain.pieces, row)
       }
     }
@@ -147,9 +143,7 @@ pub proof fn the_best_are_listed(
   catalog: [Fitting],
   van: Van,
 ) {
-  require has_a_gap(query)
-    and is_bridge(row, at, query, catalog, van)
-    and span(row) <= (query.gap else 0)
+  require bridge_fits(row, at, query.gap else 0, query, catalog, van)
   claim holds_the_best(bridges(query, catalog, van), row[at].fitting, row)
 
   if query.is_backward() {
