@@ -13,7 +13,7 @@ import ./promises {
   will_do,
 }
 import ./query { Query }
-import ./searches/bridging { bridges }
+import ./searches/bridging
 import ./searches/chaining
 import ./searches/rows { fills }
 import ./searches/single_pieces

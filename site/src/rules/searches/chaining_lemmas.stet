@@ -114,9 +114,7 @@ proof fn a_row_laid_alike_is_as_good(row: [Piece], other: [Piece], query: Query,
   prove every i in 0..row.size { other[i].outlet() == row[i].outlet() }
 
   // The proof is slow without these two.
-  prove is_good_chain(row, query, van) and not gives_way(row, query) by {
-    unfold is_kept(row, query, van) 1
-  }
+  prove is_good_chain(row, query, van) and not gives_way(row, query)
 
   prove other.count(piece => piece.fitting.pattern.shape == :elbow)
     == row.count(piece => piece.fitting.pattern.shape == :elbow)
@@ -215,6 +213,5 @@ pub proof fn swapping_reverses_the_chains(query: Query, catalog: [Fitting], van:
   claim chains(query.swapped(), catalog, van)
     == chains(query, catalog, van).map(chain => chain.reversed())
 
-  prove query.swapped().swapped() == query
   prove every chain: Chain { chain.reversed().reversed() == chain }
 }

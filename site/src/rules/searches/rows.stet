@@ -3,7 +3,7 @@ import ../chain { Chain }
 import ../ends { End }
 import ../fitting { Fitting, Piece }
 import ../promises {
-  chokes, does_the_job, end_for_end, is_aboard, is_laid_alike, is_tube, joints_mate, nearly_fills,
+  chokes, does_the_job, end_for_end, is_laid_alike, is_tube, joints_mate, nearly_fills,
   risks_corrosion, span,
 }
 import ../query { Query }

@@ -39,28 +39,19 @@ pub spec fn ranks_alike(a: [Piece], b: [Piece]) -> Bool {
     and span(a) == span(b)
 }
 
-proof fn the_same_pieces_are_aboard(row: [Piece], other: [Piece], van: Van) {
-  require other == end_for_end(row) or is_laid_alike(other, row)
-  claim is_aboard(other, van) == is_aboard(row, van)
-
-  prove every number: Int {
-    other.count(piece => piece.fitting.number == number)
-      == row.count(piece => piece.fitting.number == number)
-  }
-}
-
 pub proof fn a_row_laid_alike_does_the_job(row: [Piece], other: [Piece], query: Query, van: Van) {
   require is_laid_alike(other, row) and does_the_job(row, query, van)
   claim does_the_job(other, query, van)
-
-  the_same_pieces_are_aboard(row, other, van)
 }
 
 pub proof fn turning_suits_the_swap(row: [Piece], query: Query, van: Van) {
   require does_the_job(row, query, van)
   claim does_the_job(end_for_end(row), query.swapped(), van)
 
-  the_same_pieces_are_aboard(row, end_for_end(row), van)
+  prove every number: Int {
+    end_for_end(row).count(piece => piece.fitting.number == number)
+      == row.count(piece => piece.fitting.number == number)
+  }
 }
 
 pub proof fn a_swap_accepts_the_reverse(query: Query, chain: Chain, van: Van) {

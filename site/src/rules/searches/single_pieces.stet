@@ -44,6 +44,5 @@ pub proof fn swapping_reverses_the_singles(query: Query, catalog: [Fitting], van
   claim singles(query.swapped(), catalog, van)
     == singles(query, catalog, van).map(chain => chain.reversed())
 
-  prove query.swapped().swapped() == query
   prove every chain: Chain { chain.reversed().reversed() == chain }
 }
