@@ -8,8 +8,8 @@ import ./gap { Gap }
 import ./promises {
   bridge_fits, calls_for_chains, does_the_job, end_for_end, has_a_gap, is_as_good,
   is_as_good_a_stopgap, is_bridge, is_from, is_good_chain, is_needless, is_no_worse, is_stopgap,
-  is_worth_making, joints_mate, nearly_fills, risks_corrosion, span_as_cut, stands_for, will_do,
-  without, would_fill,
+  is_worth_making, joints_mate, nearly_fills, prefers_pairs, risks_corrosion, span_as_cut,
+  stands_for, will_do, without, would_fill,
 }
 import ./query { Query }
 import ./search { Answers, answers }
@@ -69,6 +69,37 @@ pub proof fn answers_are_what_was_asked_for(query: Query, catalog: [Fitting], va
   claim if found.stopgap is some(chain) {
     does_the_job(chain.pieces, query, van) and is_from(chain.pieces, catalog)
   }
+
+  prove every chain in found.singles { does_the_job(chain.pieces, query, van) }
+  prove every chain in found.chains { does_the_job(chain.pieces, query, van) }
+}
+
+// Each answer is what its heading calls it, and none comes before the job calls for it.
+pub proof fn answers_are_under_the_right_heading(query: Query, catalog: [Fitting], van: Van) {
+  spec found = answers(query, catalog, van)
+  claim every chain in found.singles { chain.pieces.size == 1 }
+  claim every chain in found.chains { 2 <= chain.pieces.size <= 3 }
+  claim calls_for_chains(query) or found.chains.is_empty()
+  claim has_a_gap(query) or found.bridges.is_empty()
+  claim if found.stopgap is some(chain) { is_stopgap(chain.pieces, query, catalog, van) }
+}
+
+// Every fitting that would do the job by itself is listed, if it fills any gap that's given.
+pub proof fn no_single_piece_is_missed(query: Query, catalog: [Fitting], van: Van) {
+  claim every fitting in catalog {
+    fits = not has_a_gap(query) or nearly_fills([Piece { fitting }], query.gap else 0)
+    if fits and will_do(fitting, query, van) {
+      any one in answers(query, catalog, van).singles { one.pieces[0].fitting == fitting }
+    }
+  }
+}
+
+// Apart from a stopgap, no chain has a needless piece or two elbows, or has three pieces where a
+// listed pair does as well.
+pub proof fn every_chain_is_worth_listing(query: Query, catalog: [Fitting], van: Van) {
+  spec listed = answers(query, catalog, van).chains
+  claim every chain in listed { is_worth_making(chain.pieces, query) }
+  claim prefers_pairs(listed)
 }
 
 pub proof fn swapping_reverses_the_answers(query: Query, catalog: [Fitting], van: Van) {
@@ -95,7 +126,7 @@ pub proof fn swapping_reverses_the_answers(query: Query, catalog: [Fitting], van
   }
 }
 
-// The claim above and the search both rest on `Answers.reversed`, so this says what that does.
+// The claim above rests on `Answers.reversed`, so this says what that does.
 pub proof fn reversing_keeps_the_order(found: Answers) {
   spec turned = found.reversed()
   claim turned.singles.size == found.singles.size and turned.chains.size == found.chains.size
@@ -203,6 +234,7 @@ pub proof fn no_filling_is_missed(row: [Piece], query: Query, catalog: [Fitting]
   claim risks_corrosion(row) or has_a_safe_answer(found)
 
   if row.size == 1 {
+    no_single_piece_is_missed(query, catalog, van)
     fitting = row[0].fitting
     prove will_do(fitting, query, van) and nearly_fills([Piece { fitting }], query.gap else 0)
     prove any one in found.singles { one.pieces[0].fitting == fitting }

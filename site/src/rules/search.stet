@@ -8,10 +8,7 @@ import ./chain { Chain }
 import ./ends { End }
 import ./fitting { Fitting, Piece }
 import ./gap { Gap }
-import ./promises {
-  calls_for_chains, has_a_gap, is_from, is_stopgap, is_worth_making, nearly_fills, prefers_pairs,
-  will_do,
-}
+import ./promises { nearly_fills }
 import ./query { Query }
 import ./searches/bridging
 import ./searches/chaining
@@ -49,32 +46,11 @@ pub fn Answers.reversed(self) -> Answers {
 }
 
 // A gap thins out the pieces and chains that the job would otherwise have, and adds the bridges.
+// guarantees.stet proves what the answers are.
 pub fn answers(query: Query, catalog: [Fitting], van: Van) -> Answers {
-  claim every chain in result.singles { query.accepts(chain, van) and chain.pieces.size == 1 }
-  claim every chain in result.chains { query.accepts(chain, van) and 2 <= chain.pieces.size <= 3 }
-  claim every chain in result.singles { is_from(chain.pieces, catalog) }
-  claim every chain in result.chains { is_from(chain.pieces, catalog) }
-  claim every fitting in catalog {
-    fits = not has_a_gap(query) or nearly_fills([Piece { fitting }], query.gap else 0)
-    if fits and will_do(fitting, query, van) {
-      any one in result.singles { one.pieces[0].fitting == fitting }
-    }
-  }
-
-  // No chain is listed that shouldn't be.
-  claim calls_for_chains(query) or result.chains.is_empty()
-  claim every chain in result.chains { is_worth_making(chain.pieces, query) }
-  claim prefers_pairs(result.chains)
-  claim has_a_gap(query) or result.bridges.is_empty()
-  claim if result.stopgap is some(chain) { is_stopgap(chain.pieces, query, catalog, van) }
-
   usual = Query { ..query, gap: none }
   singles = single_pieces.singles(usual, catalog, van)
   chains = chaining.chains(usual, catalog, van)
-
-  // The proof is unsteady without this.
-  prove every chain in chains { is_worth_making(chain.pieces, query) }
-
   gap = query.gap_to_fill() else return Answers { singles, chains }
   others = Answers {
     singles: those_that_fill(gap, singles),
