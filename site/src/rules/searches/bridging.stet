@@ -78,7 +78,8 @@ pub fn least_gaps(query: Query, catalog: [Fitting], van: Van) -> LeastGaps {
   }
 }
 
-// Every allowed bridge, and not just the best on each stub.
+// Every allowed bridge, and not just the best on each stub. Its proof is shaped like `search`'s,
+// since each loop needs an invariant of its own.
 fn at_longest_gap(query: Query, catalog: [Fitting], van: Van) -> List<Bridge> {
   claim are_bridges(result, longest, query, catalog, van)
   claim every row: List<Piece> {
@@ -120,6 +121,7 @@ fn at_longest_gap(query: Query, catalog: [Fitting], van: Van) -> List<Bridge> {
   found
 }
 
+// The first three claims repeat those of `bridges`, whose proof can't follow this loop.
 fn search(query: Query, catalog: [Fitting], van: Van) -> List<Bridge> {
   claim has_a_gap(query) or result.is_empty()
   claim every bridge in result {

@@ -49,8 +49,6 @@ pub fn chains(query: Query, catalog: [Fitting], van: Van) -> List<Chain> {
 }
 
 fn search(query: Query, catalog: [Fitting], van: Van) -> List<Chain> {
-  claim every chain in result { query.accepts(chain, van) and 2 <= chain.pieces.size <= 3 }
-  claim every chain in result { is_from(chain.pieces, catalog) }
   claim every chain in result { is_good_chain(chain.pieces, query, van) }
   claim covers_what_is_kept(result, query, catalog, van)
   claim prefers_pairs(result)

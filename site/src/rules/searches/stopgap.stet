@@ -21,6 +21,7 @@ pub fn best(query: Query, catalog: [Fitting], van: Van) -> Chain? {
   found.reversed()
 }
 
+// The first claim repeats that of `best`, whose proof is too long a search without it.
 fn search(query: Query, catalog: [Fitting], van: Van) -> Chain? {
   claim if result is some(chain) { is_stopgap(chain.pieces, query, catalog, van) }
   claim every row: List<Piece> {
