@@ -1,4 +1,5 @@
 import test_tabs { css, open_tab, wait }
+import ./reader { iron_to_iron }
 
 with test_tabs
 
@@ -14,9 +15,13 @@ test "nothing runs off the side of a phone" {
   tab = open_tab("/")
   tab.resize(360, 740)
   for address in [
-    "/", "/?wall=lead-half-female&reach=iron-one-male", "/?entry=404", "/?chapter=guide",
-    "/?chapter=van", "/?wall=lead-three_quarters-male&reach=pvc-one-female&gap=119.9375",
-    "/?wall=iron-half-male&reach=iron-half-male&gap=2.8125",
+    "/",
+    "/?wall=lead-half-female&reach=iron-one-male",
+    "/?entry=404",
+    "/?chapter=guide",
+    "/?chapter=van",
+    "/?wall=lead-three_quarters-male&reach=pvc-one-female&gap=119.9375",
+    "{iron_to_iron}&gap=2.8125",
   ] {
     tab.visit(address)
     expect not tab.overflows_horizontally(css("html"))

@@ -1,5 +1,6 @@
 import random
 import test_tabs { BrowserTab, css, open_tab, wait }
+import ./reader { saved_van }
 
 with test_tabs
 
@@ -12,7 +13,7 @@ fn has_notice(tab: BrowserTab) -> Bool {
 }
 
 test "an entry says that the van couldn't be read, before a press and after it" {
-  text: Str? = each(some(cut_off), some(`{"stock":[]}`), none)
+  text: Text? = each(some(Text(cut_off)), some(saved_van([])), none)
   is_damaged = text == cut_off
   tab = open_tab("/?wall=lead&entry=101")
   tab.store(:unsent, "van", text)

@@ -1,5 +1,5 @@
 import ./catalog { fittings }
-import ./samples { pipe, van_of }
+import ./samples { iron_to_iron, pipe, van_of }
 
 fn counts(facet: Facet, query: Query, van: Van = Van()) -> List<Int> {
   options(facet, query, fittings, van).map(option => option.count)
@@ -33,9 +33,8 @@ test "exactly one option of each facet is chosen" (facet: Facet, query: Query) {
 }
 
 test "bridges are counted, for each option that leaves both pipes fully described" {
-  iron = Query { wall: pipe(:iron, :half, :male), reach: pipe(:iron, :half, :male), gap: 224 }
-  expect counts(:material, iron)[..3] == [5, 0, 4]
-  expect counts(:shape, iron)[5..] == [0, 5]
-  expect counts(:gender(:wall), iron)[..2]
-    == [counts(:gender(:wall), Query { ..iron, gap: none })[0], 5]
+  query = Query { ..iron_to_iron, gap: 224 }
+  expect counts(:material, query)[..3] == [5, 0, 4]
+  expect counts(:shape, query)[5..] == [0, 5]
+  expect counts(:gender(:wall), query)[..2] == [counts(:gender(:wall), iron_to_iron)[0], 5]
 }

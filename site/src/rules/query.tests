@@ -1,6 +1,4 @@
-import ./samples { chain_of, pipe, van_of }
-
-const lead_to_pex = Query { wall: pipe(:lead, :half, :male), reach: pipe(:pex, :half, :female) }
+import ./samples { chain_of, lead_to_pex, pipe, van_of }
 
 test "a chain has to go on both pipes, the right way round" {
   chain = chain_of([711, -951])

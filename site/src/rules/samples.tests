@@ -1,9 +1,9 @@
-// Short ways for tests to name the book's fittings.
+// Short ways for tests to name the book's fittings, and jobs for them.
 import ./catalog
 import ./chain { Chain }
 import ./ends { Gender, Kind, Nominal }
 import ./fitting { Fitting, Piece }
-import ./query { Pipe }
+import ./query { Pipe, Query }
 import ./van { Van }
 
 pub fn entry(number: Int) -> Fitting { catalog.find(number) else panic("there's no such entry") }
@@ -32,3 +32,7 @@ pub fn van_of(numbers: [Int]) -> Van {
 }
 
 pub fn pipe(kind: Kind, size: Nominal, gender: Gender) -> Pipe { Pipe { kind, size, gender } }
+
+// The two jobs that most tests start from.
+pub const iron_to_iron = Query { wall: pipe(:iron, :half, :male), reach: pipe(:iron, :half, :male) }
+pub const lead_to_pex = Query { wall: pipe(:lead, :half, :male), reach: pipe(:pex, :half, :female) }

@@ -3,7 +3,7 @@ import ./ends { End, Gender, all_ends }
 import ./gap { Gap }
 import ./patterns { Material }
 import ./query { Pipe }
-import ./samples { entry, numbers_of, pipe, van_of }
+import ./samples { entry, iron_to_iron, lead_to_pex, numbers_of, pipe, van_of }
 
 fn singles(query: Query, van: Van = Van()) -> List<Int> {
   answers(query, fittings, van).singles.flat_map(numbers_of)
@@ -14,8 +14,6 @@ fn chains(query: Query, van: Van = Van()) -> List<List<Int>> {
 }
 
 fn between(wall: End, reach: End) -> Query { Query { wall: Pipe.of(wall), reach: Pipe.of(reach) } }
-
-const lead_to_pex = Query { wall: pipe(:lead, :half, :male), reach: pipe(:pex, :half, :female) }
 
 test "with nothing asked, each entry is listed once, as it's printed" {
   expect singles(Query {}) == fittings.map(fitting => fitting.number)
@@ -236,8 +234,6 @@ test "narrowing to a well-stocked van is like having a book of only that" (from:
   narrowed = answers(Query { ..query, is_van_only: true }, fittings, van_of(numbers + numbers))
   expect narrowed == answers(query, smaller, Van())
 }
-
-const iron_to_iron = Query { wall: pipe(:iron, :half, :male), reach: pipe(:iron, :half, :male) }
 
 test "a gap leaves the pieces and chains that fill it to within 1/8 in" {
   expect singles(Query { ..iron_to_iron, gap: 16 }) == [152]

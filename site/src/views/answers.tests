@@ -1,5 +1,5 @@
 import test_tabs { BrowserTab, css, open_tab }
-import ../reader { bridges, chains, choose, describe, singles }
+import ../reader { bridges, chains, choose, describe, iron_to_iron, singles, stock_van }
 
 with test_tabs
 
@@ -86,7 +86,7 @@ test "every option's count is what choosing it shows" {
 test "counts are what's shown with a shape chosen and a stocked van too" {
   set_time_limit(120s)
   tab = open_tab("/?wall=lead-half-male&reach=pex-female&only=union-van")
-  tab.store(:unsent, "van", `{"stock":[[711,1],[152,1],[102,1],[941,2],[942,1],[951,1]]}`)
+  stock_van(tab, [711, 152, 102, 941, 941, 942, 951])
   expect chains(tab) == ["711 152 941", "711 152 942"]
   expect_true_counts(tab)
 }
@@ -109,7 +109,7 @@ test "a dead end offers a way out, which keeps the pipes" {
 
 test "a piece that's only missing from the van isn't said not to exist" {
   tab = open_tab("/?wall=lead-half-male&reach=copper-half-male")
-  tab.store(:unsent, "van", `{"stock":[[711,1],[372,1]]}`)
+  stock_van(tab, [711, 372])
   expect singles(tab) == ["721"]
   choose(tab, "stock", "In the van")
   expect singles(tab).is_empty() and chains(tab) == ["711 372"]
@@ -150,7 +150,7 @@ test "a chain that will corrode or choke carries a caution" {
     expect tab.texts(css("#chains > li:nth-of-type({at + 1}) .caution")).join("") == cautions
   }
 
-  tab.visit("/?wall=iron-half-male&reach=iron-half-male")
+  tab.visit(iron_to_iron)
   expect chains(tab).last() == "121 241"
   expect tab.texts(css(".caution")) == ["Steps down below both pipes, which costs flow."]
 }
@@ -165,7 +165,7 @@ test "copper that goes straight on a threaded pipe says when it won't do" {
 
 test "the piece that keeps copper off iron is offered ahead of the pair that corrodes" {
   tab = open_tab("/?wall=iron-half-male&reach=copper-half-male&only=van")
-  tab.store(:unsent, "van", `{"stock":[[102,1],[222,1],[363,1]]}`)
+  stock_van(tab, [102, 222, 363])
   expect chains(tab) == ["102 222 363", "102 363"] and tab.texts(css("#total")) == ["2 answers"]
   expect tab.texts(css(".overall"))[0] == "3 3/16 in overall"
   expect tab.texts(css(".gap"))[0] == "Fills a gap of 2 1/8 in."
@@ -176,11 +176,11 @@ test "the piece that keeps copper off iron is offered ahead of the pair that cor
 
 test "copper that's not for a galvanized pipe stays listed beside what keeps it off" {
   (carried, chain, length) = each(
-    ("[222,1],[363,1]", "222 363", "2 1/4 in overall"),
-    ("[202,1],[212,1],[363,1]", "212 202 363", "3 1/16 in overall"),
+    ([222, 363].list(), "222 363", "2 1/4 in overall"),
+    ([202, 212, 363].list(), "212 202 363", "3 1/16 in overall"),
   )
   tab = open_tab("/?wall=iron-half-female&reach=copper-half-male&only=van")
-  tab.store(:unsent, "van", "\{\"stock\":[{carried}]}")
+  stock_van(tab, carried)
   expect singles(tab) == ["363"] and chains(tab) == [chain]
   expect tab.has_text(css("#singles > li"), "Not for a galvanized pipe")
   expect tab.texts(css("#chains .overall")) == [length] and warnings(tab) == [""]
@@ -224,8 +224,6 @@ test "an elbow's gap is measured via its corner, and each chain has an elbow if 
     == ["Fills a gap of 1 1/2 in. Both are measured via the corner."]
   expect chains(tab) == ["372 352", "382 342", "402 352", "142 402", "142 372", "132 363"]
 }
-
-const iron_to_iron = "/?wall=iron-half-male&reach=iron-half-male"
 
 const iron_to_iron_needs = "A bridge needs a gap of 2 1/8 in at the least. That comes with a corrosion warning. A bridge with none needs 2 7/8 in."
 
@@ -279,24 +277,24 @@ test "bridges are counted and narrowed by material and shape" {
 test "counts are what's shown across a gap too" {
   set_time_limit(480s)
   tab = open_tab(each("{iron_to_iron}&gap=2.25", "/?wall=lead-half-male&reach=pex-female&gap=30"))
-  tab.store(:unsent, "van", `{"stock":[[312,1],[372,2],[721,1],[961,1]]}`)
+  stock_van(tab, [312, 372, 372, 721, 961])
   expect_true_counts(tab)
 }
 
 test "the van's bridge is the best that it holds, and is stamped" {
   tab = open_tab("{iron_to_iron}&gap=14&only=van")
   for (carried, row, cut, provisos) in [
-    ("[372,1],[402,1]", "372 312 402", "12 3/4 in", 1),
-    ("[372,1],[402,1],[222,1]", "222 372 312 402", "11 15/16 in", 0),
-    ("[372,1],[402,2],[222,1]", "402 312 402", "12 in", 0),
+    ([312, 372, 402].list(), "372 312 402", "12 3/4 in", 1),
+    ([312, 372, 402, 222].list(), "222 372 312 402", "11 15/16 in", 0),
+    ([312, 372, 402, 402, 222].list(), "402 312 402", "12 in", 0),
   ] {
-    tab.store(:unsent, "van", "\{\"stock\":[[312,1],{carried}]}")
+    stock_van(tab, carried)
     expect shown(tab) == 1 and either_way(tab) == [row] and cuts(tab) == ["Cut No. 312 to {cut}"]
     expect tab.count(css(".proviso")) == provisos and tab.count(css(".caution")) == 0
     expect tab.texts(css("#bridges .stamp")) == ["All in the van"]
   }
 
-  tab.store(:unsent, "van", `{"stock":[[372,1],[402,2],[222,1]]}`)
+  stock_van(tab, [372, 402, 402, 222])
   expect shown(tab) == 0 and tab.count(css("#least-gap")) == 0
   expect tab.is_visible("With any material, shape and stock, the book lists 5 bridges.")
   tab.click("Allow any material, shape and stock")
@@ -338,7 +336,7 @@ test "a gap that's too short for any bridge says how long it has to be" {
 
 test "the least gap is for what's allowed, and the whole book is cited only for what fills the gap" {
   tab = open_tab("{iron_to_iron}&gap=2.125&only=van")
-  tab.store(:unsent, "van", `{"stock":[[312,1],[402,2]]}`)
+  stock_van(tab, [312, 402, 402])
   expect tab.texts(css("#least-gap b")) == ["3 5/8 in"]
 
   // The whole book has a stopgap and a bridge for this gap, and then only bridges for the next.
@@ -429,10 +427,10 @@ test "there's no stopgap if nothing fills the gap, if something good does, or wi
 
 test "the van has to hold every piece of its stopgap" {
   tab = open_tab("{iron_to_iron}&gap=2.125&only=van")
-  tab.store(:unsent, "van", `{"stock":[[102,2],[212,1]]}`)
+  stock_van(tab, [102, 102, 212])
   expect shown(tab) == 1 and stopgap(tab) == "102 212 102" and misfits(tab) == ["1/16 in over"]
   expect tab.texts(css("#chains .stamp")) == ["All in the van", "Stopgap"]
-  tab.store(:unsent, "van", `{"stock":[[102,1],[212,1]]}`)
+  stock_van(tab, [102, 212])
   expect shown(tab) == 0
   tab.click("Allow any material, shape and stock")
   tab.visit("{iron_to_iron}&gap=2")
@@ -442,7 +440,7 @@ test "the van has to hold every piece of its stopgap" {
 test "a stopgap that corrodes is listed only if there's no other answer" {
   tab = open_tab("{iron_to_iron}&gap=1.75&only=copper")
   expect shown(tab) == 1 and stopgap(tab) == "382 302 382" and warnings(tab) == [not_for_galvanized]
-  tab.store(:unsent, "van", `{"stock":[[382,2],[302,1],[402,1]]}`)
+  stock_van(tab, [382, 382, 302, 402])
   choose(tab, "material", "Any")
   choose(tab, "stock", "In the van")
   expect shown(tab) == 1 and stopgap(tab) is none

@@ -1,5 +1,5 @@
 import test_tabs { css, open_tab }
-import ../reader { chains, singles }
+import ../reader { chains, iron_to_iron, singles }
 
 with test_tabs
 
@@ -63,7 +63,7 @@ test "an entry leads to its other sizes, its look-alikes and what goes on it" {
 }
 
 test "what goes on an entry is a new job, with no gap and no narrowing" {
-  tab = open_tab("/?wall=iron-half-male&reach=iron-half-male&gap=14&only=copper")
+  tab = open_tab("{iron_to_iron}&gap=14&only=copper")
   tab.click(css("#bridges > li:first-child li:nth-of-type(2) .entry-name"))
   tab.click("What goes on it: ½ in copper tube")
   expect tab.texts(css(".caption")) == ["½ in copper tube", "What kind of end?"]

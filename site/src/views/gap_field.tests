@@ -1,9 +1,7 @@
 import test_tabs { BrowserTab, css, open_tab, wait }
-import ../reader { bridges, chains, choose, singles }
+import ../reader { bridges, chains, choose, iron_to_iron, singles }
 
 with test_tabs
-
-const iron_to_iron = "/?wall=iron-half-male&reach=iron-half-male"
 
 fn give(tab: BrowserTab, typed: Str) {
   tab.type("The gap", typed)

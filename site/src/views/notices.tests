@@ -1,7 +1,7 @@
 // What the page says beside its lists has to be true of the job.
 import random
 import test_tabs { BrowserTab, css, open_tab }
-import ../reader { bridges, chains, choose, describe, singles }
+import ../reader { bridges, chains, choose, describe, singles, stock_van }
 import ../rules/catalog { fittings }
 import ../rules/ends { End, Kind, Nominal, all_ends }
 import ../rules/gap
@@ -36,9 +36,9 @@ test "the gap that avoids corrosion is for the material and the stock, and there
   expect least_gap(tab) == "{corrodes} So does any longer gap."
   choose(tab, "material", "Any")
   choose(tab, "stock", "In the van")
-  tab.store(:unsent, "van", `{"stock":[[372,1],[312,1]]}`)
+  stock_van(tab, [372, 312])
   expect least_gap(tab) == "{corrodes} So does any longer gap."
-  tab.store(:unsent, "van", `{"stock":[[372,1],[312,1],[222,1]]}`)
+  stock_van(tab, [372, 312, 222])
   expect least_gap(tab) == "{corrodes} A bridge with none needs 2 3/16 in."
 }
 
@@ -53,8 +53,7 @@ fn in_address(end: End) -> Text { "{end.kind.name}-{end.size.name}-{end.gender.n
 
 fn stock_at_random(tab: BrowserTab, edit dice: random.Rng) {
   carried = fittings.filter(_ => dice.below(3) > 0)
-  counts = carried.map(fitting => "[{fitting.number},{1 + dice.below(2)}]")
-  tab.store(:unsent, "van", "\{\"stock\":[{counts.join(",")}]}")
+  stock_van(tab, carried.flat_map(fitting => List.filled(1 + dice.below(2), fitting.number)))
 }
 
 // Whether any bridge is listed at this gap, and whether one of them has no corrosion warning.

@@ -1,6 +1,6 @@
 import random
 import test_tabs { BrowserTab, TabStorageArea, css, open_tab, wait }
-import ../reader { chains, choose, singles }
+import ../reader { chains, choose, saved_van, singles, stock_van }
 import ../rules/plain_lookup { drawn_search, right_entries }
 import ../rules/samples { entry }
 
@@ -33,7 +33,7 @@ test "what's counted into the van outlasts a crash" {
 
 test "a van that the first edition saved still holds the same fittings" {
   tab = open_tab("/?only=van")
-  tab.store(:local, "van", `{"stock":[[971,2],[101,1],[363,3]]}`)
+  tab.store(:local, "van", saved_van([971, 971, 101, 363, 363, 363]))
   tab.reload()
   expect tab.texts(css("#singles .title"))
     == ["101 Banded coupling", "363 Sweat male adapter", "971 PEX tailpiece"]
@@ -42,7 +42,7 @@ test "a van that the first edition saved still holds the same fittings" {
 
 test "a first edition's van can be added to, and doesn't come back once it's emptied" {
   tab = open_tab("/?chapter=van")
-  tab.store(:local, "van", `{"stock":[[971,2],[101,1]]}`)
+  tab.store(:local, "van", saved_van([971, 971, 101]))
   tab.reload()
   tab.click("One more of No. 102")
   tab.reload()
@@ -72,7 +72,7 @@ test "a saved van that can't be read isn't passed off as an empty one" {
 
 test "a chain that needs two of an entry isn't in the van until he has both" {
   tab = open_tab("/?wall=lead-half-male&reach=lead-half-male&only=van&entry=711")
-  tab.store(:unsent, "van", `{"stock":[[102,1]]}`)
+  stock_van(tab, [102])
   tab.click("One more of No. 711")
   tab.click("Close")
   expect chains(tab).is_empty()
@@ -96,9 +96,9 @@ test "a chain isn't stamped while the van has one of an entry that it needs twic
   tab = open_tab("/?wall=lead-half-male&reach=lead-half-male&only=nipple")
   at = chains(tab).find("721 312 721") else panic("that chain joins them")
   stamps = css("#chains > li:nth-of-type({at + 1}) .stamp")
-  tab.store(:unsent, "van", `{"stock":[[721,1],[312,1]]}`)
+  stock_van(tab, [721, 312])
   expect tab.texts(stamps) == ["1 in the van", "1 in the van", "1 in the van"]
-  tab.store(:unsent, "van", `{"stock":[[721,2],[312,1]]}`)
+  stock_van(tab, [721, 721, 312])
   expect tab.texts(stamps) == ["All in the van"]
 }
 
@@ -143,7 +143,7 @@ test "no counting, here or in another tab, takes a row off the list" {
 
 test "a row that has run out goes when the list is asked for afresh, or the van is emptied" {
   tab = open_tab("/?chapter=van")
-  tab.store(:unsent, "van", `{"stock":[[102,1],[103,1]]}`)
+  stock_van(tab, [102, 103])
   tab.click("Only what I carry")
   tab.click("One fewer of No. 102")
   for _ in 0..2 { tab.click("Only what I carry") }
@@ -166,7 +166,7 @@ test "emptying the van asks first" {
 
 test "the starter kit only tops up a van that another tab has just stocked" {
   tab = open_tab("/?chapter=van")
-  tab.store(:unsent, "van", `{"stock":[[101,4],[102,3]]}`, is_heard: false)
+  tab.store(:unsent, "van", saved_van([101, 101, 101, 101, 102, 102, 102]), is_heard: false)
   tab.click("Load a starter kit")
 
   // The kit has 35 entries, including 102 and 103 but not 101.
@@ -239,7 +239,7 @@ test "what a search finds is sorted and paged, and a new search starts at its fi
 
 test "a search looks only at what's carried if that's ticked, and keeps a row that runs out" {
   tab = open_tab("/?chapter=van")
-  tab.store(:unsent, "van", `{"stock":[[102,1],[363,1],[711,1]]}`)
+  stock_van(tab, [102, 363, 711])
   search_for(tab, "adapter")
   tab.click("Only what I carry")
   tab.click("One fewer of No. 363")

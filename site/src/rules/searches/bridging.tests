@@ -1,12 +1,6 @@
 import ../catalog { fittings }
 import ../inches
-import ../samples { pipe, van_of }
-
-const iron = Query {
-  wall: pipe(:iron, :half, :male),
-  reach: pipe(:iron, :half, :male),
-  gap: 14 * 16,
-}
+import ../samples { iron_to_iron, pipe, van_of }
 
 // Each bridge as it would be called out, such as "402 312 402, cut 12 in". Between like pipes it
 // may be shown either way round, so there it's called from its lower number.
@@ -19,7 +13,7 @@ fn called_out(query: Query, van: Van = Van()) -> List<Text> {
 }
 
 test "each stub gets its best bridge, and one that chokes comes last" {
-  expect called_out(iron) == [
+  expect called_out(Query { ..iron_to_iron, gap: 14 * 16 }) == [
     "402 312 402, cut 12 in",
     "951 911 951, cut 13 1/2 in",
     "841 801 791 801 841, cut 11 7/8 in",
@@ -27,21 +21,21 @@ test "each stub gets its best bridge, and one that chokes comes last" {
     "241 371 311 371 241, cut 12 1/4 in",
   ]
 
-  expect called_out(Query { ..iron, gap: 120 * 16 })[0] == "402 312 402, cut 118 in"
+  expect called_out(Query { ..iron_to_iron, gap: 120 * 16 })[0] == "402 312 402, cut 118 in"
 }
 
 test "a material is asked of the stub too, and no bridge has an elbow" {
-  expect called_out(Query { ..iron, material: :brass }).is_empty()
-  expect called_out(Query { ..iron, shape: :elbow }).is_empty()
+  expect called_out(Query { ..iron_to_iron, gap: 14 * 16, material: :brass }).is_empty()
+  expect called_out(Query { ..iron_to_iron, gap: 14 * 16, shape: :elbow }).is_empty()
 }
 
 test "a bridge takes more pieces to have the shape" {
-  unions = called_out(Query { ..iron, shape: :union })
+  unions = called_out(Query { ..iron_to_iron, gap: 14 * 16, shape: :union })
   expect unions.size == 5 and unions[1] == "152 941 911 951, cut 11 7/8 in"
 }
 
 test "all that tie are listed, and one that fits either way round just once" {
-  found = called_out(Query { ..iron, material: :copper })
+  found = called_out(Query { ..iron_to_iron, gap: 14 * 16, material: :copper })
   expect found[0] == "372 312 372, cut 13 1/2 in"
   expect found[1..].sorted() == [
     "372 331 311 321 382, cut 11 7/8 in",
@@ -51,7 +45,7 @@ test "all that tie are listed, and one that fits either way round just once" {
 }
 
 test "the van's best bridge gets better as it's stocked" {
-  query = Query { ..iron, is_van_only: true }
+  query = Query { ..iron_to_iron, gap: 14 * 16, is_van_only: true }
   expect called_out(query, van: van_of([312, 372, 402])) == ["372 312 402, cut 12 3/4 in"]
   expect called_out(query, van: van_of([312, 372, 402, 222]))
     == ["222 372 312 402, cut 11 15/16 in"]
@@ -60,8 +54,8 @@ test "the van's best bridge gets better as it's stocked" {
 }
 
 test "a short gap gets the best of those that fit it" {
-  expect called_out(Query { ..iron, gap: 33 }).is_empty()
-  expect called_out(Query { ..iron, gap: 34 }) == ["372 312 372, cut 1 5/8 in"]
+  expect called_out(Query { ..iron_to_iron, gap: 33 }).is_empty()
+  expect called_out(Query { ..iron_to_iron, gap: 34 }) == ["372 312 372, cut 1 5/8 in"]
 }
 
 test "a stub may go straight into a pipe" {
@@ -95,8 +89,9 @@ test "a stub may be of the larger pipe's size, whichever pipe that is" {
 }
 
 test "the least gap is that of the shortest bridge that's allowed" {
-  query = Query { ..iron, is_van_only: true }
-  expect least_gaps(iron, fittings, Van()) == LeastGaps { of_all: 34, without_corrosion: 46 }
+  query = Query { ..iron_to_iron, gap: 14 * 16, is_van_only: true }
+  expect least_gaps(Query { ..iron_to_iron, gap: 14 * 16 }, fittings, Van())
+    == LeastGaps { of_all: 34, without_corrosion: 46 }
   expect least_gaps(query, fittings, van_of([312, 372, 402]))
     == LeastGaps { of_all: 46, without_corrosion: none }
   expect least_gaps(query, fittings, van_of([372, 372, 402]))

@@ -1,9 +1,8 @@
 import ../catalog { fittings }
 import ../query { Pipe }
-import ../samples { pipe, van_of }
+import ../samples { iron_to_iron, pipe, van_of }
 
-const male_to_male = Query { wall: pipe(:iron, :half, :male), reach: pipe(:iron, :half, :male) }
-const male_to_female = Query { ..male_to_male, reach: pipe(:iron, :half, :female) }
+const male_to_female = Query { ..iron_to_iron, reach: pipe(:iron, :half, :female) }
 
 fn numbers(query: Query, van: Van = Van()) -> List<Int> {
   chain = best(query, fittings, van) else return []
@@ -11,22 +10,22 @@ fn numbers(query: Query, van: Van = Van()) -> List<Int> {
 }
 
 test "a stopgap may have needless pieces" {
-  expect numbers(Query { ..male_to_male, gap: 32 }) == [102, 212, 202]
+  expect numbers(Query { ..iron_to_iron, gap: 32 }) == [102, 212, 202]
 }
 
 test "there's no stopgap without a gap that applies, or if nothing comes within 1/8 in" {
-  expect numbers(male_to_male).is_empty()
-  expect numbers(Query { ..male_to_male, gap: 13 }).is_empty()
-  vague = Query { ..male_to_male, gap: 32 }
+  expect numbers(iron_to_iron).is_empty()
+  expect numbers(Query { ..iron_to_iron, gap: 13 }).is_empty()
+  vague = Query { ..iron_to_iron, gap: 32 }
   expect numbers(Query { ..vague, reach: Pipe { kind: :iron, size: :half } }).is_empty()
 }
 
 test "fewer pieces come before a closer fit" {
-  expect numbers(Query { ..male_to_male, gap: 31 }) == [152, 222]
+  expect numbers(Query { ..iron_to_iron, gap: 31 }) == [152, 222]
 }
 
 test "a stopgap that chokes comes before one that corrodes, and after one that does neither" {
-  query = Query { ..male_to_male, gap: 30, is_van_only: true }
+  query = Query { ..iron_to_iron, gap: 30, is_van_only: true }
 
   // The first is exact, the second is 1/16 in short, and the third is 1/8 in over.
   expect numbers(query, van: van_of([382, 402])) == [382, 402]
@@ -35,10 +34,10 @@ test "a stopgap that chokes comes before one that corrodes, and after one that d
 }
 
 test "material, shape and stock apply to a stopgap" {
-  expect numbers(Query { ..male_to_male, gap: 28, material: :copper }) == [382, 302, 382]
-  expect numbers(Query { ..male_to_male, gap: 32, shape: :reducer }) == [102, 243, 233]
-  expect numbers(Query { ..male_to_male, gap: 32, shape: :elbow }).is_empty()
-  query = Query { ..male_to_male, gap: 34, is_van_only: true }
+  expect numbers(Query { ..iron_to_iron, gap: 28, material: :copper }) == [382, 302, 382]
+  expect numbers(Query { ..iron_to_iron, gap: 32, shape: :reducer }) == [102, 243, 233]
+  expect numbers(Query { ..iron_to_iron, gap: 32, shape: :elbow }).is_empty()
+  query = Query { ..iron_to_iron, gap: 34, is_van_only: true }
   expect numbers(query, van: van_of([102, 102, 212])) == [102, 212, 102]
   expect numbers(query, van: van_of([102, 212])).is_empty()
 }
