@@ -7,9 +7,9 @@ import ./ends { End, all_ends }
 import ./fitting { Fitting }
 import ./gap { Gap }
 import ./patterns { Shape }
-import ./plain_search {
-  Carried, Laid, assembly, chokes, corrosion_warnings, go_together, is_allowed, is_stub, laid_on,
-  outer_ends, row_of, stub_numbers, van_with,
+import ./plain_rows {
+  Carried, Laid, assembly, chokes, corrosion_warnings, is_allowed, is_stub, laid_on, outer_ends,
+  row_of, rows_to, stub_numbers, van_with,
 }
 import ./query { Pipe, Query }
 import ./searches/bridging { bridges, least_gaps }
@@ -33,10 +33,6 @@ fn rows_with_a_stub(wall: End, book: [Fitting]) -> List<List<Laid>> {
   }
 
   rows
-}
-
-fn rows_to(reach: End, rows: [List<Laid>]) -> List<List<Laid>> {
-  rows.filter(row => go_together(outer_ends(row).1, reach))
 }
 
 // The tube spans the gap, but for what the other fittings take up, and goes into a joint each end.

@@ -1,4 +1,4 @@
-// A plain model of the stopgap, written from its ticket. It lays every row of fittings that leads
+// A plain model of the stopgap, written from README.md. It lays every row of fittings that leads
 // out from the wall, and then strikes out those that break a rule. It calls none of the search's
 // helpers, and mustn't, or one slip could change both.
 import random
@@ -7,19 +7,15 @@ import ./ends { End, all_ends }
 import ./fitting { Fitting }
 import ./gap { Gap }
 import ./patterns { Shape }
-import ./plain_search {
-  Carried, Laid, bends, chokes, corrosion_warnings, go_together, is_allowed, is_stub, outer_ends,
-  row_of, rows_from, span, van_with,
+import ./plain_rows {
+  Carried, Laid, bends, chokes, corrosion_warnings, is_allowed, is_stub, outer_ends, row_of,
+  rows_from, rows_to, span, van_with,
 }
 import ./query { Pipe, Query }
 import ./search { Answers, answers }
 
 fn straight_rows_from(wall: End, book: [Fitting]) -> List<List<Laid>> {
   rows_from(wall, 3, book).filter(row => row.size >= 2 and bends(row) == 0 and not row.any(is_stub))
-}
-
-fn rows_to(reach: End, rows: [List<Laid>]) -> List<List<Laid>> {
-  rows.filter(row => go_together(outer_ends(row).1, reach))
 }
 
 fn numbers(row: [Laid]) -> List<Int> { row.map(laid => laid.fitting.number) }
@@ -44,7 +40,7 @@ fn right_stopgap(
   best = try fit.map(row => standing(row, gap)).min()
   tied = fit.filter(row => standing(row, gap) == best)
 
-  // The ticket's choice stands unless a swap would lead to another, and then the lower one does.
+  // A tie goes to the lowest numbers, read from whichever pipe gives the lower.
   ours = try tied.min_by(row => numbers(row))
   theirs = try tied.min_by(row => numbers(row).reversed())
   if numbers(theirs).reversed() < numbers(ours) { theirs } else { ours }

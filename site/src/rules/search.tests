@@ -3,7 +3,7 @@ import ./ends { End, Gender, all_ends }
 import ./gap { Gap }
 import ./patterns { Material }
 import ./query { Pipe }
-import ./samples { entry, iron_to_iron, lead_to_pex, numbers_of, pipe, van_of }
+import ./samples { iron_to_iron, lead_to_pex, numbers_of, pipe, van_of }
 
 fn singles(query: Query, van: Van = Van()) -> List<Int> {
   answers(query, fittings, van).singles.flat_map(numbers_of)
@@ -145,76 +145,6 @@ test "any two ends in the book that don't mate can be joined in a straight line"
     found = answers(between(wall, reach), fittings, Van())
     expect (found.singles + found.chains).any(chain => chain.elbows() == 0)
   }
-}
-
-// A plain model of the search, which walks out from the wall. Each walk is given as the numbers of
-// its entries.
-fn walks(open: End, goal: End, steps: Int, stock: [Fitting], may_bend: Bool) -> List<List<Int>> {
-  fits = open.partner()
-  if steps == 0 {
-    return if fits == goal { [[]] } else { [] }
-  }
-
-  var found = List<List<Int>>()
-  for fitting in stock {
-    bends = fitting.pattern.shape == :elbow
-    if not fitting.has_end(fits) or (bends and not may_bend) { continue }
-    next = if fitting.first == fits { fitting.second } else { fitting.first }
-    for rest in walks(next, goal, steps - 1, stock, may_bend and not bends) {
-      found.push([fitting.number] + rest)
-    }
-  }
-
-  found
-}
-
-// The chain that a walk makes, with each piece turned to go on the one before.
-fn laid(walk: [Int], wall: End) -> Chain {
-  var pieces = List<Piece>()
-  for fitting in walk.map(entry) {
-    open = pieces.last()?.outlet() else wall
-    pieces.push(Piece { fitting, is_flipped: not open.mates(fitting.first) })
-  }
-
-  Chain.of(pieces) else panic("a walk's pieces mate")
-}
-
-// A chain comes back to an end that it has had open before only to be rid of all corrosion.
-fn has_idle_loop(walk: [Int], wall: End) -> Bool {
-  open = [wall] + laid(walk, wall).pieces.map(piece => piece.outlet())
-  for later in 0..open.size {
-    for earlier in 0..later {
-      if open[earlier] != open[later] { continue }
-      if is_warned_of(walk, wall) or not is_warned_of(walk[..earlier] + walk[later..], wall) {
-        return true
-      }
-    }
-  }
-
-  false
-}
-
-fn is_warned_of(walk: [Int], wall: End) -> Bool {
-  if walk.is_empty() { return false }
-  chain = laid(walk, wall)
-  chain.has_copper_on_iron() or chain.ends_in_threaded_copper()
-}
-
-test "the search finds just what a plain walk does" (from: u8, to: u8, thinning: u8) {
-  (wall, reach) = (all_ends[from % 48], all_ends[to % 48])
-  stock = fittings.filter(fitting => fitting.number % (Int(thinning) + 3) != 0)
-  twos = walks(wall, reach, 2, stock, true).filter(two => not has_idle_loop(two, wall))
-  var threes = walks(wall, reach, 3, stock, true).filter(three => not has_idle_loop(three, wall))
-  threes.retain(three => not twos.any(two => laid(two, wall).is_no_worse_than(laid(three, wall))))
-  var expected = walks(wall, reach, 1, stock, true) + twos + threes
-
-  found = answers(between(wall, reach), stock, Van())
-  listed =
-    (found.singles + found.chains).map(chain => chain.pieces.map(piece => piece.fitting.number))
-
-  // Between two pipes that are alike, a walk and its reverse are the same assembly.
-  if wall == reach { expected.retain(walk => walk <= walk.reversed()) }
-  expect listed.sorted() == expected.sorted()
 }
 
 test "narrowing to a material is like having a book of only that" (
