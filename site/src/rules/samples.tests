@@ -4,6 +4,7 @@ import ./chain { Chain }
 import ./ends { Gender, Kind, Nominal }
 import ./fitting { Fitting, Piece }
 import ./query { Pipe, Query }
+import ./search { answers }
 import ./van { Van }
 
 pub fn entry(number: Int) -> Fitting { catalog.find(number) else panic("there's no such entry") }
@@ -32,6 +33,15 @@ pub fn van_of(numbers: [Int]) -> Van {
 }
 
 pub fn pipe(kind: Kind, size: Nominal, gender: Gender) -> Pipe { Pipe { kind, size, gender } }
+
+// The single pieces and the chains that the whole catalog has for a job, by number.
+pub fn singles_for(query: Query, van: Van = Van()) -> List<Int> {
+  answers(query, catalog.fittings, van).singles.flat_map(numbers_of)
+}
+
+pub fn chains_for(query: Query, van: Van = Van()) -> List<List<Int>> {
+  answers(query, catalog.fittings, van).chains.map(numbers_of)
+}
 
 // The two jobs that most tests start from.
 pub const iron_to_iron = Query { wall: pipe(:iron, :half, :male), reach: pipe(:iron, :half, :male) }
