@@ -24,10 +24,11 @@ pub data Answers {
   stopgap: Chain? = none,
 }
 
-pub fn Answers.count(self) -> Int { @singles.size + @short_chain_count() + @bridges.size }
+pub fn Answers.count(self) -> Int { @singles.size + @short_chains().size + @bridges.size }
 
-pub fn Answers.short_chain_count(self) -> Int {
-  @chains.size + if @stopgap is none { 0 } else { 1 }
+// What's listed under "Short chains": any stopgap, and then the usual chains.
+pub fn Answers.short_chains(self) -> List<Chain> {
+  if @stopgap is some(chain) { [chain] + @chains } else { @chains }
 }
 
 pub fn Answers.are_all_corroding(self) -> Bool {

@@ -1,16 +1,29 @@
 // The right-hand page, which shows what answers the query.
 import ../book
 import ../rules/catalog
-import ../rules/chain { Chain }
 import ../rules/gap { Gap }
 import ../rules/inches
 import ../rules/query { Pipe, Query }
-import ../rules/search
+import ../rules/search { Answers }
 import ../rules/searches/bridging
 import ../stock
 import ./assemblies { Assembly, CutAssembly }
 import ./cards { Card }
 import ./jobs { Jobs }
+
+table Heading | title: Str      | noun: Str {
+  singles     | "Single pieces" | "single piece"
+  chains      | "Short chains"  | "chain"
+  bridges     | "Cut to length" | "bridge"
+}
+
+fn Heading.count_in(self, found: Answers) -> Int {
+  match self {
+    :singles => found.singles.size
+    :chains => found.short_chains().size
+    :bridges => found.bridges.size
+  }
+}
 
 // The same two pipes and gap, with nothing ruled out.
 live widened = Query { ..book.query, material: none, shape: none, is_van_only: false }
@@ -36,6 +49,7 @@ pub view AnswerList() {
   if book.answers.count() == 0 { <WayOut/> }
 }
 
+// Until chains appear there are no headings, and nothing is said of the whole book.
 view Gallery() {
   if book.query.wall == Pipe {} and book.query.reach == Pipe {} {
     <p class="preface">
@@ -61,26 +75,14 @@ view Gallery() {
   }
 }
 
+// With no gap there are no bridges, and pipes that mate need nothing between them.
 view Joins() {
-  (singles, chains) = (book.answers.singles, book.answers.chains)
-
   if book.query.pipes_mate() {
     <p class="preface">"These two pipes mate as they are, and need no fitting."</p>
   }
-  <h2 class="subhead">"Single pieces " <span>"{singles.size}"</span></h2>
-  <Assemblies id="singles" chains={singles}/>
-  if @whole_book.singles.is_empty() {
-    <NothingFits>"No single piece joins them."</NothingFits>
-  } else if singles.is_empty() {
-    <InWholeBook count={@whole_book.singles.size} what="single piece"/>
-  }
-  <h2 class="subhead">"Short chains " <span>"{chains.size}"</span></h2>
-  <Assemblies id="chains" chains={chains}/>
-  if chains.is_empty() and @whole_book.chains.is_empty() {
-    <NothingFits>"There’s no chain of two or three worth making."</NothingFits>
-  } else if chains.is_empty() {
-    <InWholeBook count={@whole_book.chains.size} what="chain"/>
-  } else {
+  <Section heading={:singles} if_none="No single piece joins them."/>
+  <Section heading={:chains} if_none="There’s no chain of two or three worth making."/>
+  if book.answers.chains.size > 0 {
     <p class="nothing aside">
       "A chain of three is listed only where no chain of two does as well."
     </p>
@@ -88,42 +90,44 @@ view Joins() {
 }
 
 view Fillings(gap: Gap) {
-  found = book.answers
-
   <p class="preface">"Across a gap of {inches.from_sixteenths(gap)}."</p>
-  <h2 class="subhead">"Single pieces " <span>"{found.singles.size}"</span></h2>
-  <Assemblies id="singles" chains={found.singles}/>
-  if found.singles.is_empty() {
-    <NoneFills what="single piece" in_whole_book={@whole_book.singles.size}/>
-  }
-  <h2 class="subhead">"Short chains " <span>"{found.short_chain_count()}"</span></h2>
-  <Assemblies id="chains" stopgap={found.stopgap} chains={found.chains}/>
-  if found.short_chain_count() == 0 {
-    <NoneFills what="chain" in_whole_book={@whole_book.short_chain_count()}/>
-  }
-  <h2 class="subhead">"Cut to length " <span>"{found.bridges.size}"</span></h2>
-  <ul id="bridges">
-    for i, bridge in found.bridges key i { <CutAssembly bridge={bridge}/> }
+  <Section heading={:singles} if_none="None of the usual single pieces fills the gap."/>
+  <Section heading={:chains} if_none="None of the usual chains fills the gap."/>
+  <Section heading={:bridges} if_none="No bridge fits."/>
+  if book.answers.bridges.is_empty() { <LeastGap/> }
+}
+
+// A heading with its count and its list. An empty list says how many the whole book has, or else
+// says `if_none`. It gives no cause, since an allowed chain may be left out for other reasons than
+// the narrowing.
+view Section(heading: Heading, if_none: Str) {
+  (found, gap) = (book.answers, book.query.gap_to_fill())
+  count = heading.count_in(found)
+
+  <h2 class="subhead">"{heading.title} " <span>"{count}"</span></h2>
+  <ul id={heading.name}>
+    match heading {
+      :singles => for i, single in found.singles key i { <Assembly chain={single} gap={gap}/> }
+      :chains => for i, chain in found.short_chains() key i {
+        <Assembly chain={chain} gap={gap} is_stopgap={chain == found.stopgap}/>
+      }
+      :bridges => for i, bridge in found.bridges key i { <CutAssembly bridge={bridge}/> }
+    }
   </ul>
-  if found.bridges.is_empty() { <NoBridge/> }
-}
-
-view NoneFills(what: Str, in_whole_book: Int) {
-  if in_whole_book > 0 {
-    <InWholeBook count={in_whole_book} what={what}/>
-  } else {
-    <NothingFits>"None of the usual {what}s fills the gap."</NothingFits>
+  if count == 0 {
+    in_whole_book = heading.count_in(@whole_book)
+    if in_whole_book == 0 {
+      <NothingFits>{if_none}</NothingFits>
+    } else {
+      listed = in_whole_book.with_noun(heading.noun, "{heading.noun}s")
+      <p class="nothing aside">"With any material, shape and stock, the book lists {listed}."</p>
+    }
   }
 }
 
-view NoBridge() {
+view LeastGap() {
   live least = bridging.least_gaps(book.query, catalog.fittings, stock.van)
 
-  if @whole_book.bridges.is_empty() {
-    <NothingFits>"No bridge fits."</NothingFits>
-  } else {
-    <InWholeBook count={@whole_book.bridges.size} what="bridge"/>
-  }
   if @least.of_all is some(needed) {
     <p id="least-gap" class="preface">
       "A bridge needs a gap of " <b>{inches.from_sixteenths(needed)}</b> " at the least."
@@ -142,22 +146,6 @@ view NoBridge() {
 // With a size that isn't made nothing could fit, and the top of the page has said why.
 view NothingFits(children: view()) {
   if book.query.unmade_sizes().is_empty() { <p class="nothing aside">children()</p> }
-}
-
-// This gives no cause, since an allowed chain may be left out for other reasons than the narrowing.
-view InWholeBook(count: Int, what: Str) {
-  <p class="nothing aside">
-    "With any material, shape and stock, the book lists {count.with_noun(what, "{what}s")}."
-  </p>
-}
-
-view Assemblies(id: HtmlName, chains: [Chain], stopgap: Chain? = none) {
-  <ul id={id}>
-    if stopgap is some(chain) {
-      <Assembly chain={chain} gap={book.query.gap_to_fill()} is_stopgap={true}/>
-    }
-    for i, chain in chains key i { <Assembly chain={chain} gap={book.query.gap_to_fill()}/> }
-  </ul>
 }
 
 view WayOut() {
