@@ -61,7 +61,7 @@ pub fn misfits(tab: BrowserTab) -> List<Text> { tab.texts(css("#chains .gap b"))
 pub fn warnings(tab: BrowserTab) -> List<Text> {
   List.filled_by(tab.count(css("#chains > li")), i => {
     chain = "#chains > li:nth-of-type({i + 1})"
-    tab.texts(css("{chain} .caution, {chain} .proviso")).join(" ")
+    tab.texts(css("{chain} .caution, {chain} .not-for-galvanized")).join(" ")
   })
 }
 

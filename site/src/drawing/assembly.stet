@@ -20,7 +20,7 @@ pub fn of_chain(chain: Chain) -> Figure {
   far = profile.of_pipe(chain.outlet().partner(), true)
 
   var parts: List<Part> = [pipe(wall, -pipe_shank, route)]
-  reach = reach_of(chain)
+  radius = radius_of(chain)
   for i, piece in chain.pieces {
     bands = profile.of_piece(piece, true)
     cutaway = engrave(bands, F64(start_of(chain.pieces, i)), route)
@@ -29,11 +29,11 @@ pub fn of_chain(chain: Chain) -> Figure {
 
   parts.push(pipe(far, F64(start_of(chain.pieces, chain.pieces.size)), route))
   Figure {
-    frame: frame_round(route, -pipe_shank, length + pipe_shank, reach + dimensions.room),
+    frame: frame_round(route, -pipe_shank, length + pipe_shank, radius + dimensions.room),
     parts,
     axis: center_line(route, -pipe_shank, length + pipe_shank),
-    dimensions: dimensions.measure(route, chain.length(), reach),
-    balloons: balloons(chain, route, reach + balloon_clearance),
+    dimensions: dimensions.measure(route, chain.length(), radius),
+    balloons: balloons(chain, route, radius + balloon_clearance),
   }
 }
 
@@ -45,14 +45,14 @@ pub fn of_bridge(bridge: Bridge) -> Figure {
   pieces[at].fitting.body = min(bare, most_bare_tube)
   drawn = Chain.of(pieces) else panic("cutting a stub doesn't change its ends")
 
-  (tube, reach) = (profile.of_tube(pieces[at].fitting), reach_of(drawn))
+  (tube, radius) = (profile.of_tube(pieces[at].fitting), radius_of(drawn))
   near = F64(start_of(pieces, at))
   far = near + F64(pieces[at].fitting.length())
   var figure = of_chain(drawn)
   figure.parts[at + 1].cutaway = engrave(tube, near, :straight)
   figure.dimensions = [
-    dimensions.mark(near, far, "cut {inches.from_sixteenths(bridge.cut)}", reach, 0),
-    dimensions.mark(0.0, F64(drawn.length()), inches.from_sixteenths(bridge.length()), reach, 1),
+    dimensions.mark(near, far, "cut {inches.from_sixteenths(bridge.cut)}", radius, 0),
+    dimensions.mark(0.0, F64(drawn.length()), inches.from_sixteenths(bridge.length()), radius, 1),
   ]
 
   figure.frame.top -= dimensions.stacked_room
@@ -74,7 +74,7 @@ fn jagged_slice(middle: F64, radius: F64) -> Break {
 }
 
 // The greatest radius of a chain and its two pipes.
-fn reach_of(chain: Chain) -> F64 {
+fn radius_of(chain: Chain) -> F64 {
   pipes = [chain.inlet(), chain.outlet()].flat_map(end => profile.of_pipe(end.partner(), true))
   profile.widest(pipes + chain.pieces.flat_map(piece => profile.of_piece(piece, true)))
 }

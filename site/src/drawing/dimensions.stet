@@ -14,28 +14,28 @@ const standoff = 3.5
 // An upright dimension's label is turned to read along it.
 pub data Dimension { lines: Text, label: Text, label_at: Point, is_upright: Bool }
 
-// Measures a run that's `length` long and `reach` in radius. A bent one gets a figure for each leg.
-pub fn measure(route: Route, length: Int, reach: F64) -> List<Dimension> {
-  :bent(corner, _) = route else return [leg(length, reach, none)]
+// Measures a run of this length and radius. A bent one gets a figure for each leg.
+pub fn measure(route: Route, length: Int, radius: F64) -> List<Dimension> {
+  :bent(corner, _) = route else return [leg(length, radius, none)]
   across = corner.to_int() else panic("a corner is at a whole sixteenth")
-  [leg(across, reach, none), leg(length - across, reach, corner)]
+  [leg(across, radius, none), leg(length - across, radius, corner)]
 }
 
 // Marks a stretch of a straight run that may not be drawn to scale. Each `tier` is further out.
-pub fn mark(near: F64, far: F64, label: Str, reach: F64, tier: Int) -> Dimension {
-  between(near, far, label, reach, reach + standoff + F64(tier) * tier_height, none)
+pub fn mark(near: F64, far: F64, label: Str, radius: F64, tier: Int) -> Dimension {
+  between(near, far, label, radius, radius + standoff + F64(tier) * tier_height, none)
 }
 
 // A leg runs to the right from the origin, or else down from its `corner`.
-fn leg(length: Int, reach: F64, corner: F64?) -> Dimension {
-  between(0.0, F64(length), inches.from_sixteenths(length), reach, reach + standoff, corner)
+fn leg(length: Int, radius: F64, corner: F64?) -> Dimension {
+  between(0.0, F64(length), inches.from_sixteenths(length), radius, radius + standoff, corner)
 }
 
-fn between(near: F64, far: F64, label: Str, reach: F64, out: F64, corner: F64?) -> Dimension {
+fn between(near: F64, far: F64, label: Str, radius: F64, out: F64, corner: F64?) -> Dimension {
   strokes: List<List<(F64, F64)>> = [
     [(near, out), (far, out)],
-    [(near, reach * 0.85), (near, out + 1.2)],
-    [(far, reach * 0.85), (far, out + 1.2)],
+    [(near, radius * 0.85), (near, out + 1.2)],
+    [(far, radius * 0.85), (far, out + 1.2)],
     [(near + 2.0, out + 0.55), (near, out), (near + 2.0, out - 0.55)],
     [(far - 2.0, out + 0.55), (far, out), (far - 2.0, out - 0.55)],
   ]

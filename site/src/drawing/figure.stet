@@ -42,9 +42,9 @@ pub fn of_piece(piece: Piece) -> Figure {
 // A fitting as its entry shows it, with its dimensions.
 pub fn measured(fitting: Fitting) -> Figure {
   piece = Piece { fitting }
-  (route, reach) = (route_through([piece]), profile.widest(profile.of_piece(piece, false)))
+  (route, radius) = (route_through([piece]), profile.widest(profile.of_piece(piece, false)))
   var figure = of_piece(piece)
-  figure.dimensions = dimensions.measure(route, fitting.length(), reach)
+  figure.dimensions = dimensions.measure(route, fitting.length(), radius)
   figure.frame.top -= dimensions.room
   figure.frame.height += dimensions.room
   if piece.is_elbow() { figure.frame.width += dimensions.room }
@@ -79,13 +79,13 @@ pub fn center_line(route: Route, from: F64, to: F64) -> Text {
   route.line([spot(from - margin, 0.0), spot(to + margin, 0.0)])
 }
 
-// The frame for a stretch of the route, and for all that's within `reach` of it.
-pub fn frame_round(route: Route, from: F64, to: F64, reach: F64) -> Frame {
+// The frame for a stretch of the route, and for all that's within `radius` of it.
+pub fn frame_round(route: Route, from: F64, to: F64, radius: F64) -> Frame {
   (right, bottom) = match route {
-    :straight => (to, reach)
-    :bent(corner, _) => (corner + reach, to - corner)
+    :straight => (to, radius)
+    :bent(corner, _) => (corner + radius, to - corner)
   }
 
-  (left, top) = (from - margin, -reach - margin)
+  (left, top) = (from - margin, -radius - margin)
   Frame { left, top, width: right + margin - left, height: bottom + margin - top }
 }

@@ -2,7 +2,7 @@
 import ./ends { End }
 import ./fitting { Fitting, Piece }
 import ./promises {
-  chokes, corrodes, end_for_end, is_no_worse, may_corrode_a_pipe, risks_corrosion, span,
+  chokes, corrodes, end_for_end, is_no_worse, not_for_galvanized, risks_corrosion, span,
 }
 
 // Only this file can make a Chain, so no other code can show one that has a bad joint.
@@ -81,7 +81,7 @@ pub fn Chain.is_choked(self) -> Bool {
   @pieces.any(piece => piece.inlet().size.eighths < smaller)
 }
 
-// Whether copper is screwed straight to galvanized iron, which then corrodes.
+// The warning "Copper meets galvanized iron": one is screwed straight to the other.
 pub fn Chain.has_copper_on_iron(self) -> Bool {
   claim result == corrodes(@pieces)
 
@@ -93,26 +93,27 @@ pub fn Chain.has_copper_on_iron(self) -> Bool {
   false
 }
 
-// Whether copper is screwed straight to one of the pipes. That's harmless on brass, and the book
-// doesn't know what a pipe is made of.
-pub fn Chain.ends_in_threaded_copper(self) -> Bool {
-  claim result == may_corrode_a_pipe(@pieces)
+// The warning "Not for a galvanized pipe": copper is screwed straight to one of the pipes. A brass
+// pipe wouldn't corrode, but the book doesn't know what a pipe is made of.
+pub fn Chain.is_not_for_galvanized(self) -> Bool {
+  claim result == not_for_galvanized(@pieces)
 
   outermost = [@pieces[0], @pieces[@pieces.size - 1].flipped()]
   outermost.any(piece => piece.fitting.pattern.material == :copper and piece.inlet().kind == :iron)
 }
 
+// Either of the two warnings above. What has neither is "without corrosion", though it may choke.
 pub fn Chain.has_corrosion_warning(self) -> Bool {
   claim result == risks_corrosion(@pieces)
 
-  @has_copper_on_iron() or @ends_in_threaded_copper()
+  @has_copper_on_iron() or @is_not_for_galvanized()
 }
 
 // A single piece's warning goes by its fitting alone. So it's the same whichever way round it's
 // held, on a card or between two pipes.
 pub proof fn a_single_piece_has_the_warning_of_its_fitting(single: Chain) {
   require single.pieces.size == 1
-  claim single.ends_in_threaded_copper() == single.pieces[0].fitting.is_threaded_copper()
+  claim single.is_not_for_galvanized() == single.pieces[0].fitting.is_not_for_galvanized()
   claim not single.has_copper_on_iron()
 }
 
@@ -122,12 +123,12 @@ pub fn Chain.is_no_worse_than(self, other: Chain) -> Bool {
 
   (not @is_choked() or other.is_choked())
     and (not @has_copper_on_iron() or other.has_copper_on_iron())
-    and (not @ends_in_threaded_copper() or other.ends_in_threaded_copper())
+    and (not @is_not_for_galvanized() or other.is_not_for_galvanized())
     and (@elbows() == 0 or other.elbows() > 0)
 }
 
 pub fn Chain.has_drawback(self) -> Bool {
   claim result or every row: List<Piece> { is_no_worse(@pieces, row) }
 
-  @is_choked() or @has_copper_on_iron() or @ends_in_threaded_copper() or @elbows() > 0
+  @is_choked() or @has_copper_on_iron() or @is_not_for_galvanized() or @elbows() > 0
 }

@@ -15,8 +15,8 @@ pub fn Fitting.is_stub(self) -> Bool {
   @pattern is :copper_stub | :pvc_stub | :cpvc_stub | :pex_stub
 }
 
-// Copper with an iron thread would corrode a galvanized pipe that it was screwed to.
-pub fn Fitting.is_threaded_copper(self) -> Bool {
+// The warning "Not for a galvanized pipe", for one fitting: it's copper with an iron thread.
+pub fn Fitting.is_not_for_galvanized(self) -> Bool {
   @pattern.material == :copper and (@first.kind == :iron or @second.kind == :iron)
 }
 

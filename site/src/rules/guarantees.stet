@@ -23,7 +23,7 @@ import ./van { Van }
 part guarantees_lemmas
 
 // Some answer has no corrosion warning.
-spec fn has_a_safe_answer(found: Answers) -> Bool {
+spec fn has_an_answer_without_corrosion(found: Answers) -> Bool {
   (any chain in found.singles + found.chains { not risks_corrosion(chain.pieces) })
     or (any bridge in found.bridges { not risks_corrosion(bridge.chain.pieces) })
     or (found.stopgap is some(chain) and not risks_corrosion(chain.pieces))
@@ -163,8 +163,8 @@ pub proof fn no_better_chain_is_hidden(row: [Piece], query: Query, catalog: [Fit
 }
 
 // The plumber is never left with only answers that corrode, if what he has allowed could join the
-// pipes safely. This holds of any row, whatever the book thinks needless or worth making. With a
-// gap, `no_filling_is_missed` and `no_bridge_forces_corrosion` say the same.
+// pipes without corrosion. This holds of any row, whatever the book thinks needless or worth
+// making. With a gap, `no_filling_is_missed` and `no_bridge_forces_corrosion` say the same.
 pub proof fn corrosion_is_never_forced(row: [Piece], query: Query, catalog: [Fitting], van: Van) {
   require query.wall.end() is some(wall)
     and query.reach.end() is some(reach)
@@ -231,7 +231,7 @@ pub proof fn no_filling_is_missed(row: [Piece], query: Query, catalog: [Fitting]
 
   spec found = answers(query, catalog, van)
   claim found.singles.size + found.chains.size + found.bridges.size > 0 or found.stopgap is not none
-  claim risks_corrosion(row) or has_a_safe_answer(found)
+  claim risks_corrosion(row) or has_an_answer_without_corrosion(found)
 
   if row.size == 1 {
     no_single_piece_is_missed(query, catalog, van)
@@ -250,7 +250,10 @@ pub proof fn no_filling_is_missed(row: [Piece], query: Query, catalog: [Fitting]
 // else.
 pub proof fn a_stopgap_is_a_last_resort(query: Query, catalog: [Fitting], van: Van) {
   spec found = answers(query, catalog, van)
-  claim if found.stopgap is not none { not has_a_safe_answer(Answers { ..found, stopgap: none }) }
+  claim if found.stopgap is not none {
+    not has_an_answer_without_corrosion(Answers { ..found, stopgap: none })
+  }
+
   claim if found.stopgap is some(chain) and risks_corrosion(chain.pieces) {
     found.singles.is_empty() and found.chains.is_empty() and found.bridges.is_empty()
   }

@@ -47,7 +47,7 @@ proof fn thinning_ignores_the_way_round(chains: [Chain], turned: [Chain], gap: I
 
 // A swap can't change whether a stopgap is listed.
 proof fn reversing_keeps_the_corrosion(found: Answers) {
-  claim found.reversed().are_all_corroding() == found.are_all_corroding()
+  claim found.reversed().all_have_a_corrosion_warning() == found.all_have_a_corrosion_warning()
 
   prove every chain: Chain {
     risks_corrosion(chain.reversed().pieces) == risks_corrosion(chain.pieces)

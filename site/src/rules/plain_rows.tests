@@ -67,20 +67,20 @@ pub fn span(row: [Laid]) -> Int {
   row.sum(laid => laid.fitting.body) + row[1..].sum(laid => laid.near.depth())
 }
 
-pub type Fault = choke | corrosion | copper_on_a_pipe | bend
+pub type Fault = choke | corrosion | not_for_galvanized | bend
 
 pub fn faults(row: [Laid]) -> List<Fault> {
   var found = List<Fault>()
   if chokes(row) { found.push(:choke) }
   if corrodes(row) { found.push(:corrosion) }
-  if screws_copper_to_a_pipe(row) { found.push(:copper_on_a_pipe) }
+  if is_not_for_galvanized(row) { found.push(:not_for_galvanized) }
   if bends(row) > 0 { found.push(:bend) }
   found
 }
 
 pub fn corrosion_warnings(row: [Laid]) -> Int {
   if row.is_empty() { return 0 }
-  faults(row).count(fault => fault is :corrosion | :copper_on_a_pipe)
+  faults(row).count(fault => fault is :corrosion | :not_for_galvanized)
 }
 
 pub fn bends(row: [Laid]) -> Int { row.count(laid => laid.fitting.pattern.shape == :elbow) }
@@ -95,7 +95,7 @@ pub fn corrodes(row: [Laid]) -> Bool {
   metals.contains("copper galvanized") or metals.contains("galvanized copper")
 }
 
-fn screws_copper_to_a_pipe(row: [Laid]) -> Bool {
+fn is_not_for_galvanized(row: [Laid]) -> Bool {
   (first, last) = (row[0], row[row.size - 1])
   (first.fitting.pattern.material, first.near.kind) is (:copper, :iron)
     or (last.fitting.pattern.material, last.far.kind) is (:copper, :iron)

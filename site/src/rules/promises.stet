@@ -108,7 +108,7 @@ pub spec fn chokes(row: [Piece]) -> Bool {
   }
 }
 
-// A copper piece touches a galvanized one.
+// "Copper meets galvanized iron": a copper piece touches a galvanized one.
 pub spec fn corrodes(row: [Piece]) -> Bool {
   any i in 1..row.size {
     (before, after) = (row[i - 1].fitting.pattern.material, row[i].fitting.pattern.material)
@@ -116,8 +116,8 @@ pub spec fn corrodes(row: [Piece]) -> Bool {
   }
 }
 
-// A copper piece is screwed to one of the pipes, which may be galvanized.
-pub spec fn may_corrode_a_pipe(row: [Piece]) -> Bool {
+// "Not for a galvanized pipe": a copper piece is screwed to one of the pipes.
+pub spec fn not_for_galvanized(row: [Piece]) -> Bool {
   if row.size == 0 { return false }
   (first, last) = (row[0], row[row.size - 1])
   (first.fitting.pattern.material == :copper and first.inlet().kind == :iron)
@@ -125,20 +125,20 @@ pub spec fn may_corrode_a_pipe(row: [Piece]) -> Bool {
 }
 
 // It carries one of the two corrosion warnings, or both.
-pub spec fn risks_corrosion(row: [Piece]) -> Bool { corrodes(row) or may_corrode_a_pipe(row) }
+pub spec fn risks_corrosion(row: [Piece]) -> Bool { corrodes(row) or not_for_galvanized(row) }
 
 pub spec fn bends(row: [Piece]) -> Bool {
   any piece in row { piece.fitting.pattern.shape == :elbow }
 }
 
-pub data Drawbacks { chokes: Bool, corrodes: Bool, may_corrode_a_pipe: Bool, bends: Bool }
+pub data Drawbacks { chokes: Bool, corrodes: Bool, not_for_galvanized: Bool, bends: Bool }
 
 pub spec fn drawbacks(row: [Piece]) -> Drawbacks {
   opaque
   Drawbacks {
     chokes: chokes(row),
     corrodes: corrodes(row),
-    may_corrode_a_pipe: may_corrode_a_pipe(row),
+    not_for_galvanized: not_for_galvanized(row),
     bends: bends(row),
   }
 }
@@ -148,7 +148,7 @@ pub spec fn is_no_worse(listed: [Piece], row: [Piece]) -> Bool {
   (ours, theirs) = (drawbacks(listed), drawbacks(row))
   (if ours.chokes { theirs.chokes })
     and (if ours.corrodes { theirs.corrodes })
-    and (if ours.may_corrode_a_pipe { theirs.may_corrode_a_pipe })
+    and (if ours.not_for_galvanized { theirs.not_for_galvanized })
     and (if ours.bends { theirs.bends })
 }
 

@@ -31,7 +31,7 @@ pub fn Answers.short_chains(self) -> List<Chain> {
   if @stopgap is some(chain) { [chain] + @chains } else { @chains }
 }
 
-pub fn Answers.are_all_corroding(self) -> Bool {
+pub fn Answers.all_have_a_corrosion_warning(self) -> Bool {
   @singles.all(single => single.has_corrosion_warning())
     and @chains.all(chain => chain.has_corrosion_warning())
     and @bridges.all(bridge => bridge.chain.has_corrosion_warning())
@@ -64,7 +64,7 @@ pub fn answers(query: Query, catalog: [Fitting], van: Van) -> Answers {
 
 // A stopgap is listed only if the plumber is stuck, and only if it leaves him better off.
 fn stopgap_beside(others: Answers, query: Query, catalog: [Fitting], van: Van) -> Chain? {
-  if not others.are_all_corroding() { return none }
+  if not others.all_have_a_corrosion_warning() { return none }
   best = try stopgap.best(query, catalog, van)
   if best.has_corrosion_warning() and others.count() > 0 { none } else { best }
 }

@@ -133,8 +133,8 @@ view LeastGap() {
       "A bridge needs a gap of " <b>{inches.from_sixteenths(needed)}</b> " at the least."
       if @least.without_corrosion != needed {
         " That comes with a corrosion warning. "
-        if @least.without_corrosion is some(safe) {
-          "A bridge with none needs " <b>{inches.from_sixteenths(safe)}</b> "."
+        if @least.without_corrosion is some(without_corrosion) {
+          "A bridge with none needs " <b>{inches.from_sixteenths(without_corrosion)}</b> "."
         } else {
           "So does any longer gap."
         }

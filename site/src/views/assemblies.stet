@@ -67,7 +67,7 @@ view Parts(chain: Chain) {
   if chain.has_copper_on_iron() {
     <p class="caution">"Copper meets galvanized iron, which will corrode."</p>
   }
-  if chain.ends_in_threaded_copper() { <NotForGalvanized/> }
+  if chain.is_not_for_galvanized() { <NotForGalvanized/> }
 }
 
 view Line(piece: Piece, shows_stock: Bool) {

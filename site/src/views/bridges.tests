@@ -28,7 +28,7 @@ test "a long gap is bridged, and each bridge says what to cut" {
   expect tab.texts(css(".overall")) == List.filled(5, "15 1/8 in overall")
   expect tab.texts(css("#bridges > li:first-child .measure")) == ["cut 12 in", "15 1/8 in"]
   expect tab.count(css("#bridges .break")) == 5 and tab.count(css("#least-gap")) == 0
-  expect tab.count(css(".caution, .proviso")) == 1
+  expect tab.count(css(".caution, .not-for-galvanized")) == 1
   expect tab.has_text(css("#bridges > li:last-child .caution"), "costs flow")
   tab.visit("{iron_to_iron}&gap=120")
   expect cuts(tab)[0] == "Cut No. 312 to 118 in"
@@ -45,20 +45,22 @@ test "bridges are counted and narrowed by material and shape" {
   expect bridges(tab)[0] == "372 312 372"
   expect cuts(tab)
     == ["Cut No. 312 to 13 1/2 in"] + List<Text>.filled(3, "Cut No. 311 to 11 7/8 in")
-  expect tab.texts(css(".proviso")).count(text => text.starts_with("Not for a galvanized pipe"))
+  expect tab.texts(css(".not-for-galvanized"))
+      .count(text => text.starts_with("Not for a galvanized pipe"))
     == 4
 }
 
 test "the van's bridge is the best that it holds, and is stamped" {
   tab = open_tab("{iron_to_iron}&gap=14&only=van")
-  for (carried, row, cut, provisos) in [
+  for (carried, row, cut, warning_count) in [
     ([312, 372, 402].list(), "372 312 402", "12 3/4 in", 1),
     ([312, 372, 402, 222].list(), "222 372 312 402", "11 15/16 in", 0),
     ([312, 372, 402, 402, 222].list(), "402 312 402", "12 in", 0),
   ] {
     stock_van(tab, carried)
     expect shown(tab) == 1 and either_way(tab) == [row] and cuts(tab) == ["Cut No. 312 to {cut}"]
-    expect tab.count(css(".proviso")) == provisos and tab.count(css(".caution")) == 0
+    expect tab.count(css(".not-for-galvanized")) == warning_count
+      and tab.count(css(".caution")) == 0
     expect tab.texts(css("#bridges .stamp")) == ["All in the van"]
   }
 

@@ -12,8 +12,8 @@
 .fitting:hover { background: #fffaec; }
 .picture { display: flex; align-items: center; justify-content: center; font-size: 1.15rem; }
 .title { line-height: 1.25; }
-.ends, .remark, .proviso { font-size: 0.88rem; line-height: 1.3; }
-.proviso { margin-top: 0.4rem; }
+.ends, .remark, .not-for-galvanized { font-size: 0.88rem; line-height: 1.3; }
+.not-for-galvanized { margin-top: 0.4rem; }
 
 .entry-name { all: unset; font-weight: 700; cursor: pointer; }
 .entry-name:hover { text-decoration: underline; }

@@ -14,7 +14,7 @@ pub view Card(piece: Piece, remark: Str, is_look_alike: Bool = false) {
       <p class="title"><EntryName fitting={piece.fitting}/></p>
       <p class="ends">{piece.inlet().label()}<br/>" × {piece.outlet().label()}"</p>
       <p class="remark aside">{remark}</p>
-      if piece.fitting.is_threaded_copper() and not is_look_alike { <NotForGalvanized/> }
+      if piece.fitting.is_not_for_galvanized() and not is_look_alike { <NotForGalvanized/> }
       <VanStamp fitting={piece.fitting}/>
     </div>
   </li>
@@ -28,7 +28,9 @@ pub view EntryName(fitting: Fitting) {
 }
 
 pub view NotForGalvanized() {
-  <p class="proviso aside">"Not for a galvanized pipe, which the copper would corrode."</p>
+  <p class="not-for-galvanized aside">
+    "Not for a galvanized pipe, which the copper would corrode."
+  </p>
 }
 
 pub view VanStamp(fitting: Fitting) {

@@ -49,7 +49,7 @@ view Notes(fitting: Fitting) {
 
   <div class="notes">
     <p class="note">{note_on(fitting.pattern)}</p>
-    if fitting.is_threaded_copper() { <NotForGalvanized/> }
+    if fitting.is_not_for_galvanized() { <NotForGalvanized/> }
     <dl>
       <dt>"Material"</dt><dd>{fitting.pattern.material.label}</dd>
       <dt>"Shape"</dt><dd>{fitting.pattern.shape.label}</dd>

@@ -286,10 +286,11 @@ test "a least gap that leads to corrosion says so, and gives the gap that doesn'
     == "A bridge needs a gap of 1 3/8 in at the least. That comes with a corrosion warning. A bridge with none needs 2 1/8 in."
 
   tab.visit("{iron_to_cup}&gap=2.0625")
-  expect bridges(tab) == ["372 312"] and tab.count(css("#bridges .proviso")) == 1
+  expect bridges(tab) == ["372 312"] and tab.count(css("#bridges .not-for-galvanized")) == 1
   expect least_gap(tab) == ""
   tab.visit("{iron_to_cup}&gap=2.125")
-  expect bridges(tab) == ["402 312"] and tab.count(css("#bridges .proviso, .caution")) == 0
+  expect bridges(tab) == ["402 312"]
+    and tab.count(css("#bridges .not-for-galvanized, .caution")) == 0
   expect tab.texts(css("#bridges .cut")) == ["Cut No. 312 to 1 5/8 in"]
 }
 
@@ -344,9 +345,9 @@ test "cutting back to any gap that the page gives brings just what it said" {
     expect said.contains("So does any longer gap.")
       == (bridges_at(tab, job, gap.longest) == (true, false))
     expect gaps.size == if is_warned and not said.contains("any longer gap") { 2 } else { 1 }
-    if gaps.get(1) is some(safe) {
-      expect bridges_at(tab, job, safe - 1) == (true, false)
-      expect bridges_at(tab, job, safe) == (true, true)
+    if gaps.get(1) is some(without_corrosion) {
+      expect bridges_at(tab, job, without_corrosion - 1) == (true, false)
+      expect bridges_at(tab, job, without_corrosion) == (true, true)
     }
   }
 }

@@ -11,15 +11,15 @@
 .aside { margin-top: 0.5rem; font-size: 0.82rem; line-height: 1.25; }
 
 h3 { font-size: 1.05rem; }
-.stub { display: flex; align-items: center; height: 5.4rem; font-size: 0.95rem; }
-.stub.vague > :global(svg) { opacity: 0.45; }
+.pipe-picture { display: flex; align-items: center; height: 5.4rem; font-size: 0.95rem; }
+.pipe-picture.vague > :global(svg) { opacity: 0.45; }
 .caption { color: var(--red); font-weight: 600; }
 .vague + .caption { color: var(--faint-ink); font-weight: 400; font-style: italic; }
 #reach h3, #reach .caption { text-align: right; }
-#reach .stub { justify-content: flex-end; }
+#reach .pipe-picture { justify-content: flex-end; }
 
 /* A slice of the wall, which hides the pipe's cut end. */
-#wall .stub::before {
+#wall .pipe-picture::before {
   content: "";
   z-index: 1;
   width: 1.1rem;

@@ -56,7 +56,7 @@ view PipeQuestions(side: Side, title: Str) {
 
   <section id={side.name} aria-label={title}>
     <h3>{title}</h3>
-    <div class="stub" data-end={pipe.kind} class.vague={pipe.made_end() is none}>
+    <div class="pipe-picture" data-end={pipe.kind} class.vague={pipe.made_end() is none}>
       <Plate figure={figure.of_pipe(likely_end(pipe), side)} label={caption(pipe)}/>
     </div>
     <p class="caption" aria-hidden="true">{caption(pipe)}</p>

@@ -101,13 +101,13 @@ test "copper that goes straight on a threaded pipe says when it won't do" {
   tab = open_tab("/?wall=iron-half-male&reach=copper-half-male")
   if each(false, true) { tab.click("Swap the pipes") }
   expect singles(tab) == ["372", "392", "402"]
-  expect tab.count(css("#singles .proviso")) == 1
+  expect tab.count(css("#singles .not-for-galvanized")) == 1
   expect tab.has_text(css("#singles > li:nth-of-type(1)"), "Not for a galvanized pipe")
 }
 
 test "copper that's soldered to the pipes needs no such warning" {
   tab = open_tab("/?wall=copper-half-male&reach=copper-half-male")
-  expect singles(tab) == ["302", "342"] and tab.count(css(".proviso")) == 0
+  expect singles(tab) == ["302", "342"] and tab.count(css(".not-for-galvanized")) == 0
 }
 
 test "the piece that keeps copper off iron is offered ahead of the pair that corrodes" {

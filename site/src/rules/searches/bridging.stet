@@ -65,16 +65,16 @@ pub fn least_gaps(query: Query, catalog: [Fitting], van: Van) -> LeastGaps {
       if bridge_fits(row, at, longest, query, catalog, van) {
         (result.of_all is some(least) and least <= span(row))
           and (risks_corrosion(row)
-            or (result.without_corrosion is some(safe) and safe <= span(row)))
+            or (result.without_corrosion is some(needed) and needed <= span(row)))
       }
     }
   }
 
   found = at_longest_gap(query, catalog, van)
-  harmless = found.filter(bridge => not bridge.chain.has_corrosion_warning())
+  without_corrosion = found.filter(bridge => not bridge.chain.has_corrosion_warning())
   LeastGaps {
     of_all: found.map(bridge => bridge.chain.gap()).min(),
-    without_corrosion: harmless.map(bridge => bridge.chain.gap()).min(),
+    without_corrosion: without_corrosion.map(bridge => bridge.chain.gap()).min(),
   }
 }
 
@@ -211,8 +211,8 @@ fn best_on(stub: Fitting, gap: Gap, rack: Rack, query: Query, van: Van) -> List<
   once_each(best_of(contenders(stub, gap, rack, query, van)))
 }
 
-// The bridges on a stub, from the fewest pieces up. Once one has no warning, more could only be
-// worse.
+// The bridges on a stub, from the fewest pieces up. Once one has no corrosion warning and no choke,
+// more could only be worse.
 fn contenders(stub: Fitting, gap: Gap, rack: Rack, query: Query, van: Van) -> List<Bridge> {
   claim are_built(result, stub, gap, rack, query, van)
   claim every row: List<Piece> {
@@ -228,14 +228,14 @@ fn contenders(stub: Fitting, gap: Gap, rack: Rack, query: Query, van: Van) -> Li
     invariant has_every_row(found, others, stub, gap, rack, query, van)
     invariant every bridge in found { bridge.chain.pieces.size <= others }
 
-    if found.any(has_no_warning) { break }
+    if found.any(has_no_corrosion_warning_or_choke) { break }
     found.append(bridges_with(others, stub, gap, rack, query, van))
   }
 
   found
 }
 
-fn has_no_warning(bridge: Bridge) -> Bool {
+fn has_no_corrosion_warning_or_choke(bridge: Bridge) -> Bool {
   not bridge.chain.has_corrosion_warning() and not bridge.chain.is_choked()
 }
 
