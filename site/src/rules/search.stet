@@ -7,7 +7,6 @@ import ./bridge { Bridge }
 import ./chain { Chain }
 import ./ends { End }
 import ./fitting { Fitting, Piece }
-import ./gap { Gap }
 import ./promises { nearly_fills }
 import ./query { Query }
 import ./searches/bridging
