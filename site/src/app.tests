@@ -1,5 +1,5 @@
 import test_tabs { css, open_tab, wait }
-import ./reader { iron_to_iron }
+import ./reader { describe, iron_to_iron }
 
 with test_tabs
 
@@ -8,6 +8,26 @@ test "the book opens at its whole catalog, with a drawing for each entry" {
   expect tab.count(css(".fitting svg")) == 189
   expect tab.texts(css(".fitting .title"))[0] == "101 Banded coupling"
   expect tab.texts(css(".fitting .remark"))[0] == "Galvanized, 1 3/8 in overall"
+}
+
+test "README.md's example runs as it's shown" {
+  tab = open_tab("/")
+  describe(tab, "wall", "Iron pipe", "½ in", "Male")
+  describe(tab, "reach", "Copper sweat", "½ in", "Male (tube)")
+  tab.type("The gap", "14 3/8")
+  tab.press("enter")
+  expect tab.texts(css("#total")) == ["5 answers"] and tab.count(css("#bridges > li")) == 5
+  expect tab.texts(css(".overall, .cut, .entry-name"))[..5] == [
+    "15 7/16 in overall",
+    "Cut No. 312 to 13 1/4 in",
+    "402 Dielectric union",
+    "312 Tube stub",
+    "302 Sweat coupling",
+  ]
+
+  shown = tab.texts(css("main"))
+  tab.visit("/?wall=iron-half-male&reach=copper-half-male&gap=14.375")
+  expect tab.texts(css("main")) == shown
 }
 
 test "nothing runs off the side of a phone" {
