@@ -238,9 +238,6 @@ pub proof fn no_filling_is_missed(row: [Piece], query: Query, catalog: [Fitting]
     fitting = row[0].fitting
     prove will_do(fitting, query, van) and nearly_fills([Piece { fitting }], query.gap else 0)
     prove any one in found.singles { one.pieces[0].fitting == fitting }
-    prove every one in found.singles {
-      if one.pieces[0].fitting == fitting { risks_corrosion(one.pieces) == risks_corrosion(row) }
-    }
   } else {
     stopgap.the_best_is_found(row, query, catalog, van)
   }
@@ -314,6 +311,11 @@ pub proof fn the_least_gap_is_just_enough(asked: Query, gap: Gap, catalog: [Fitt
     != (bridging.least_gaps(asked, catalog, van).of_all is some(least) and least <= gap)
 
   the_listed_bridges_are_the_best_that_fit(asked, gap, catalog, van)
+
+  // The proof is slow unless it's pointed to one of them.
+  if answers(query, catalog, van).bridges.first() is some(first) {
+    prove bridge_fits(first.chain.pieces, first.stub_at, gap, asked, catalog, van)
+  }
 }
 
 // Nor does he cut back to a gap that he was told is free of corrosion, and find that it isn't. If
